@@ -1,0 +1,17 @@
+# Notes
+
+## Open questions
+- **Which figure is "rope stretch"?** A rope's label gives two. We take the dynamic elongation
+  (about 30%), since it's measured in a fall, and not the static one (about 8%).
+- **When is a screw clipped?** We say once the harness is level with it, since ice screws are placed
+  at the hip. Pulling up rope to clip overhead can be shown as extra slack.
+- **What shape is a route?** We take one vertical pitch, belayed from the ground, with ledges that
+  span its whole width. Screws may be left or right of the climber's line.
+
+## Rules that must always hold
+1. A slack rope never pulls.
+2. Only screws already clipped can catch a fall.
+3. The list of falls that strike a ledge or the ground matches a plain simulation.
+4. Nobody falls through a ledge or the ground.
+5. The chart never hides a strike, however short the stretch of the climb.
+6. The report never calls a placement safe or claims that the ice will hold.
