@@ -1,0 +1,71 @@
+// A practice climb as the instructor describes it, and what's around the climber at each height.
+// A climber's height is that of their feet.
+
+pub type Meters = Decimal(2)
+pub type Hundredths = Decimal(2)
+
+// These ranges cover any single pitch, and the simulation's time step is accurate within them.
+pub type Height = Meters where 0.01 <= it <= 100
+pub type ScrewHeight = Meters where 1 <= it <= 100
+pub type Offset = Meters where -2 <= it <= 2
+pub type Slack = Meters where 0 <= it <= 10
+pub type Kilograms = Hundredths where 20 <= it <= 200
+pub type StretchPercent = Hundredths where 5 <= it <= 50
+pub type Friction = Hundredths where 0 <= it <= 0.5
+
+// How far a harness is above its wearer's feet.
+pub const harness_height: Meters = 1
+
+// `offset` is how far the screw is to the right of the line that the climber follows.
+pub data Screw { height: ScrewHeight, offset: Offset = 0 }
+
+// The two people and their rope.
+pub data Team {
+  climber: Kilograms = 75,
+  belayer: Kilograms = 75,
+  stretch: StretchPercent = 32,  // The rope's dynamic elongation, as on its label.
+  slack: Slack = 0.5,
+  friction: Friction = 0.15,  // The coefficient between the rope and a carabiner.
+}
+
+pub data Route {
+  top: Height,
+  screws: List<Screw> = [],
+  ledges: List<Height> = [],
+  team: Team = Team {},
+}
+
+pub type Surface = ground | ledge(Height)
+
+pub fn Surface.height(self) -> Meters {
+  match self {
+    :ground => 0
+    :ledge(height) => height
+  }
+}
+
+// Returns the screws that the rope runs through, from the lowest up.
+pub fn Route.clipped_screws(self, feet: Height) -> List<Screw> {
+  // No screw above the harness is clipped, and every other one is.
+  claim every screw in result { @screws.has(screw) and screw.height <= feet + 1 }
+  claim every screw in @screws {
+    if screw.height <= feet + 1 { result.has(screw) }
+  }
+
+  claim every i in 1..result.size { result[i - 1].height <= result[i].height }
+
+  @screws.filter(screw => screw.height <= feet + harness_height).sorted_by(screw => screw.height)
+}
+
+// Returns the first thing that a falling climber would land on. Someone who is level with a ledge
+// falls off it, and not onto it.
+pub fn Route.surface_below(self, feet: Height) -> Surface {
+  claim result.height() < feet
+  claim if result is :ledge(height) { @ledges.has(height) }
+
+  // There's no ledge on the way down to it.
+  claim every ledge in @ledges { not (result.height() < ledge < feet) }
+
+  highest = @ledges.filter(ledge => ledge < feet).max() else return :ground
+  :ledge(highest)
+}
