@@ -2,16 +2,16 @@
 // A climber's height is that of their feet.
 
 pub type Meters = Decimal(2)
-pub type Hundredths = Decimal(2)
+pub type Amount = Decimal(2)  // Any number that isn't a length.
 
 // These ranges cover any single pitch, and the simulation's time step is accurate within them.
 pub type Height = Meters where 0.01 <= it <= 100
 pub type ScrewHeight = Meters where 1 <= it <= 100
 pub type Offset = Meters where -2 <= it <= 2
 pub type Slack = Meters where 0 <= it <= 10
-pub type Kilograms = Hundredths where 20 <= it <= 200
-pub type StretchPercent = Hundredths where 5 <= it <= 50
-pub type Friction = Hundredths where 0 <= it <= 0.5
+pub type Kilograms = Amount where 20 <= it <= 200
+pub type StretchPercent = Amount where 5 <= it <= 50
+pub type Friction = Amount where 0 <= it <= 0.5
 
 // How far a harness is above its wearer's feet.
 pub const harness_height: Meters = 1
