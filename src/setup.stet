@@ -1,0 +1,108 @@
+// Turns a point on the route into the numbers that one fall starts from.
+import math { pi }
+import ./rope { Rope }
+import ./route { Height, Route, Screw, Team, harness_height }
+
+// On each side, the knot, the harness and the body in it give as much as this many meters of rope.
+const body_give = 1.0
+
+// The rope as it runs from the belayer to the climber. Positions are measured from `anchor`, with x
+// to the right and y up.
+pub data Rigging {
+  anchor: Screw,  // The screw that catches the fall.
+  start_x: F32,
+  start_y: F32,
+  reach: F32,  // How far from the anchor the climber gets before the rope is taut.
+  rope: Rope,
+  // The direction in which the rope leaves the anchor for the belayer.
+  down_x: F32,
+  down_y: F32,
+  belayer_share: F32,  // The share of the tension that gets past the lower clips.
+  max_lift: F32,       // The first screw stops the belayer, who stands right under it.
+}
+
+pub data Setup {
+  drop: F32,  // From the climber's feet to the ledge or the ground below.
+  climber_mass: F32,
+  belayer_mass: F32,
+  rigging: Rigging?,  // There's none until a screw is clipped.
+}
+
+// The rope between the belayer and the top clip.
+data LowerRope {
+  length: F64,  // Of a rope without friction that would stretch as much.
+  share: F64,
+  lean: F64,  // The angle of its top part from the vertical.
+}
+
+// Each bend keeps some of the tension from the rope below it, by the capstan equation, so that part
+// stretches less.
+fn lower_rope(clipped: [Screw], friction: F64) -> LowerRope {
+  require clipped.size > 0
+
+  var length = F64(clipped[0].height - harness_height) + body_give, share = 1.0, lean = 0.0
+  for i in 1..clipped.size {
+    across = F64(clipped[i].offset - clipped[i - 1].offset)
+    up = F64(clipped[i].height - clipped[i - 1].height)
+    next_lean = across.atan2(up)
+    passed = (-friction * (next_lean - lean).abs()).exp()
+    length = length * passed + across.hypot(up)
+    share *= passed
+    lean = next_lean
+  }
+
+  LowerRope { length, share, lean }
+}
+
+fn rig(clipped: [Screw], team: Team, feet: Height) -> Rigging? {
+  anchor = try clipped.last()
+  friction = F64(team.friction)
+  lower = lower_rope(clipped, friction)
+  start_x = F64(-anchor.offset)
+  start_y = F64(feet + harness_height - anchor.height)
+  reach = start_x.hypot(start_y) + F64(team.slack)
+  modulus = rope.modulus(F64(team.stretch) / 100.0)
+
+  // The rope wraps this far around the top clip when the climber hangs right below it.
+  wrap = pi - lower.lean.abs()
+  Rigging {
+    anchor,
+    start_x: F32(start_x),
+    start_y: F32(start_y),
+    reach: F32(reach),
+    rope: Rope.new(modulus / (reach + body_give), modulus / lower.length, (friction * wrap).exp()),
+    down_x: F32(-lower.lean.sin()),
+    down_y: F32(-lower.lean.cos()),
+    belayer_share: F32(lower.share),
+    max_lift: F32(clipped[0].height - harness_height),
+  }
+}
+
+pub fn Setup.new(climb: Route, feet: Height) -> Setup {
+  // Only a screw that the climber has reached can catch the fall, and it's the highest of those.
+  claim if result.rigging is some(rigging) {
+    climb.screws.has(rigging.anchor) and rigging.anchor.height <= feet + 1
+  }
+
+  claim every screw in climb.screws {
+    if screw.height <= feet + 1 {
+      result.rigging is some(rigging) and screw.height <= rigging.anchor.height
+    }
+  }
+
+  Setup {
+    drop: F32(feet - climb.surface_below(feet).height()),
+    climber_mass: F32(climb.team.climber),
+    belayer_mass: F32(climb.team.belayer),
+    rigging: rig(climb.clipped_screws(feet), climb.team, feet),
+  }
+}
+
+// A fall starts just the same whatever screws are still ahead of the climber.
+pub proof fn unclipped_screws_change_nothing(a: Route, b: Route, feet: Height) {
+  require a.team == b.team, a.ledges == b.ledges
+  require a.screws.filter(screw => screw.height <= feet + 1)
+    == b.screws.filter(screw => screw.height <= feet + 1)
+
+  claim identical(Setup.new(a, feet), Setup.new(b, feet))
+}
