@@ -25,7 +25,7 @@ pub data Team {
   belayer: Kilograms = 75,
   stretch: StretchPercent = 32,  // The rope's dynamic elongation, as on its label.
   slack: Slack = 0.5,
-  friction: Friction = 0.15,  // The coefficient between the rope and a carabiner.
+  friction: Friction = 0.2,  // The coefficient between the rope and a carabiner.
 }
 
 pub data Route {

@@ -19,6 +19,6 @@ test "a zigzag keeps tension from the belayer" {
   // The rope bends by 45 degrees at the first screw, and by 90 at the second.
   rigging =
     rigging_at_top([Screw { height: 4 }, Screw { height: 5, offset: 1 }, Screw { height: 6 }])
-  expect F64(rigging.belayer_share).is_near((-0.15 * 0.75 * pi).exp(), 1e-6)
+  expect F64(rigging.belayer_share).is_near((-0.2 * 0.75 * pi).exp(), 1e-6)
   expect rigging.down_x.is_near(0.7071, 1e-4) and rigging.down_y.is_near(-0.7071, 1e-4)
 }

@@ -1,0 +1,78 @@
+import ./plain
+import ./route { Height, Route, Screw, Team }
+
+fn fall_from(feet: Height, screws: [Screw], team: Team) -> Outcome {
+  run([Setup.new(Route { top: feet, screws, team }, feet)])[0]
+}
+
+test "each lane gives just what the plain simulation does, whatever is beside it" (
+  screws: List<Screw>,
+  ledges: List<Height>,
+  falls: [(Team, Height); 5],
+) {
+  starts = falls.map(((team, feet)) => Setup.new(Route { top: 100, screws, ledges, team }, feet))
+  outcomes = run(starts)
+  expect outcomes == starts.map(start => plain.fall(start))
+
+  // Nobody falls through a ledge or the ground, or reaches one without a strike.
+  for lane, outcome in outcomes {
+    expect outcome.length <= starts[lane].drop
+    expect (outcome.length == starts[lane].drop) == (outcome.strike_speed is not none)
+  }
+}
+
+test "a fall on a slack rope is the same as a fall with no screw clipped" {
+  free = fall_from(5, [Screw { height: 6.01 }], Team { slack: 0 })
+  expect free.strike_speed is some(speed) and F64(speed).is_near((2.0 * 9.81 * 5.0).sqrt(), 0.02)
+  expect (free.climber_force, free.screw_force, free.belayer_lift) == (0.0, 0.0, 0.0)
+  expect fall_from(5, [Screw { height: 5 }], Team { slack: 3.01 }) == free
+}
+
+// A screw at the belayer's harness keeps them from being lifted.
+const fixed_belay: List<Screw> = [Screw { height: 1 }, Screw { height: 20 }]
+
+test "with no friction and a fixed belay, the force is the textbook's" {
+  stretch: route.StretchPercent = each(5, 32, 50)
+  outcome = fall_from(22, fixed_belay, Team { climber: 80, stretch, slack: 0, friction: 0 })
+
+  // It's a fall of 6 m on 22 m of rope, and each body gives like one more.
+  weight = 80.0 * 9.81
+  stiffness = rope.modulus(F64(stretch) / 100.0) / 24.0
+  force = weight + (weight * weight + 2.0 * weight * stiffness * 6.0).sqrt()
+  expect F64(outcome.climber_force).is_near(force, force / 1000.0)
+  expect F64(outcome.screw_force).is_near(2.0 * force, force / 500.0)
+  expect F64(outcome.length).is_near(6.0 + force / stiffness, 0.002)
+}
+
+test "a fall like the drop test stretches the rope as its label says" {
+  // With the two bodies, this is 10 m of rope, and it falls 17.7 m before it's taut.
+  start = Setup.new(
+    Route {
+      top: 8,
+      screws: [Screw { height: 1 }],
+      team: Team { climber: 80, slack: 0, friction: 0 },
+    },
+    8,
+  )
+  rigging = start.rigging else panic("a screw is clipped")
+  outcome = run([
+    Setup { ..start, drop: 50.0, rigging: setup.Rigging { ..rigging, start_y: 8.85, reach: 8.85 } },
+  ])[0]
+  expect outcome.length.is_near(17.7 + 3.2, 0.005)
+}
+
+const two_screws: List<Screw> = [Screw { height: 4 }, Screw { height: 20 }]
+
+test "a lighter belayer is lifted further, for a longer and softer fall" {
+  light = fall_from(22, two_screws, Team { belayer: 55 })
+  heavy = fall_from(22, two_screws, Team { belayer: 100 })
+  expect light.belayer_lift > heavy.belayer_lift > 0.0
+  expect light.length > heavy.length and light.climber_force < heavy.climber_force
+  expect fall_from(22, two_screws, Team { belayer: 20 }).belayer_lift == 3.0
+}
+
+test "friction makes a shorter and harder fall" {
+  smooth = fall_from(22, two_screws, Team { friction: 0.1 })
+  rough = fall_from(22, two_screws, Team { friction: 0.3 })
+  expect rough.length < smooth.length and rough.climber_force > smooth.climber_force
+}
