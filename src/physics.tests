@@ -1,0 +1,151 @@
+// A second opinion on the physics, which shares no code or shortcut with the program. It works in
+// double precision with a shorter step, and watches every fall for twelve seconds. Each strand
+// between two clips is its own spring, and the rope slides or sticks at each clip separately.
+import math { pi }
+import ./route { Route, Screw, Team }
+import ./survey
+
+data Strand { stiffness: F64, stretch: F64 = 0.0 }
+
+fn Strand.tension(self) -> F64 { @stiffness * @stretch }
+
+// Lets rope through a clip until neither side is more than `grip` times as tight as the other.
+// Returns how much went through.
+fn slide(edit lower: Strand, edit upper: Strand, grip: F64) -> F64 {
+  up = (upper.tension() - grip * lower.tension()) / (upper.stiffness + grip * lower.stiffness)
+  down = (lower.tension() - grip * upper.tension()) / (lower.stiffness + grip * upper.stiffness)
+  moved = if upper.tension() > lower.tension() { max(up, 0.0) } else { -max(down, 0.0) }
+  lower.stretch += moved
+  upper.stretch -= moved
+  moved.abs()
+}
+
+data Peaks {
+  length: F64 = 0.0,
+  climber_force: F64 = 0.0,
+  screw_force: F64 = 0.0,
+  second_jerk: F64 = 0.0,       // The hardest pull after the rope first eased off.
+  is_second_dip: Bool = false,  // Whether the lowest point came after that too.
+}
+
+// Returns what the fall would come to with nothing in the way, or none if no screw is clipped.
+fn unobstructed_fall(climb: Route, feet: route.Height) -> Peaks? {
+  clips = climb.screws
+    .filter(screw => screw.height <= feet + 1)
+    .map(screw => (F64(screw.offset), F64(screw.height)))
+  first = try clips.first()
+  top = try clips.last()
+  team = climb.team
+  start = F64(feet) + 1.0
+  reach = top.0.hypot(start - top.1) + F64(team.slack)
+  elongation = F64(team.stretch) / 100.0
+  modulus = 80.0 * 9.81 * (1.77 + elongation) / (0.5 * elongation.powi(2))
+
+  // The rope's path, from the belayer to a climber who hangs from it.
+  var path: List<(F64, F64)> = [(first.0, 1.0)]
+  path.extend(clips)
+  path.push((top.0, top.1 - reach - 1e-9))
+  var strands = List<Strand>(), headings = List<F64>()
+  for i in 1..path.size {
+    (across, up) = (path[i].0 - path[i - 1].0, path[i].1 - path[i - 1].1)
+    body = if i == 1 or i == path.size - 1 { 1.0 } else { 0.0 }
+    strands.push(Strand { stiffness: modulus / (across.hypot(up) + body) })
+    headings.push(up.atan2(across))
+  }
+
+  last = clips.size
+  grips = List.filled_by(
+    last,
+    i => (F64(team.friction) * (headings[i + 1] - headings[i]).cos().acos()).exp(),
+  )
+
+  dt = 0.0005
+  var x = 0.0, y = start, vx = 0.0, vy = 0.0, lift = 0.0, lift_speed = 0.0, peaks = Peaks {}
+  var has_eased = false, last_pull = 0.0
+  for _ in 0..24_000 {
+    stretch = (x - top.0).hypot(y - top.1) - reach - lift
+    var pull = 0.0, hoist = 0.0
+    angle = (y - top.1).atan2(x - top.0)
+    if stretch > 0.0 {
+      strands[last].stretch += stretch - strands.sum(strand => strand.stretch)
+      loop {
+        var moved = 0.0
+        for i in reverse 0..last {
+          moved += slide(edit strands[i], edit strands[i + 1], grips[i])
+        }
+
+        if moved < 1e-5 { break }
+      }
+
+      (above, below) = (strands[last].tension(), strands[last - 1].tension())
+      between = angle - (headings[last - 1] + pi)
+      load = (above * above + below * below + 2.0 * above * below * between.cos()).sqrt()
+      if above < 0.9 * peaks.climber_force { has_eased = true }
+      if has_eased and above > last_pull { peaks.second_jerk = max(peaks.second_jerk, above) }
+      last_pull = above
+      peaks.climber_force = max(peaks.climber_force, above)
+      peaks.screw_force = max(peaks.screw_force, load)
+
+      recoil = lift_speed - vx * angle.cos() - vy * angle.sin()
+      kept = (1.0 - recoil / 4.0).clamp(0.0, 1.0)
+      (pull, hoist) = (above * kept, strands[0].tension() * kept)
+    } else {
+      for edit strand in strands { strand.stretch = 0.0 }
+    }
+
+    vx -= pull * angle.cos() / F64(team.climber) * dt
+    vy -= (pull * angle.sin() / F64(team.climber) + 9.81) * dt
+    (x, y) = (x + vx * dt, y + vy * dt)
+    if start - y > peaks.length { peaks.is_second_dip = has_eased }
+    peaks.length = max(peaks.length, start - y)
+
+    lift_speed += (hoist / F64(team.belayer) - 9.81) * dt
+    risen = (lift + lift_speed * dt).clamp(0.0, first.1 - 1.0) - lift
+    lift_speed = risen / dt
+    lift += risen
+    strands[0].stretch -= risen
+  }
+
+  peaks
+}
+
+const straight: List<Screw> = [
+  Screw { height: 3 },
+  Screw { height: 6 },
+  Screw { height: 9 },
+  Screw { height: 14 },
+]
+
+const zigzag: List<Screw> = [
+  Screw { height: 3, offset: 0.5 },
+  Screw { height: 5, offset: -0.4 },
+  Screw { height: 8, offset: 0.6 },
+  Screw { height: 13, offset: -0.8 },
+]
+
+test "lengths, forces and strikes agree with a rope that's modeled strand by strand" {
+  team = each(
+    Team {},
+    Team { climber: 95, belayer: 55, slack: 1.5, stretch: 38 },
+    Team { climber: 50, belayer: 90, slack: 0, stretch: 15, friction: 0.3 },
+  )
+  climb = Route { top: 18, screws: each(straight, zigzag), ledges: [10], team }
+  falls = survey.every_fall(climb)
+  for index in 0..falls.size by 61 {
+    fall = falls[index]
+    drop = F64(if fall.feet > 10 { fall.feet - 10 } else { fall.feet })
+    peaks = unobstructed_fall(climb, fall.feet) else Peaks { length: F64.infinity() }
+
+    // The program's lower clips don't stick as the rope recoils, so the two differ more after that.
+    margin = if peaks.is_second_dip { 0.05 } else { 0.01 }
+    expect F64(fall.outcome.length).is_near(min(peaks.length, drop), margin)
+    if peaks.length > drop + margin { expect fall.struck() is not none }
+    if peaks.length < drop - margin {
+      expect fall.struck() is none
+
+      most = max(1.005, 1.15 * peaks.second_jerk / peaks.climber_force)
+      expect 0.995 <= F64(fall.outcome.climber_force) / peaks.climber_force <= most
+      expect 0.995 <= F64(fall.outcome.screw_force) / peaks.screw_force <= most
+    }
+  }
+}
