@@ -137,3 +137,10 @@ fn add_strike(edit zones: List<StrikeZone>, fall: Fall, speed: F32) {
 pub fn strike_length(falls: [Fall]) -> Meters {
   Meters.units(falls.count(fall => fall.struck() is not none))
 }
+
+// All that a chart shows of one route.
+pub data Survey { title: Text, climb: Route, falls: List<Fall> }
+
+pub fn Survey.new(title: Str, climb: Route) -> Survey {
+  Survey { title, climb, falls: every_fall(climb) }
+}

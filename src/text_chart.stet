@@ -1,0 +1,90 @@
+// The chart as text, 80 columns wide, with the top of the climb at the top.
+import ./route { Meters, Route }
+import ./survey { Ending, Fall, Survey, Worst }
+import ./wording
+
+const max_rows = 40
+const bar_width = 10
+
+// The smallest round height that keeps the chart within `max_rows`.
+fn row_height(top: route.Height) -> Meters {
+  choices: List<Meters> = [0.25, 0.5, 1, 2, 2.5]
+  choices.first_where(height => height * max_rows >= top) else panic("the last covers any route")
+}
+
+// `most` fills the bar.
+fn bar(value: F32, most: F32) -> Text {
+  share = if value > 0.0 { value / most } else { 0.0 }
+  filled =
+    (share * F32(bar_width)).ceil().to_int(0, bar_width) else panic("nothing is over the most")
+  "#".repeat(filled).pad_end(bar_width)
+}
+
+table mark(ending: Ending) -> Str {
+  :ground_strike => "XX"
+  :ledge_strike  => "X "
+  :near_miss     => "! "
+  :on_rope       => "  "
+}
+
+// Draws the part of the route from `low` to `high`.
+fn wall(climb: Route, low: Meters, high: Meters) -> Text {
+  middle = if climb.screws.any(screw => low <= screw.height <= high) { "o" } else { "|" }
+  side = if climb.ledges.any(ledge => low <= ledge <= high) { "=" } else { " " }
+  "{side}{middle}{side}"
+}
+
+const heading: List<Text> = [
+  "  Feet                              Fall length      Top screw     Climber  Lift",
+  "   (m)        Worst ending          (m)              peak (kN)        (kN)   (m)",
+]
+
+fn row(climb: Route, falls: [Fall], scale: Worst) -> Text {
+  require falls.size > 0
+
+  high = falls[falls.size - 1].feet
+  worst = survey.worst(falls)
+  cells: List<Text> = [
+    "{high}".pad_start(6),
+    wall(climb, falls[0].feet, high),
+    "{mark(worst.ending)} {worst.ending.description}".pad_end(22),
+    worst.length.to_fixed(1).pad_start(5),
+    bar(worst.length, scale.length),
+    (worst.screw_force / 1000.0).to_fixed(1).pad_start(5),
+    bar(worst.screw_force, scale.screw_force),
+    (worst.climber_force / 1000.0).to_fixed(1).pad_start(6),
+    worst.belayer_lift.to_fixed(1).pad_start(5),
+  ]
+  cells.join(" ")
+}
+
+fn section(shown: Survey, scale: Worst) -> List<Text> {
+  var lines: List<Text> = [shown.title, "=".repeat(shown.title.size)]
+  lines += wording.conditions(shown.climb)
+  lines.push("")
+  lines += heading
+  bands = shown.falls.chunks(row_height(shown.climb.top).units).list()
+  for band in reverse bands { lines.push(row(shown.climb, band, scale)) }
+  lines.push("ground ===")
+  lines.push("")
+  lines.push("Falls that strike something, by the height of the climber's feet:")
+  for zone in survey.strike_zones(shown.falls) { lines.push("  {wording.strike(zone)}") }
+  lines.push("")
+  lines
+}
+
+const legend: List<Text> = [
+  "Each row has the worst of the falls from every centimeter since the row below.",
+  "o is a screw, clipped once the feet are 1 m below it. = is a ledge. Lift is how",
+  "far the belayer is pulled up. Forces are the rope's, and leave out any impact.",
+  "",
+]
+
+// The surveys' bars share one scale, so that they can be compared.
+pub fn render(surveys: [Survey]) -> List<Text> {
+  // Every report ends with the caution.
+  claim result.last_items(wording.caution.size) == wording.caution
+
+  scale = survey.worst(surveys.flat_map(shown => shown.falls))
+  surveys.flat_map(shown => section(shown, scale)) + legend + wording.caution
+}

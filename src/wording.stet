@@ -1,0 +1,38 @@
+// The sentences in the charts. No text from the route file ever reaches them, so an instructor's
+// remark can't end up vouching for a screw.
+import ./route { Meters, Route, Surface }
+import ./survey { StrikeZone }
+
+pub const caution: List<Text> = [
+  "This classroom model knows nothing about the ice. Any screw can pull out, real",
+  "falls can be longer, and any fall can injure. Don't use it to judge a placement.",
+]
+
+pub fn short<D: Decimal>(number: D) -> Text { number.text().without_trailing_zeros() }
+
+pub fn meters(length: Meters) -> Text { "{short(length)} m" }
+
+pub fn kilonewtons(newtons: F32) -> Text { "{(newtons / 1000.0).to_fixed(1)} kN" }
+
+pub fn conditions(climb: Route) -> List<Text> {
+  team = climb.team
+  screws = climb.screws.size.with_noun("screw", "screws")
+  ledges = climb.ledges.size.with_noun("ledge", "ledges")
+  people = "climber {short(team.climber)} kg, belayer {short(team.belayer)} kg"
+  [
+    "{meters(climb.top)} with {screws} and {ledges}, {people}",
+    "Rope stretch {short(team.stretch)}%, slack {meters(team.slack)}, friction {short(team.friction)}",
+  ]
+}
+
+fn surface_name(surface: Surface) -> Text {
+  match surface {
+    :ground => "the ground"
+    :ledge(height) => "the ledge at {meters(height)}"
+  }
+}
+
+pub fn strike(zone: StrikeZone) -> Text {
+  speed = zone.top_speed.to_fixed(1)
+  "{zone.from} to {zone.to} m: {surface_name(zone.surface)}, at up to {speed} m/s"
+}
