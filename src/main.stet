@@ -6,6 +6,7 @@ import ./route { Route }
 import ./route_file
 import ./survey { Survey }
 import ./text_chart
+import ./what_if { Change }
 
 // Charts a fall from every centimeter of a practice ice climb, for teaching.
 //
@@ -19,10 +20,15 @@ import ./text_chart
 //   slack 0.5            in meters
 //   friction 0.2         between the rope and a carabiner
 data Options {
-  route: cli.FileOrDash,  // the route file, or - for standard input
+  route: cli.FileOrDash,                // the route file, or - for standard input
+  spacing: List<what_if.Spacing>,       // also chart it with a screw every M meters, from 1 to 100
+  slack: List<route.Slack>,             // also chart it with M meters of slack, from 0 to 10
+  stretch: List<route.StretchPercent>,  // also chart it with this rope stretch, from 5 to 50
 }
 
-Options is cli.Cli { route as "ROUTE" }
+Options is cli.Cli {
+  route as "ROUTE", spacing as "--spacing M", slack as "--slack M", stretch as "--stretch PERCENT"
+}
 
 data Failure { exit_code: u8, message: Text }
 
@@ -40,8 +46,19 @@ fn read_route(file: cli.FileOrDash) -> Route {
   }
 }
 
+fn Options.changes(self) -> List<Change> {
+  @spacing.map(gap => Change.spacing(gap))
+    + @slack.map(slack => Change.slack(slack))
+    + @stretch.map(stretch => Change.stretch(stretch))
+}
+
 fn run(options: Options) {
-  surveys = [Survey.new("As described", read_route(options.route))]
+  climb = read_route(options.route)
+  var surveys: List<Survey> = [Survey.new("As described", climb)]
+  for change in options.changes() {
+    surveys.push(Survey.new(change.title(), change.apply(climb)))
+  }
+
   for line in text_chart.render(surveys) { Console.print(line) }
 }
 

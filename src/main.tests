@@ -25,3 +25,28 @@ test "each kind of mistake has its message and exit code" with scenarios {
     expect run_command("").exit_code == 2
   })
 }
+
+test "each option adds a version of the route to compare" with scenarios {
+  with_tool(() => {
+    report = run_command("pillar --spacing 2 --slack 0 --slack 1.5 --stretch 10").stdout
+    (_, some(comparison)) = report.cut_text("Summary\n") else panic("there's a summary")
+    expect comparison.lines().filter(line => line.starts_with("With")) == [
+      "With a screw every 2 m",
+      "With 0 m of slack",
+      "With 1.5 m of slack",
+      "With 10% rope stretch",
+    ]
+    expect report.contains("18 m with 9 screws and 1 ledge, climber 80 kg, belayer 70 kg")
+    expect report.contains("Rope stretch 32%, slack 1.5 m")
+    expect report.contains("Rope stretch 10%, slack 0.5 m")
+  })
+}
+
+test "an option that's out of range is refused" with scenarios {
+  with_tool(() => {
+    for option in ["--spacing 0", "--slack 11", "--stretch 4", "--slack lots"] {
+      refused = run_command("pillar {option}")
+      expect refused.exit_code == 2 and refused.stdout.is_empty()
+    }
+  })
+}

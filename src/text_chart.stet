@@ -58,8 +58,10 @@ fn row(climb: Route, falls: [Fall], scale: Worst) -> Text {
   cells.join(" ")
 }
 
+fn underlined(title: Str) -> List<Text> { [title, "=".repeat(title.size)] }
+
 fn section(shown: Survey, scale: Worst) -> List<Text> {
-  var lines: List<Text> = [shown.title, "=".repeat(shown.title.size)]
+  var lines = underlined(shown.title)
   lines += wording.conditions(shown.climb)
   lines.push("")
   lines += heading
@@ -69,6 +71,17 @@ fn section(shown: Survey, scale: Worst) -> List<Text> {
   lines.push("")
   lines.push("Falls that strike something, by the height of the climber's feet:")
   for zone in survey.strike_zones(shown.falls) { lines.push("  {wording.strike(zone)}") }
+  lines.push("")
+  lines
+}
+
+fn summary(surveys: [Survey]) -> List<Text> {
+  var lines = underlined("Summary")
+  for shown in surveys {
+    lines.push(shown.title)
+    for sentence in wording.summary(shown) { lines.push("  {sentence}") }
+  }
+
   lines.push("")
   lines
 }
@@ -86,5 +99,5 @@ pub fn render(surveys: [Survey]) -> List<Text> {
   claim result.last_items(wording.caution.size) == wording.caution
 
   scale = survey.worst(surveys.flat_map(shown => shown.falls))
-  surveys.flat_map(shown => section(shown, scale)) + legend + wording.caution
+  surveys.flat_map(shown => section(shown, scale)) + summary(surveys) + legend + wording.caution
 }

@@ -1,7 +1,7 @@
 // The sentences in the charts. No text from the route file ever reaches them, so an instructor's
 // remark can't end up vouching for a screw.
 import ./route { Meters, Route, Surface }
-import ./survey { StrikeZone }
+import ./survey { StrikeZone, Survey }
 
 pub const caution: List<Text> = [
   "This classroom model knows nothing about the ice. Any screw can pull out, real",
@@ -35,4 +35,15 @@ fn surface_name(surface: Surface) -> Text {
 pub fn strike(zone: StrikeZone) -> Text {
   speed = zone.top_speed.to_fixed(1)
   "{zone.from} to {zone.to} m: {surface_name(zone.surface)}, at up to {speed} m/s"
+}
+
+pub fn summary(shown: Survey) -> List<Text> {
+  worst = survey.worst(shown.falls)
+  struck = meters(survey.strike_length(shown.falls))
+  forces =
+    "{kilonewtons(worst.screw_force)} on a screw, {kilonewtons(worst.climber_force)} on the climber"
+  [
+    "A fall strikes something from {struck} of the {meters(shown.climb.top)}.",
+    "Longest fall {worst.length.to_fixed(1)} m. Peaks: {forces}.",
+  ]
 }

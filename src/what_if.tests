@@ -1,0 +1,23 @@
+import ./survey { Fall }
+
+const wall = Route { top: 12, screws: even_screws(12, 3) }
+
+fn falls_with(change: Change) -> List<Fall> { survey.every_fall(change.apply(wall)) }
+
+test "even spacing counts from the ground, and stops at the top" {
+  expect even_screws(7.5, 2.5).map(screw => "{screw.height}") == ["2.50", "5.00", "7.50"]
+  expect even_screws(7.49, 2.5).size == 2
+  expect even_screws(2, 2.5).is_empty()
+}
+
+test "wider spacing, more slack and more stretch each put the ground in reach for longer" {
+  (less, more): (Change, Change) =
+    each((:spacing(2), :spacing(4)), (:slack(0), :slack(1.5)), (:stretch(10), :stretch(40)))
+  expect survey.strike_length(falls_with(less)) < survey.strike_length(falls_with(more))
+}
+
+test "a stiffer rope pulls harder on the climber and the screw" {
+  stiff = survey.worst(falls_with(:stretch(10)))
+  soft = survey.worst(falls_with(:stretch(40)))
+  expect stiff.climber_force > soft.climber_force and stiff.screw_force > soft.screw_force
+}
