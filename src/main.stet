@@ -5,6 +5,7 @@ import system
 import ./route { Route }
 import ./route_file
 import ./survey { Survey }
+import ./svg_chart
 import ./text_chart
 import ./what_if { Change }
 
@@ -24,16 +25,22 @@ data Options {
   spacing: List<what_if.Spacing>,       // also chart it with a screw every M meters, from 1 to 100
   slack: List<route.Slack>,             // also chart it with M meters of slack, from 0 to 10
   stretch: List<route.StretchPercent>,  // also chart it with this rope stretch, from 5 to 50
+  svg: cli.File?,                       // save the chart as a picture too
 }
 
 Options is cli.Cli {
-  route as "ROUTE", spacing as "--spacing M", slack as "--slack M", stretch as "--stretch PERCENT"
+  route as "ROUTE",
+  spacing as "--spacing M",
+  slack as "--slack M",
+  stretch as "--stretch PERCENT",
+  svg as "--svg FILE"
 }
 
 data Failure { exit_code: u8, message: Text }
 
 const invalid_route_code = 1
 const unreadable_code = 2
+const unwritable_code = 3
 
 fn read_route(file: cli.FileOrDash) -> Route {
   bytes = io.reader_or_stdin(file.path()).read_all() catch e {
@@ -52,6 +59,18 @@ fn Options.changes(self) -> List<Change> {
     + @stretch.map(stretch => Change.stretch(stretch))
 }
 
+fn save_picture(surveys: [Survey], path: Path, route_file_path: Path?) {
+  {
+    if route_file_path is some(input) and io.is_same_file(input, path) {
+      fail Failure { exit_code: unwritable_code, message: "--svg would overwrite the route" }
+    }
+
+    io.save(path, svg_chart.render(surveys))
+  } catch io.Error(e) {
+    fail Failure { exit_code: unwritable_code, message: "{e}" }
+  }
+}
+
 fn run(options: Options) {
   climb = read_route(options.route)
   var surveys: List<Survey> = [Survey.new("As described", climb)]
@@ -59,6 +78,7 @@ fn run(options: Options) {
     surveys.push(Survey.new(change.title(), change.apply(climb)))
   }
 
+  if options.svg is some(file) { save_picture(surveys, file.path(), options.route.path()) }
   for line in text_chart.render(surveys) { Console.print(line) }
 }
 

@@ -1,5 +1,5 @@
 // These tests run the real main on a simulated machine.
-import server/scenarios { CommandResult, run_command }
+import server/scenarios { CommandResult, read_file, run_command }
 
 const pillar: Str = embed "../routes/pillar.txt"
 
@@ -48,5 +48,16 @@ test "an option that's out of range is refused" with scenarios {
       refused = run_command("pillar {option}")
       expect refused.exit_code == 2 and refused.stdout.is_empty()
     }
+  })
+}
+
+test "--svg saves a picture too, but never over the route" with scenarios {
+  with_tool(() => {
+    expect run_command("pillar --svg chart.svg") == run_command("pillar")
+    expect read_file("chart.svg") is some(picture) and picture.contains(">10.4 m/s<")
+    expect run_command("pillar --svg missing/chart.svg").exit_code == 3
+    expect run_command("pillar --svg ./pillar")
+      == CommandResult { exit_code: 3, stderr: "falls: --svg would overwrite the route\n" }
+    expect read_file("pillar") == pillar
   })
 }

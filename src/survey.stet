@@ -5,7 +5,7 @@ import ./setup { Setup }
 import ./simulation { Outcome }
 
 // A fall that stops within this many meters of a ledge or the ground is a near miss.
-pub const near_miss_meters: F32 = 1.0
+const near_miss_meters: F32 = 1.0
 
 // How a fall ends, in the only words that the charts have for it. None of them is an approval.
 pub table Ending | description: Str {
@@ -21,16 +21,14 @@ pub fn Fall.struck(self) -> Surface? {
   if @outcome.strike_speed is none { none } else { @below }
 }
 
-// The height of the climber's feet at the bottom of the fall.
-pub fn Fall.lowest(self) -> F32 {
-  if @struck() is some(surface) { F32(surface.height()) } else { F32(@feet) - @outcome.length }
-}
+// How far the climber can fall before striking something.
+pub fn Fall.drop(self) -> F32 { F32(@feet - @below.height()) }
 
 pub fn Fall.ending(self) -> Ending {
   match @struck() {
     some(:ground) => :ground_strike
     some(:ledge(_)) => :ledge_strike
-    none if @lowest() - F32(@below.height()) < near_miss_meters => :near_miss
+    none if @drop() - @outcome.length < near_miss_meters => :near_miss
     none => :on_rope
   }
 }

@@ -12,7 +12,9 @@ pub fn short<D: Decimal>(number: D) -> Text { number.text().without_trailing_zer
 
 pub fn meters(length: Meters) -> Text { "{short(length)} m" }
 
-pub fn kilonewtons(newtons: F32) -> Text { "{(newtons / 1000.0).to_fixed(1)} kN" }
+pub fn speed(meters_per_second: F32) -> Text { "{meters_per_second.to_fixed(1)} m/s" }
+
+fn kilonewtons(newtons: F32) -> Text { "{(newtons / 1000.0).to_fixed(1)} kN" }
 
 pub fn conditions(climb: Route) -> List<Text> {
   team = climb.team
@@ -33,8 +35,7 @@ fn surface_name(surface: Surface) -> Text {
 }
 
 pub fn strike(zone: StrikeZone) -> Text {
-  speed = zone.top_speed.to_fixed(1)
-  "{zone.from} to {zone.to} m: {surface_name(zone.surface)}, at up to {speed} m/s"
+  "{zone.from} to {zone.to} m: {surface_name(zone.surface)}, at up to {speed(zone.top_speed)}"
 }
 
 pub fn summary(shown: Survey) -> List<Text> {
