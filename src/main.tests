@@ -61,3 +61,30 @@ test "--svg saves a picture too, but never over the route" with scenarios {
     expect read_file("pillar") == pillar
   })
 }
+
+const not_letters = ascii_set_where(c => c is not 'a'..='z')
+
+const approvals: List<Text> = [
+  "safe", "secure", "solid", "bomber", "sound", "strong", "good", "fine", "ok", "hold", "held",
+  "trust", "protected", "adequate", "pass",
+]
+
+test "no chart vouches for a screw or the ice, even if the route file does" (
+  height: u8,
+  gap: what_if.Spacing,
+  has_ledge: Bool,
+) with scenarios {
+  ledge = if has_ledge { "ledge 2.5" } else { "" }
+  input = "# Safe\ntop {3 + height % 20}\nscrew 3 # bomber, and the ice will hold\n{ledge}"
+  with_tool(() => {
+    report = run_command("- --spacing {gap} --slack 0 --stretch 5 --svg chart.svg", input: input)
+    picture = read_file("chart.svg") else panic("the picture was saved")
+    for chart in [report.stdout, picture] {
+      expect chart.contains("knows nothing about the ice. Any screw can pull out")
+      lower = chart.lower_ascii()
+      for word in lower.split_in(not_letters) {
+        expect not approvals.any(approval => word.starts_with(approval))
+      }
+    }
+  })
+}
