@@ -3,6 +3,8 @@
 // between two clips is its own spring, and the rope slides or sticks at each clip separately.
 import math { pi }
 import ./route { Route, Screw, Team }
+import ./setup { Setup }
+import ./simulation
 import ./survey
 
 data Strand { stiffness: F64, stretch: F64 = 0.0 }
@@ -146,6 +148,26 @@ test "lengths, forces and strikes agree with a rope that's modeled strand by str
       most = max(1.005, 1.15 * peaks.second_jerk / peaks.climber_force)
       expect 0.995 <= F64(fall.outcome.climber_force) / peaks.climber_force <= most
       expect 0.995 <= F64(fall.outcome.screw_force) / peaks.screw_force <= most
+    }
+  }
+}
+
+test "the time step is short enough at the ends of every range" {
+  team = Team {
+    climber: each(20, 200),
+    belayer: each(20, 200),
+    stretch: each(5, 50),
+    slack: each(0, 10),
+    friction: each(0, 0.5),
+  }
+
+  for (top, screw) in [(route.Meters(1.5), route.Meters(2)), (100, 80)] {
+    climb = Route { top, screws: [Screw { height: 1.5 }, Screw { height: screw }], team }
+    outcome = simulation.run([Setup.new(climb, top)])[0]
+    peaks = unobstructed_fall(climb, top) else panic("a screw is clipped")
+    expect 0.99 <= F64(outcome.length) / min(peaks.length, F64(top)) <= 1.01
+    if outcome.strike_speed is none {
+      expect 0.98 <= F64(outcome.screw_force) / peaks.screw_force <= 1.02
     }
   }
 }
