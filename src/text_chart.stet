@@ -35,7 +35,7 @@ fn wall(climb: Route, low: Meters, high: Meters) -> Text {
 }
 
 const heading: List<Text> = [
-  "  Feet                              Fall length      Top screw     Climber  Lift",
+  "Height                              Fall length      Top screw     Climber  Lift",
   "   (m)        Worst ending          (m)              peak (kN)        (kN)   (m)",
 ]
 
