@@ -54,7 +54,6 @@ pub fn every_fall(climb: Route) -> List<Fall> {
 pub data Worst {
   ending: Ending,
   length: F32,
-  strike_speed: F32,
   climber_force: F32,
   screw_force: F32,
   belayer_lift: F32,
@@ -80,7 +79,6 @@ pub fn worst(falls: [Fall]) -> Worst {
   Worst {
     ending: worst_ending(falls),
     length: greatest(falls, outcome => outcome.length),
-    strike_speed: greatest(falls, outcome => outcome.strike_speed else 0.0),
     climber_force: greatest(falls, outcome => outcome.climber_force),
     screw_force: greatest(falls, outcome => outcome.screw_force),
     belayer_lift: greatest(falls, outcome => outcome.belayer_lift),

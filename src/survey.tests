@@ -61,7 +61,6 @@ test "the worst of each measure can come from a different fall" {
   expect worst([hard, strike, near]) == Worst {
     ending: :ledge_strike,
     length: 4.0,
-    strike_speed: 1.5,
     climber_force: 900.0,
     screw_force: 1800.0,
     belayer_lift: 2.0,
