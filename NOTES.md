@@ -15,3 +15,14 @@
 4. Nobody falls through a ledge or the ground.
 5. The chart never hides a strike, however short the stretch of the climb.
 6. The report never calls a placement safe or claims that the ice will hold.
+
+## Other rules that a user would notice
+- A climber whose feet are level with a ledge falls off it, and not onto it.
+- Reaching a ledge or the ground is a strike at any speed, and ends the fall. So a strike shows 0 kN
+  if the rope never came taut.
+- Only the climber's strikes are listed. The belayer is stopped by the first screw, and by no ledge.
+- A fall is over once three seconds pass with the climber no lower and the belayer no higher.
+- Lines may come in any order. A setting that's given twice is refused, and so are two screws or two
+  ledges at one height, and any above the top.
+- No text from the route file appears in a chart, and nothing in the picture is green.
+- `--svg` replaces an existing file, unless it's the one that's named as the route.
