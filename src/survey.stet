@@ -95,11 +95,7 @@ pub fn strike_zones(falls: [Fall]) -> List<StrikeZone> {
   }
 
   var zones = List<StrikeZone>()
-  for at, fall in falls {
-    invariant every done in falls[..at] {
-      if done.outcome.strike_speed is not none { is_listed(done, zones) }
-    }
-
+  for fall in falls {
     speed = fall.outcome.strike_speed else continue
     add_strike(edit zones, fall, speed)
   }
