@@ -1,7 +1,7 @@
 // The plain simulation: one fall at a time, with ordinary branches. It calls nothing of the
 // simulation's or the rope's.
 import ./setup { Setup }
-import ./simulation { Outcome }
+import ./flight { Outcome }
 
 const dt: F32 = 1.0 / 1024.0
 const g: F32 = 9.81

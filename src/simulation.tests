@@ -1,5 +1,6 @@
 import ./plain
 import ./route { Height, Route, Screw, Team }
+import ./rope
 
 fn fall_from(feet: Height, screws: [Screw], team: Team) -> Outcome {
   run([Setup.new(Route { top: feet, screws, team }, feet)])[0]

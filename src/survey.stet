@@ -2,7 +2,8 @@
 import parallel
 import ./route { Height, Meters, Route, Surface }
 import ./setup { Setup }
-import ./simulation { Outcome }
+import ./flight { Outcome }
+import ./simulation
 
 // A fall that stops within this many meters of a ledge or the ground is a near miss.
 const near_miss_meters: F32 = 1.0
@@ -34,19 +35,16 @@ pub fn Fall.ending(self) -> Ending {
 }
 
 fn run_batch(climb: Route, heights: [Height]) -> List<Fall> {
-  require heights.size <= simulation.lane_count
-
   outcomes = simulation.run(heights.map(feet => Setup.new(climb, feet)))
   List.filled_by(heights.size, lane => {
     Fall { feet: heights[lane], below: climb.surface_below(heights[lane]), outcome: outcomes[lane] }
   })
 }
 
-// Returns the falls from the lowest up. Neighbors share a batch, since they last about as long.
+// Returns the falls from the lowest up.
 pub fn every_fall(climb: Route) -> List<Fall> {
   heights: List<Height> = List.filled_by(climb.top.units, index => Meters.units(index + 1))
-  batches =
-    parallel.map(heights.chunks(simulation.lane_count).list(), batch => run_batch(climb, batch))
+  batches = parallel.map(heights.chunks(500).list(), batch => run_batch(climb, batch))
   batches.flat_map(batch => batch)
 }
 

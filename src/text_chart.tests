@@ -1,5 +1,5 @@
 import ./route { Screw, Team }
-import ./simulation
+import ./flight
 
 test "a strike from a single centimeter shows in its row and in the list" {
   screws: List<Screw> = [Screw { height: 3 }, Screw { height: 7 }]
@@ -10,7 +10,7 @@ test "a strike from a single centimeter shows in its row and in the list" {
 }
 
 test "a row has each measure in its own column" {
-  outcome = simulation.Outcome {
+  outcome = flight.Outcome {
     length: 2.0,
     strike_speed: none,
     climber_force: 3000.0,

@@ -1,0 +1,257 @@
+// One fall in progress, and its time step. plain.tests has the same step in one piece, and the two
+// have to agree to the last bit, so keep their arithmetic in the same order. `mul_add` is only used
+// with a power of two, where the product is exact and fusing it changes nothing.
+import ./rope { Rope }
+import ./setup { Setup }
+
+const gravity = F32(rope.gravity)
+const time_step: F32 = 1.0 / 1024.0
+pub const steps_per_round = 128
+
+// A fall is over when three seconds go by in which the climber gets no lower, and the belayer no
+// higher, by even a millimeter.
+const quiet_rounds: F32 = 24.0
+const least_progress: F32 = 0.001
+
+// A rope gives back less than it took. For each m/s at which it springs back, this share of its
+// pull on both people is lost.
+const recoil_loss: F32 = 0.25
+
+// Keeps the rope's direction defined as the climber passes the screw.
+const least_distance: F32 = 0.001
+
+// What happened in one fall, in meters, seconds and newtons.
+pub data Outcome {
+  length: F32,
+  strike_speed: F32?,  // There's none if the climber stopped short of the ledge or the ground.
+  climber_force: F32,
+  screw_force: F32,
+  belayer_lift: F32,
+}
+
+// In these three records, T is F32 for one fall, or an array for several side by side.
+
+// What a fall takes from its Setup.
+pub data Given<T> {
+  drop: T,
+  climber_gain: T,  // The speed that a newton adds in one step.
+  belayer_gain: T,
+  start_y: T,
+  reach: T,
+  climber_stiffness: T,
+  belayer_stiffness: T,
+  least_share: T,
+  most_share: T,
+  down_x: T,
+  down_y: T,
+  max_lift: T,
+}
+
+pub data State<T> {
+  x: T,
+  x_speed: T,
+  fallen: T,
+  fall_speed: T,
+  lift: T,
+  lift_speed: T,
+  stuck_stretch: T,  // The stretch on the belayer's side, unless the rope slides.
+  peak_fallen: T,
+  peak_lift: T,
+  peak_tension: T,
+  peak_load_squared: T,
+  progress: T,  // The two people's peaks added up, as of the last round that wasn't quiet.
+  quiet: T,     // The rounds since then.
+}
+
+// What each stage of a time step leaves for the later ones.
+pub data Step<T> {
+  y: T,
+  distance: T,
+  inverse: T,
+  stretch: T,
+  out_x: T,
+  out_y: T,
+  climber_side: T,
+  belayer_side: T,
+  recoil: T,
+  tug: T,
+  hoist: T,
+}
+
+pub const blank_step = Step<F32> {
+  y: 0.0,
+  distance: 0.0,
+  inverse: 0.0,
+  stretch: 0.0,
+  out_x: 0.0,
+  out_y: 0.0,
+  climber_side: 0.0,
+  belayer_side: 0.0,
+  recoil: 0.0,
+  tug: 0.0,
+  hoist: 0.0,
+}
+
+pub data Flight { given: Given<F32>, state: State<F32> }
+
+// A fall with no drop, which is over before it starts, on a rope that never comes taut.
+pub const idle = Flight {
+  given: Given {
+    drop: 0.0,
+    climber_gain: 0.0,
+    belayer_gain: 0.0,
+    start_y: 0.0,
+    reach: F32.infinity(),
+    climber_stiffness: 0.0,
+    belayer_stiffness: 0.0,
+    least_share: 0.0,
+    most_share: 0.0,
+    down_x: 0.0,
+    down_y: 0.0,
+    max_lift: 0.0,
+  },
+  state: State {
+    x: 0.0,
+    x_speed: 0.0,
+    fallen: 0.0,
+    fall_speed: 0.0,
+    lift: 0.0,
+    lift_speed: 0.0,
+    stuck_stretch: 0.0,
+    peak_fallen: 0.0,
+    peak_lift: 0.0,
+    peak_tension: 0.0,
+    peak_load_squared: 0.0,
+    progress: 0.0,
+    quiet: 0.0,
+  },
+}
+
+pub fn Flight.new(start: Setup) -> Flight {
+  rigging = start.rigging
+    else return Flight { ..idle, given: Given { ..idle.given, drop: start.drop } }
+  given = Given {
+    drop: start.drop,
+    climber_gain: time_step / start.climber_mass,
+    belayer_gain: time_step * rigging.belayer_share / start.belayer_mass,
+    start_y: rigging.start_y,
+    reach: rigging.reach,
+    climber_stiffness: rigging.rope.climber_stiffness,
+    belayer_stiffness: rigging.rope.belayer_stiffness,
+    least_share: rigging.rope.least_share,
+    most_share: rigging.rope.most_share,
+    down_x: rigging.down_x,
+    down_y: rigging.down_y,
+    max_lift: rigging.max_lift,
+  }
+
+  Flight { given, state: State { ..idle.state, x: rigging.start_x } }
+}
+
+// One instruction each, where `max` and `min` need several to deal with NaN.
+inline fn larger(a: F32, b: F32) -> F32 {
+  if a > b { a } else { b }
+}
+
+inline fn smaller(a: F32, b: F32) -> F32 {
+  if a < b { a } else { b }
+}
+
+// Once a climber has landed, the rope goes slack and nothing that's reported changes.
+inline fn is_airborne(given: Given<F32>, state: State<F32>) -> Bool { state.fallen < given.drop }
+
+inline fn locate(given: Given<F32>, state: State<F32>, edit step: Step<F32>) {
+  step.y = given.start_y - state.fallen
+  step.distance = (state.x * state.x + step.y * step.y).sqrt()
+}
+
+inline fn stretch_rope(given: Given<F32>, state: State<F32>, edit step: Step<F32>) {
+  step.inverse = 1.0 / larger(step.distance, least_distance)
+  stretch = step.distance - given.reach - state.lift
+  step.stretch = if is_airborne(given, state) { stretch } else { 0.0 }
+}
+
+inline fn pull_rope(given: Given<F32>, edit state: State<F32>, edit step: Step<F32>) {
+  step.out_x = state.x * step.inverse
+  step.out_y = step.y * step.inverse
+  step.recoil = state.fall_speed * step.out_y - state.x_speed * step.out_x + state.lift_speed
+  spring = Rope {
+    climber_stiffness: given.climber_stiffness,
+    belayer_stiffness: given.belayer_stiffness,
+    least_share: given.least_share,
+    most_share: given.most_share,
+  }
+
+  pull = spring.pull(step.stretch, state.stuck_stretch)
+  step.climber_side = pull.climber_side
+  step.belayer_side = pull.belayer_side
+  state.stuck_stretch = pull.belayer_stretch
+}
+
+inline fn weigh(given: Given<F32>, edit state: State<F32>, edit step: Step<F32>) {
+  kept = larger(larger(step.recoil, 0.0).mul_add(-recoil_loss, 1.0), 0.0)
+  step.tug = step.climber_side * kept * given.climber_gain
+  step.hoist = step.belayer_side * kept * given.belayer_gain
+
+  load_x = step.climber_side * step.out_x + step.belayer_side * given.down_x
+  load_y = step.climber_side * step.out_y + step.belayer_side * given.down_y
+  state.peak_load_squared = larger(load_x * load_x + load_y * load_y, state.peak_load_squared)
+  state.peak_tension = larger(step.climber_side, state.peak_tension)
+}
+
+inline fn move_people(given: Given<F32>, edit state: State<F32>, edit step: Step<F32>) {
+  was_airborne = is_airborne(given, state)
+  fall_speed = state.fall_speed + (gravity * time_step + step.tug * step.out_y)
+  state.fall_speed = if was_airborne { fall_speed } else { state.fall_speed }
+  state.fallen = state.fall_speed.mul_add(time_step, state.fallen)
+  state.x_speed -= step.tug * step.out_x
+  state.x = state.x_speed.mul_add(time_step, state.x)
+  state.peak_fallen = larger(state.fallen, state.peak_fallen)
+
+  lift_speed = state.lift_speed + (step.hoist - gravity * time_step)
+  free_lift = lift_speed.mul_add(time_step, state.lift)
+  lift = smaller(larger(free_lift, 0.0), given.max_lift)
+  state.stuck_stretch -= lift - state.lift
+  state.lift_speed = if lift == free_lift { lift_speed } else { 0.0 }
+  state.lift = lift
+  state.peak_lift = if was_airborne { larger(lift, state.peak_lift) } else { state.peak_lift }
+}
+
+pub const stage_count = 5
+
+// A time step is these stages in order, which each take about as long to give their results.
+pub inline fn run_stage(
+  given: Given<F32>,
+  edit state: State<F32>,
+  edit step: Step<F32>,
+  stage: Int,
+) {
+  match stage {
+    0 => locate(given, state, edit step)
+    1 => stretch_rope(given, state, edit step)
+    2 => pull_rope(given, edit state, edit step)
+    3 => weigh(given, edit state, edit step)
+    else => move_people(given, edit state, edit step)
+  }
+}
+
+pub inline fn end_round(edit state: State<F32>) {
+  reached = state.peak_fallen + state.peak_lift
+  has_progressed = reached > state.progress + least_progress
+  state.progress = if has_progressed { reached } else { state.progress }
+  state.quiet = if has_progressed { 0.0 } else { state.quiet + 1.0 }
+}
+
+pub inline fn Flight.is_over(self) -> Bool {
+  (@state.fallen >= @given.drop) | (@state.quiet >= quiet_rounds)
+}
+
+pub fn Flight.outcome(self) -> Outcome {
+  Outcome {
+    length: smaller(@state.peak_fallen, @given.drop),
+    strike_speed: if is_airborne(@given, @state) { none } else { @state.fall_speed },
+    climber_force: @state.peak_tension,
+    screw_force: @state.peak_load_squared.sqrt(),
+    belayer_lift: @state.peak_lift,
+  }
+}
