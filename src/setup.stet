@@ -1,10 +1,11 @@
-// Turns a point on the route into the numbers that one fall starts from.
+// Turns a point on the route into the numbers that one fall starts from. This is the plain
+// definition. pitch.stet gives the same numbers for a whole route without repeating the work.
 import math { pi }
 import ./rope { Rope }
 import ./route { Height, Route, Screw, Team, harness_height }
 
 // On each side, the knot, the harness and the body in it give as much as this many meters of rope.
-const body_give = 1.0
+pub const body_give = 1.0
 
 // The rope as it runs from the belayer to the climber. Positions are measured from `anchor`, with x
 // to the right and y up.

@@ -1,7 +1,7 @@
 // A fall from every centimeter of a route, and what those falls add up to.
 import parallel
 import ./route { Height, Meters, Route, Surface }
-import ./setup { Setup }
+import ./pitch { Pitch }
 import ./flight { Outcome }
 import ./simulation
 
@@ -34,8 +34,8 @@ pub fn Fall.ending(self) -> Ending {
   }
 }
 
-fn run_batch(climb: Route, heights: [Height]) -> List<Fall> {
-  outcomes = simulation.run(heights.map(feet => Setup.new(climb, feet)))
+fn run_batch(climb: Pitch, heights: [Height]) -> List<Fall> {
+  outcomes = simulation.run(heights.map(feet => climb.setup(feet)))
   List.filled_by(heights.size, lane => {
     Fall { feet: heights[lane], below: climb.surface_below(heights[lane]), outcome: outcomes[lane] }
   })
@@ -44,7 +44,8 @@ fn run_batch(climb: Route, heights: [Height]) -> List<Fall> {
 // Returns the falls from the lowest up.
 pub fn every_fall(climb: Route) -> List<Fall> {
   heights: List<Height> = List.filled_by(climb.top.units, index => Meters.units(index + 1))
-  batches = parallel.map(heights.chunks(500).list(), batch => run_batch(climb, batch))
+  prepared = Pitch.new(climb)
+  batches = parallel.map(heights.chunks(500).list(), batch => run_batch(prepared, batch))
   batches.flat_map(batch => batch)
 }
 

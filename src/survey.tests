@@ -1,5 +1,6 @@
 import ./plain
 import ./route { Screw, Team }
+import ./setup { Setup }
 
 const pillar = Route {
   top: 9.01,
