@@ -127,7 +127,7 @@ pub const idle = Flight {
   },
 }
 
-pub fn Flight.new(start: Setup) -> Flight {
+fn let_go(start: Setup) -> Flight {
   rigging = start.rigging
     else return Flight { ..idle, given: Given { ..idle.given, drop: start.drop } }
   given = Given {
@@ -146,6 +146,48 @@ pub fn Flight.new(start: Setup) -> Flight {
   }
 
   Flight { given, state: State { ..idle.state, x: rigging.start_x } }
+}
+
+data FreeFall { fallen: F32, speed: F32 }
+
+// Returns where a fall that nothing slows has got to after each round, as far as `depth`.
+fn free_fall_rounds(depth: F32) -> List<FreeFall> {
+  var rounds = List<FreeFall>(), fallen = F32(0), speed = F32(0)
+  while fallen < depth {
+    for _ in 0..steps_per_round {
+      speed += gravity * time_step
+      fallen += speed * time_step
+    }
+
+    rounds.push(FreeFall { fallen, speed })
+  }
+
+  rounds
+}
+
+const free_fall = free_fall_rounds(100.0)
+
+inline fn Flight.would_be_slack(self, fallen: F32) -> Bool {
+  y = @given.start_y - fallen
+  (@state.x * @state.x + y * y).sqrt() <= @given.reach
+}
+
+// Every fall is the same until its rope comes taut, so this skips to the round in which it does, or
+// in which the climber lands. On a straight drop, a rope that's slack at both ends of a round is
+// slack all through it.
+pub fn Flight.new(start: Setup) -> Flight {
+  var fall = let_go(start)
+  if not fall.would_be_slack(0.0) { return fall }  // With no slack, rounding can leave it taut.
+
+  for round in free_fall {
+    if round.fallen >= start.drop or not fall.would_be_slack(round.fallen) { break }
+    fall.state.fallen = round.fallen
+    fall.state.fall_speed = round.speed
+  }
+
+  fall.state.peak_fallen = fall.state.fallen
+  fall.state.progress = fall.state.fallen
+  fall
 }
 
 // One instruction each, where `max` and `min` need several to deal with NaN.

@@ -77,3 +77,9 @@ test "friction makes a shorter and harder fall" {
   rough = fall_from(22, two_screws, Team { friction: 0.3 })
   expect rough.length < smooth.length and rough.climber_force > smooth.climber_force
 }
+
+test "a rope with no slack matches the plain simulation, though rounding may start it taut" {
+  climb = Route { top: 9, screws: [Screw { height: 8, offset: 0.37 }], team: Team { slack: 0 } }
+  starts = List.filled_by(100, i => Setup.new(climb, route.Meters.units(700 + i)))
+  expect run(starts) == starts.map(start => plain.fall(start))
+}
