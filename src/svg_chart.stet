@@ -1,6 +1,7 @@
 // The chart as a picture for a projector. Each survey gets the wall, the fall lengths and the peak
 // forces side by side, on one scale of height. Nothing is green, which would read as "safe".
 import markup
+import ./curve
 import ./route
 import ./survey { Ending, Fall, Survey }
 import ./wording
@@ -123,36 +124,57 @@ fn strike_bands(falls: [Fall], up: Axis) -> Html {
   out
 }
 
-fn curve(falls: [Fall], across: Axis, up: Axis, measure: fn(Fall) -> F32) -> List<Point> {
-  falls.map(fall => (across.at(measure(fall)), up.at(F32(fall.feet))))
+// Returns each value's place on the axis, in tenths of a pixel.
+simd fn Axis.places(self, take values: List<F32>) -> List<u16> {
+  for edit value in values { value = @at(value) }
+  curve.to_tenths(values)
 }
 
-fn length_plot(falls: [Fall], across: Axis, up: Axis) -> Html {
-  var out: Html = ""
+fn add_html(edit out: List<u8>, part: Html) { out.extend(part.xml()) }
+
+// Like `polyline`, for a curve's many points. `add_points` leaves a space after each.
+fn add_polyline(edit out: List<u8>, class: Str, add_points: fn(edit List<u8>)) {
+  out.extend("<polyline class='{class}' points='")
+  start = out.size
+  add_points(edit out)
+  if out.size > start { out.truncate(out.size - 1) }
+  out.extend("'></polyline>\n")
+}
+
+// `ys` has the place of each fall's height.
+fn add_length_plot(edit out: List<u8>, falls: [Fall], across: Axis, up: Axis, ys: [u16]) {
+  xs = across.places(falls.map(fall => fall.outcome.length))
+  zero = across.places([0.0])[0]
   for run in falls.chunks_by(fall => fall.ending()) {
-    edge = curve(run, across, up, fall => fall.outcome.length)
-    corners: List<Point> = [(across.start, edge[edge.size - 1].1), (across.start, edge[0].1)]
-    out.add(polyline(run[0].ending().name, edge + corners))
+    start = run[0].feet.units - 1
+    end = start + run.size
+    add_polyline(edit out, run[0].ending().name, (edit points) => {
+      curve.add_points(edit points, xs[start..end], ys[start..end])
+      curve.add_points(edit points, [zero, zero], [ys[end - 1], ys[start]])
+    })
   }
 
   for run in falls.chunks_by(fall => fall.below) {
-    visible = run.filter(fall => fall.drop() <= across.most)
-    out.add(polyline("room", curve(visible, across, up, fall => fall.drop())))
+    start = run[0].feet.units - 1
+    room = across.places(run.map(fall => fall.drop()).filter(drop => drop <= across.most))
+    add_polyline(edit out, "room", (edit points) => {
+      curve.add_points(edit points, room, ys[start..start + room.size])
+    })
   }
 
-  out.add(grid(across, up, "Fall length (m)"))
-  out
+  add_html(edit out, grid(across, up, "Fall length (m)"))
 }
 
-fn force_plot(falls: [Fall], across: Axis, up: Axis) -> Html {
-  Html.join([
-    grid(across, up, "Peak force from the rope (kN)"),
-    polyline("screw_force", curve(falls, across, up, fall => fall.outcome.screw_force / 1000.0)),
-    polyline(
-      "climber_force",
-      curve(falls, across, up, fall => fall.outcome.climber_force / 1000.0),
-    ),
-  ])
+fn add_force_plot(edit out: List<u8>, falls: [Fall], across: Axis, up: Axis, ys: [u16]) {
+  add_html(edit out, grid(across, up, "Peak force from the rope (kN)"))
+  screw = across.places(falls.map(fall => fall.outcome.screw_force / 1000.0))
+  add_polyline(edit out, "screw_force", (edit points) => curve.add_points(edit points, screw, ys))
+  climber = across.places(falls.map(fall => fall.outcome.climber_force / 1000.0))
+  add_polyline(
+    edit out,
+    "climber_force",
+    (edit points) => curve.add_points(edit points, climber, ys),
+  )
 }
 
 fn legend() -> Html {
@@ -181,37 +203,42 @@ fn legend_label(edit x: F32, text: Str) -> Html {
   out
 }
 
-fn section(shown: Survey, lengths: Axis, forces: Axis) -> Html {
+fn add_section(edit out: List<u8>, shown: Survey, lengths: Axis, forces: Axis) {
   up = Axis { start: plot_bottom, end: plot_top, most: F32(shown.climb.top) }
-  Html.join([
-    label("title", margin, 42.0, shown.title),
-    paragraph("", margin, 68.0, wording.conditions(shown.climb)),
-    paragraph("end", F32(page_width) - margin, 68.0, wording.summary(shown)),
-    strike_bands(shown.falls, up),
-    wall(shown.climb, up),
-    length_plot(shown.falls, lengths, up),
-    force_plot(shown.falls, forces, up),
-    label("heading", plot_right + 8.0, plot_top - 12.0, "Impact"),
-    legend(),
-  ])
+  ys = up.places(shown.falls.map(fall => F32(fall.feet)))
+  add_html(edit out, label("title", margin, 42.0, shown.title))
+  add_html(edit out, paragraph("", margin, 68.0, wording.conditions(shown.climb)))
+  add_html(edit out, paragraph("end", F32(page_width) - margin, 68.0, wording.summary(shown)))
+  add_html(edit out, strike_bands(shown.falls, up))
+  add_html(edit out, wall(shown.climb, up))
+  add_length_plot(edit out, shown.falls, lengths, up, ys)
+  add_force_plot(edit out, shown.falls, forces, up, ys)
+  add_html(edit out, label("heading", plot_right + 8.0, plot_top - 12.0, "Impact"))
+  add_html(edit out, legend())
 }
 
-// The surveys share their scales, so that they can be compared.
-pub fn render(surveys: [Survey]) -> Text {
+// Passes the picture to `write`, a section at a time. The surveys share their scales, so that they
+// can be compared.
+pub fn render<E>(surveys: [Survey], write: fn([u8]) fails E) {
   worst = survey.worst(surveys.flat_map(shown => shown.falls))
   lengths = horizontal_axis(lengths_left, worst.length)
   forces = horizontal_axis(forces_left, max(worst.screw_force, worst.climber_force) / 1000.0)
-  var sections = List<Html>()
-  for index, shown in surveys {
-    shift = "translate(0 {index * section_height})"
-    sections.push("<g transform='{shift}'>{section(shown, lengths, forces)}</g>")
-  }
-
   footer_top = surveys.size * section_height
   height = footer_top + footer_height
-  view = "0 0 {page_width} {height}"
-  paper = rectangle("paper", 0.0, 0.0, F32(page_width), F32(height))
-  caution = paragraph("heading", margin, F32(footer_top) + line_height, wording.caution)
-  page: Html = "<svg xmlns='http://www.w3.org/2000/svg' viewBox='{view}'>{style}{paper}{sections}{caution}</svg>\n"
-  page.xml()
+
+  var out = List<u8>()
+  out.extend("<svg xmlns='http://www.w3.org/2000/svg' viewBox='0 0 {page_width} {height}'>")
+  add_html(edit out, style)
+  add_html(edit out, rectangle("paper", 0.0, 0.0, F32(page_width), F32(height)))
+  for index, shown in surveys {
+    out.extend("<g transform='translate(0 {index * section_height})'>")
+    add_section(edit out, shown, lengths, forces)
+    out.extend("</g>")
+    write(out)
+    out.clear()
+  }
+
+  add_html(edit out, paragraph("heading", margin, F32(footer_top) + line_height, wording.caution))
+  out.extend("</svg>\n")
+  write(out)
 }

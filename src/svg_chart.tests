@@ -1,4 +1,10 @@
-import ./route { Route, Screw }
+import ./route { Meters, Route, Screw, Team }
+
+fn picture_of(surveys: [Survey]) -> Text {
+  var bytes = List<u8>()
+  render(surveys, part => bytes.extend(part))
+  bytes.into_text() else panic("it's UTF-8")
+}
 
 test "a strike from a single centimeter of the tallest route is thick enough to see" {
   falls = survey.every_fall(Route { top: 100, screws: [Screw { height: 99 }], ledges: [99.99] })
@@ -13,6 +19,74 @@ test "an axis has round ticks, and room for its greatest value" {
 }
 
 test "the smallest route can be drawn, though its rope never pulls" {
-  picture = render([Survey.new("Step", Route { top: 0.01 })])
+  picture = picture_of([Survey.new("Step", Route { top: 0.01 })])
   expect picture.starts_with("<svg") and not picture.lower_ascii().contains("nan")
+}
+
+// The plain way to draw the two plots, a point at a time.
+fn plain_curve(falls: [Fall], across: Axis, up: Axis, measure: fn(Fall) -> F32) -> List<Point> {
+  falls.map(fall => (across.at(measure(fall)), up.at(F32(fall.feet))))
+}
+
+fn plain_length_plot(falls: [Fall], across: Axis, up: Axis) -> Html {
+  var out: Html = ""
+  for run in falls.chunks_by(fall => fall.ending()) {
+    edge = plain_curve(run, across, up, fall => fall.outcome.length)
+    corners: List<Point> = [(across.start, edge[edge.size - 1].1), (across.start, edge[0].1)]
+    out.add(polyline(run[0].ending().name, edge + corners))
+  }
+
+  for run in falls.chunks_by(fall => fall.below) {
+    visible = run.filter(fall => fall.drop() <= across.most)
+    out.add(polyline("room", plain_curve(visible, across, up, fall => fall.drop())))
+  }
+
+  out.add(grid(across, up, "Fall length (m)"))
+  out
+}
+
+fn plain_force_plot(falls: [Fall], across: Axis, up: Axis) -> Html {
+  Html.join([
+    grid(across, up, "Peak force from the rope (kN)"),
+    polyline(
+      "screw_force",
+      plain_curve(falls, across, up, fall => fall.outcome.screw_force / 1000.0),
+    ),
+    polyline(
+      "climber_force",
+      plain_curve(falls, across, up, fall => fall.outcome.climber_force / 1000.0),
+    ),
+  ])
+}
+
+fn expect_plain_plots(climb: Route) {
+  falls = survey.every_fall(climb)
+  worst = survey.worst(falls)
+  up = Axis { start: plot_bottom, end: plot_top, most: F32(climb.top) }
+  forces = horizontal_axis(forces_left, max(worst.screw_force, worst.climber_force) / 1000.0)
+  plots = Html.join([
+    wall(climb, up),
+    plain_length_plot(falls, horizontal_axis(lengths_left, worst.length), up),
+    plain_force_plot(falls, forces, up),
+  ])
+  expect picture_of([Survey.new("Any", climb)]).contains("{plots.text()}<text ")
+}
+
+test "the plots are the plain ones, where the room to fall runs off the scale" {
+  screws = List.filled_by(5, i => Screw { height: Meters(2) * (i + 1), offset: 0.2 })
+  expect_plain_plots(Route { top: 11, screws, ledges: [9.5, 1, 11] })
+}
+
+test "any small route's plots are the plain ones" (
+  top: u8,
+  screws: [u8; 2],
+  ledges: List<u8>,
+  team: Team,
+) {
+  expect_plain_plots(Route {
+    top: Meters.units(1 + Int(top)),
+    screws: screws.map(height => Screw { height: Meters.units(100 + Int(height)) }),
+    ledges: ledges.map(height => route.Height(Meters.units(1 + Int(height)))),
+    team,
+  })
 }
