@@ -191,7 +191,7 @@ pub fn Flight.new(start: Setup) -> Flight {
 }
 
 // One instruction each, where `max` and `min` need several to deal with NaN.
-inline fn larger(a: F32, b: F32) -> F32 {
+pub inline fn larger(a: F32, b: F32) -> F32 {
   if a > b { a } else { b }
 }
 

@@ -1,10 +1,11 @@
 // The command: reads a route, and prints a chart of the falls from it.
 import cli
+import cores
 import io
 import system
 import ./route { Route }
 import ./route_file
-import ./survey { Survey }
+import ./survey { Survey, Version }
 import ./svg_chart
 import ./text_chart
 import ./what_if { Change }
@@ -81,11 +82,12 @@ fn save_picture(surveys: [Survey], path: Path, route_file_path: Path?) {
 
 fn run(options: Options) {
   climb = read_route(options.route)
-  var surveys: List<Survey> = [Survey.new("As described", climb)]
+  var versions: List<Version> = [Version { title: "As described", climb }]
   for change in options.changes() {
-    surveys.push(Survey.new(change.title(), change.apply(climb)))
+    versions.push(Version { title: change.title(), climb: change.apply(climb) })
   }
 
+  surveys = survey.compare(versions, cores.count())
   if options.svg is some(file) { save_picture(surveys, file.path(), options.route.path()) }
   for line in text_chart.render(surveys) { Console.print(line) }
 }

@@ -91,7 +91,7 @@ fn Pitch.rig(self, feet: Height) -> Rigging? {
 
   anchor = @screws[clipped - 1]
   clip = @clips[clipped - 1]
-  start_y = F64(feet + harness_height - anchor.height)
+  start_y = route.to_f64(feet + harness_height - anchor.height)
   reach = clip.start_x.hypot(start_y) + @slack
   Rigging {
     anchor,
@@ -119,7 +119,7 @@ pub fn Pitch.setup(self, feet: Height) -> Setup {
   }
 
   Setup {
-    drop: F32(feet - @surface_below(feet).height()),
+    drop: route.to_f32(feet - @surface_below(feet).height()),
     climber_mass: @climber_mass,
     belayer_mass: @belayer_mass,
     rigging: @rig(feet),

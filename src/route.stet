@@ -13,6 +13,11 @@ pub type Kilograms = Amount where 20 <= it <= 200
 pub type StretchPercent = Amount where 5 <= it <= 50
 pub type Friction = Amount where 0 <= it <= 0.5
 
+// These give what `F32(length)` and `F64(length)` do for any length on a route, and are quicker.
+pub inline fn to_f32(length: Meters) -> F32 { F32(length.units) / 100.0 }
+
+pub inline fn to_f64(length: Meters) -> F64 { F64(length.units) / 100.0 }
+
 // How far a harness is above its wearer's feet.
 pub const harness_height: Meters = 1
 

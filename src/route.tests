@@ -13,3 +13,10 @@ test "a climber falls toward the nearest surface below their feet" {
   expect route.surface_below(4.01) == :ledge(4)
   expect route.surface_below(10) == :ledge(7)
 }
+
+test "every length on a route converts to the nearest float" {
+  for centimeters in 0..=10_100 {
+    length = Meters.units(centimeters)
+    expect (to_f32(length), to_f64(length)) == (F32(length), F64(length))
+  }
+}

@@ -1,9 +1,8 @@
 // A fall from every centimeter of a route, and what those falls add up to.
-import parallel
 import ./route { Height, Meters, Route, Surface }
 import ./pitch { Pitch }
 import ./flight { Outcome }
-import ./simulation
+import ./sweep { Sweep }
 
 // A fall that stops within this many meters of a ledge or the ground is a near miss.
 const near_miss_meters: F32 = 1.0
@@ -23,7 +22,7 @@ pub fn Fall.struck(self) -> Surface? {
 }
 
 // How far the climber can fall before striking something.
-pub fn Fall.drop(self) -> F32 { F32(@feet - @below.height()) }
+pub fn Fall.drop(self) -> F32 { route.to_f32(@feet - @below.height()) }
 
 pub fn Fall.ending(self) -> Ending {
   match @struck() {
@@ -32,21 +31,6 @@ pub fn Fall.ending(self) -> Ending {
     none if @drop() - @outcome.length < near_miss_meters => :near_miss
     none => :on_rope
   }
-}
-
-fn run_batch(climb: Pitch, heights: [Height]) -> List<Fall> {
-  outcomes = simulation.run(heights.map(feet => climb.setup(feet)))
-  List.filled_by(heights.size, lane => {
-    Fall { feet: heights[lane], below: climb.surface_below(heights[lane]), outcome: outcomes[lane] }
-  })
-}
-
-// Returns the falls from the lowest up.
-pub fn every_fall(climb: Route) -> List<Fall> {
-  heights: List<Height> = List.filled_by(climb.top.units, index => Meters.units(index + 1))
-  prepared = Pitch.new(climb)
-  batches = parallel.map(heights.chunks(500).list(), batch => run_batch(prepared, batch))
-  batches.flat_map(batch => batch)
 }
 
 // The worst of each measure among some falls. They needn't all come from the same one.
@@ -58,9 +42,9 @@ pub data Worst {
   belayer_lift: F32,
 }
 
-fn greatest(falls: [Fall], measure: fn(Outcome) -> F32) -> F32 {
+fn greatest<T>(items: [T], measure: fn(T) -> F32) -> F32 {
   var most = F32(0)
-  for fall in falls { most = max(most, measure(fall.outcome)) }
+  for item in items { most = flight.larger(measure(item), most) }
   most
 }
 
@@ -77,29 +61,30 @@ pub fn worst(falls: [Fall]) -> Worst {
 
   Worst {
     ending: worst_ending(falls),
-    length: greatest(falls, outcome => outcome.length),
-    climber_force: greatest(falls, outcome => outcome.climber_force),
-    screw_force: greatest(falls, outcome => outcome.screw_force),
-    belayer_lift: greatest(falls, outcome => outcome.belayer_lift),
+    length: greatest(falls, fall => fall.outcome.length),
+    climber_force: greatest(falls, fall => fall.outcome.climber_force),
+    screw_force: greatest(falls, fall => fall.outcome.screw_force),
+    belayer_lift: greatest(falls, fall => fall.outcome.belayer_lift),
   }
 }
 
 // An unbroken stretch of the climb from which every fall strikes the same thing.
 pub data StrikeZone { from: Height, to: Height, surface: Surface, top_speed: F32 } where from <= to
 
-pub fn strike_zones(falls: [Fall]) -> List<StrikeZone> {
-  // No strike is left off the list.
+fn add_strikes(edit zones: List<StrikeZone>, falls: [Fall]) {
+  // No strike is left off the list, and none that's on it is lost.
   claim every fall in falls {
-    if fall.outcome.strike_speed is not none { is_listed(fall, result) }
+    if fall.outcome.strike_speed is not none { is_listed(fall, zones) }
   }
 
-  var zones = List<StrikeZone>()
+  claim every other: Fall {
+    if is_listed(other, old zones) { is_listed(other, zones) }
+  }
+
   for fall in falls {
     speed = fall.outcome.strike_speed else continue
     add_strike(edit zones, fall, speed)
   }
-
-  zones
 }
 
 spec fn is_listed(fall: Fall, zones: [StrikeZone]) -> Bool {
@@ -124,14 +109,128 @@ fn add_strike(edit zones: List<StrikeZone>, fall: Fall, speed: F32) {
   }
 }
 
-// How much of the climb a fall strikes something from.
-pub fn strike_length(falls: [Fall]) -> Meters {
-  Meters.units(falls.count(fall => fall.struck() is not none))
+// The falls that make one row of the text chart.
+pub data Band { low: Height, high: Height, worst: Worst }
+
+const max_bands = 40
+
+// The smallest round height that keeps the chart within `max_bands`.
+fn band_height(top: Height) -> Meters {
+  choices: List<Meters> = [0.25, 0.5, 1, 2, 2.5]
+  choices.first_where(height => height * max_bands >= top) else panic("the last covers any route")
+}
+
+// The falls at the indexes `start..end`, which all have this value.
+pub data Run<T> { start: Size, end: Size, value: T }
+
+inline fn extend_runs<T: Equal + Plain>(edit runs: List<Run<T>>, index: Size, value: T) {
+  if edit runs.last() is some(run) and run.value == value {
+    run.end = index + 1
+  } else {
+    runs.push(Run { start: index, end: index + 1, value })
+  }
 }
 
 // All that a chart shows of one route.
-pub data Survey { title: Text, climb: Route, falls: List<Fall> }
+pub data Survey {
+  title: Text,
+  climb: Route,
+  sweep: Sweep,
+  bands: List<Band>,
+  zones: List<StrikeZone>,
+  endings: List<Run<Ending>>,
+  surfaces: List<Run<Surface>>,
+}
+
+inline fn fall_at(prepared: Pitch, swept: Sweep, index: Size) -> Fall {
+  feet: Height = Meters.units(index + 1)
+  below = prepared.surface_below(feet)
+  Fall { feet, below, outcome: swept.at(index).outcome(route.to_f32(feet - below.height())) }
+}
+
+// A Fall is three times the size of a packed one, so only one band is unpacked at a time.
+simd fn Survey.sum_up(edit self, prepared: Pitch) {
+  count = @climb.top.units
+  band_size = band_height(@climb.top).units
+  for start in 0..count by band_size {
+    size = min(band_size, count - start)
+    falls = List.filled_by(size, i => fall_at(prepared, @sweep, start + i))
+    @bands.push(Band { low: falls[0].feet, high: falls[size - 1].feet, worst: worst(falls) })
+    add_strikes(edit @zones, falls)
+    for i, fall in falls {
+      extend_runs(edit @endings, start + i, fall.ending())
+      extend_runs(edit @surfaces, start + i, fall.below)
+    }
+  }
+}
+
+pub data Version { title: Text, climb: Route }
+
+// Surveys versions of a route that all have the same top.
+pub fn compare(versions: [Version], core_count: Size) -> List<Survey> {
+  pitches = versions.map(version => Pitch.new(version.climb))
+  sweeps = sweep.run(pitches, share_count: core_count)
+  var surveys = List<Survey>()
+  for i, swept in take sweeps {
+    Version { title, climb } = versions[i]
+    surveys.push(Survey {
+      title,
+      climb,
+      sweep: swept,
+      bands: [],
+      zones: [],
+      endings: [],
+      surfaces: [],
+    })
+  }
+
+  surveys.parallel_each((i, edit shown) => shown.sum_up(pitches[i]))
+  surveys
+}
 
 pub fn Survey.new(title: Str, climb: Route) -> Survey {
-  Survey { title, climb, falls: every_fall(climb) }
+  compare([Version { title, climb }], core_count: 1)[0]
+}
+
+// Returns the falls from the lowest up.
+pub fn Survey.falls(self) -> List<Fall> {
+  prepared = Pitch.new(@climb)
+  List.filled_by(@climb.top.units, index => fall_at(prepared, @sweep, index))
+}
+
+// Returns each fall's length, from the lowest up.
+pub fn Survey.lengths(self) -> List<F32> {
+  var lengths = @sweep.column(fall => fall.end)
+  for zone in @zones {
+    for centimeters in zone.from.units..=zone.to.units {
+      lengths[centimeters - 1] = route.to_f32(Meters.units(centimeters) - zone.surface.height())
+    }
+  }
+
+  lengths
+}
+
+// How much of the climb a fall strikes something from.
+pub fn Survey.strike_length(self) -> Meters {
+  Meters.units(@zones.sum(zone => zone.to.units - zone.from.units + 1))
+}
+
+// The greatest of the measures that set a chart's scales.
+pub data Peaks { length: F32, climber_force: F32, screw_force: F32 }
+
+pub fn Survey.peaks(self) -> Peaks {
+  Peaks {
+    length: greatest(@bands, band => band.worst.length),
+    climber_force: greatest(@bands, band => band.worst.climber_force),
+    screw_force: greatest(@bands, band => band.worst.screw_force),
+  }
+}
+
+pub fn peaks(surveys: [Survey]) -> Peaks {
+  each_one = surveys.map(shown => shown.peaks())
+  Peaks {
+    length: greatest(each_one, one => one.length),
+    climber_force: greatest(each_one, one => one.climber_force),
+    screw_force: greatest(each_one, one => one.screw_force),
+  }
 }

@@ -14,8 +14,8 @@ const pillar = Route {
 }
 
 test "the list of strikes is the plain simulation's" {
-  falls = every_fall(pillar)
-  zones = strike_zones(falls)
+  shown = Survey.new("Pillar", pillar)
+  (falls, zones) = (shown.falls(), shown.zones)
   expect falls.size == 901
   for index, fall in falls {
     feet = Meters.units(index + 1)
@@ -28,16 +28,41 @@ test "the list of strikes is the plain simulation's" {
   }
 }
 
+test "a survey is the same on any number of cores, and beside any other version" {
+  top: Height = each(0.02, 3.01)
+  climbs = [Route { ..pillar, top }, Route { top, screws: [Screw { height: 3.5 }], ledges: [1] }]
+  surveys = compare(climbs.map(climb => Version { title: "Any", climb }), core_count: each(2, 7))
+  for i, shown in surveys {
+    alone = Survey.new("Any", climbs[i])
+    expect shown.falls() == alone.falls()
+    expect shown.lengths() == alone.falls().map(fall => fall.outcome.length)
+    expect (shown.bands, shown.zones) == (alone.bands, alone.zones)
+  }
+}
+
+test "summing up band by band gives what the whole list of falls does" {
+  shown = Survey.new("Pillar", pillar)
+  falls = shown.falls()
+  expect shown.bands == falls.chunks(25).map(band => {
+    Band { low: band[0].feet, high: band[band.size - 1].feet, worst: worst(band) }
+  })
+
+  Worst { length, climber_force, screw_force, .. } = worst(falls)
+  expect peaks([Survey.new("Step", Route { top: 1 }), shown])
+    == Peaks { length, climber_force, screw_force }
+  expect shown.strike_length().units == falls.count(fall => fall.struck() is not none)
+}
+
 test "the ground is in reach again before the second screw" {
-  [unroped, runout, ..] = strike_zones(every_fall(pillar)) else panic("there are several zones")
+  [unroped, runout, ..] = Survey.new("Pillar", pillar).zones else panic("there are several zones")
   expect (unroped.from, unroped.to, unroped.surface) == (0.01, 1.99, :ground)
   expect 2 < runout.from and runout.to == 4.49 and runout.surface == :ground
 }
 
 test "with no screws, every fall strikes" {
-  falls = every_fall(Route { top: 3, ledges: [1, 1.01] })
-  expect strike_length(falls) == 3
-  expect strike_zones(falls).map(zone => "{zone.from} {zone.to} {zone.top_speed.to_fixed(1)}")
+  shown = Survey.new("Bare", Route { top: 3, ledges: [1, 1.01] })
+  expect shown.strike_length() == 3
+  expect shown.zones.map(zone => "{zone.from} {zone.to} {zone.top_speed.to_fixed(1)}")
     == ["0.01 1.00 4.4", "1.01 1.01 0.4", "1.02 3.00 6.2"]
 }
 

@@ -3,7 +3,7 @@
 import markup
 import ./curve
 import ./route
-import ./survey { Ending, Fall, Survey }
+import ./survey { Ending, StrikeZone, Survey }
 import ./wording
 
 const style: Html = embed "svg_style.html"
@@ -107,10 +107,10 @@ fn wall(climb: route.Route, up: Axis) -> Html {
 }
 
 // Shades each stretch that ends in a strike, and gives its top speed if there's room.
-fn strike_bands(falls: [Fall], up: Axis) -> Html {
+fn strike_bands(zones: [StrikeZone], up: Axis) -> Html {
   var out: Html = ""
   left = wall_left + wall_width
-  for zone in survey.strike_zones(falls) {
+  for zone in zones {
     ending: Ending = if zone.surface is :ground { :ground_strike } else { :ledge_strike }
     top = up.at(F32(zone.to))
     height = max(up.at(F32(zone.from)) - top, thinnest_band)
@@ -141,40 +141,67 @@ fn add_polyline(edit out: List<u8>, class: Str, add_points: fn(edit List<u8>)) {
   out.extend("'></polyline>\n")
 }
 
-// `ys` has the place of each fall's height.
-fn add_length_plot(edit out: List<u8>, falls: [Fall], across: Axis, up: Axis, ys: [u16]) {
-  xs = across.places(falls.map(fall => fall.outcome.length))
-  zero = across.places([0.0])[0]
-  for run in falls.chunks_by(fall => fall.ending()) {
-    start = run[0].feet.units - 1
-    end = start + run.size
-    add_polyline(edit out, run[0].ending().name, (edit points) => {
-      curve.add_points(edit points, xs[start..end], ys[start..end])
-      curve.add_points(edit points, [zero, zero], [ys[end - 1], ys[start]])
-    })
-  }
-
-  for run in falls.chunks_by(fall => fall.below) {
-    start = run[0].feet.units - 1
-    room = across.places(run.map(fall => fall.drop()).filter(drop => drop <= across.most))
-    add_polyline(edit out, "room", (edit points) => {
-      curve.add_points(edit points, room, ys[start..start + room.size])
-    })
-  }
-
-  add_html(edit out, grid(across, up, "Fall length (m)"))
+// Returns 0.01, 0.02 and so on. Those are the heights of the falls, and their drops above a
+// surface.
+simd fn centimeters(count: Size) -> List<F32> {
+  List.filled_by(count, i => route.to_f32(route.Meters.units(i + 1)))
 }
 
-fn add_force_plot(edit out: List<u8>, falls: [Fall], across: Axis, up: Axis, ys: [u16]) {
-  add_html(edit out, grid(across, up, "Peak force from the rope (kN)"))
-  screw = across.places(falls.map(fall => fall.outcome.screw_force / 1000.0))
-  add_polyline(edit out, "screw_force", (edit points) => curve.add_points(edit points, screw, ys))
-  climber = across.places(falls.map(fall => fall.outcome.climber_force / 1000.0))
-  add_polyline(
-    edit out,
-    "climber_force",
-    (edit points) => curve.add_points(edit points, climber, ys),
-  )
+// What every section shares, so that they can be compared.
+data Scales {
+  up: Axis,
+  lengths: Axis,
+  forces: Axis,
+  heights: List<u16>,  // The place on `up` of each centimeter.
+  drops: List<u16>,    // Its place on `lengths`, as far as that goes.
+}
+
+fn Scales.new(surveys: [Survey]) -> Scales {
+  top = surveys[0].climb.top
+  peaks = survey.peaks(surveys)
+  up = Axis { start: plot_bottom, end: plot_top, most: F32(top) }
+  lengths = horizontal_axis(lengths_left, peaks.length)
+  meters = centimeters(top.units)
+  Scales {
+    up,
+    lengths,
+    forces: horizontal_axis(forces_left, max(peaks.screw_force, peaks.climber_force) / 1000.0),
+    drops: lengths.places(meters.filter(drop => drop <= lengths.most)),
+    heights: up.places(meters),
+  }
+}
+
+fn add_length_plot(edit out: List<u8>, shown: Survey, scales: Scales) {
+  xs = scales.lengths.places(shown.lengths())
+  ys = scales.heights
+  zero = scales.lengths.places([0.0])[0]
+  for run in shown.endings {
+    add_polyline(edit out, run.value.name, (edit points) => {
+      curve.add_points(edit points, xs[run.start..run.end], ys[run.start..run.end])
+      curve.add_points(edit points, [zero, zero], [ys[run.end - 1], ys[run.start]])
+    })
+  }
+
+  for run in shown.surfaces {
+    room = scales.drops.first_items(run.end - run.start)
+    add_polyline(edit out, "room", (edit points) => {
+      curve.add_points(edit points, room, ys[run.start..run.start + room.size])
+    })
+  }
+
+  add_html(edit out, grid(scales.lengths, scales.up, "Fall length (m)"))
+}
+
+simd fn add_force_curve(edit out: List<u8>, class: Str, take newtons: List<F32>, scales: Scales) {
+  for edit force in newtons { force /= 1000.0 }
+  xs = scales.forces.places(newtons)
+  add_polyline(edit out, class, (edit points) => curve.add_points(edit points, xs, scales.heights))
+}
+
+fn add_force_plot(edit out: List<u8>, shown: Survey, scales: Scales) {
+  add_html(edit out, grid(scales.forces, scales.up, "Peak force from the rope (kN)"))
+  add_force_curve(edit out, "screw_force", shown.sweep.column(fall => fall.screw_force), scales)
+  add_force_curve(edit out, "climber_force", shown.sweep.column(fall => fall.climber_force), scales)
 }
 
 fn legend() -> Html {
@@ -203,26 +230,21 @@ fn legend_label(edit x: F32, text: Str) -> Html {
   out
 }
 
-fn add_section(edit out: List<u8>, shown: Survey, lengths: Axis, forces: Axis) {
-  up = Axis { start: plot_bottom, end: plot_top, most: F32(shown.climb.top) }
-  ys = up.places(shown.falls.map(fall => F32(fall.feet)))
+fn add_section(edit out: List<u8>, shown: Survey, scales: Scales) {
   add_html(edit out, label("title", margin, 42.0, shown.title))
   add_html(edit out, paragraph("", margin, 68.0, wording.conditions(shown.climb)))
   add_html(edit out, paragraph("end", F32(page_width) - margin, 68.0, wording.summary(shown)))
-  add_html(edit out, strike_bands(shown.falls, up))
-  add_html(edit out, wall(shown.climb, up))
-  add_length_plot(edit out, shown.falls, lengths, up, ys)
-  add_force_plot(edit out, shown.falls, forces, up, ys)
+  add_html(edit out, strike_bands(shown.zones, scales.up))
+  add_html(edit out, wall(shown.climb, scales.up))
+  add_length_plot(edit out, shown, scales)
+  add_force_plot(edit out, shown, scales)
   add_html(edit out, label("heading", plot_right + 8.0, plot_top - 12.0, "Impact"))
   add_html(edit out, legend())
 }
 
-// Passes the picture to `write`, a section at a time. The surveys share their scales, so that they
-// can be compared.
+// Passes the picture to `write`, a section at a time. The surveys have to have the same top.
 pub fn render<E>(surveys: [Survey], write: fn([u8]) fails E) {
-  worst = survey.worst(surveys.flat_map(shown => shown.falls))
-  lengths = horizontal_axis(lengths_left, worst.length)
-  forces = horizontal_axis(forces_left, max(worst.screw_force, worst.climber_force) / 1000.0)
+  scales = Scales.new(surveys)
   footer_top = surveys.size * section_height
   height = footer_top + footer_height
 
@@ -232,7 +254,7 @@ pub fn render<E>(surveys: [Survey], write: fn([u8]) fails E) {
   add_html(edit out, rectangle("paper", 0.0, 0.0, F32(page_width), F32(height)))
   for index, shown in surveys {
     out.extend("<g transform='translate(0 {index * section_height})'>")
-    add_section(edit out, shown, lengths, forces)
+    add_section(edit out, shown, scales)
     out.extend("</g>")
     write(out)
     out.clear()

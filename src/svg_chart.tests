@@ -1,4 +1,5 @@
 import ./route { Meters, Route, Screw, Team }
+import ./survey { Fall }
 
 fn picture_of(surveys: [Survey]) -> Text {
   var bytes = List<u8>()
@@ -7,8 +8,8 @@ fn picture_of(surveys: [Survey]) -> Text {
 }
 
 test "a strike from a single centimeter of the tallest route is thick enough to see" {
-  falls = survey.every_fall(Route { top: 100, screws: [Screw { height: 99 }], ledges: [99.99] })
-  bands = strike_bands(falls, Axis { start: plot_bottom, end: plot_top, most: 100.0 })
+  shown = Survey.new("Tallest", Route { top: 100, screws: [Screw { height: 99 }], ledges: [99.99] })
+  bands = strike_bands(shown.zones, Axis { start: plot_bottom, end: plot_top, most: 100.0 })
   expect bands.text().contains(rectangle("ledge_strike", 210.0, plot_top, 10.0, 2.0).text())
 }
 
@@ -60,7 +61,8 @@ fn plain_force_plot(falls: [Fall], across: Axis, up: Axis) -> Html {
 }
 
 fn expect_plain_plots(climb: Route) {
-  falls = survey.every_fall(climb)
+  shown = Survey.new("Any", climb)
+  falls = shown.falls()
   worst = survey.worst(falls)
   up = Axis { start: plot_bottom, end: plot_top, most: F32(climb.top) }
   forces = horizontal_axis(forces_left, max(worst.screw_force, worst.climber_force) / 1000.0)
@@ -69,7 +71,7 @@ fn expect_plain_plots(climb: Route) {
     plain_length_plot(falls, horizontal_axis(lengths_left, worst.length), up),
     plain_force_plot(falls, forces, up),
   ])
-  expect picture_of([Survey.new("Any", climb)]).contains("{plots.text()}<text ")
+  expect picture_of([shown]).contains("{plots.text()}<text ")
 }
 
 test "the plots are the plain ones, where the room to fall runs off the scale" {

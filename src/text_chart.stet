@@ -1,16 +1,9 @@
 // The chart as text, 80 columns wide, with the top of the climb at the top.
 import ./route { Meters, Route }
-import ./survey { Ending, Fall, Survey, Worst }
+import ./survey { Band, Ending, Peaks, Survey }
 import ./wording
 
-const max_rows = 40
 const bar_width = 10
-
-// The smallest round height that keeps the chart within `max_rows`.
-fn row_height(top: route.Height) -> Meters {
-  choices: List<Meters> = [0.25, 0.5, 1, 2, 2.5]
-  choices.first_where(height => height * max_rows >= top) else panic("the last covers any route")
-}
 
 // `most` fills the bar.
 fn bar(value: F32, most: F32) -> Text {
@@ -39,14 +32,11 @@ const heading: List<Text> = [
   "   (m)        Worst ending          (m)              peak (kN)        (kN)   (m)",
 ]
 
-fn row(climb: Route, falls: [Fall], scale: Worst) -> Text {
-  require falls.size > 0
-
-  high = falls[falls.size - 1].feet
-  worst = survey.worst(falls)
+fn row(climb: Route, band: Band, scale: Peaks) -> Text {
+  Band { low, high, worst } = band
   cells: List<Text> = [
     "{high}".pad_start(6),
-    wall(climb, falls[0].feet, high),
+    wall(climb, low, high),
     "{mark(worst.ending)} {worst.ending.description}".pad_end(22),
     worst.length.to_fixed(1).pad_start(5),
     bar(worst.length, scale.length),
@@ -60,17 +50,16 @@ fn row(climb: Route, falls: [Fall], scale: Worst) -> Text {
 
 fn underlined(title: Str) -> List<Text> { [title, "=".repeat(title.size)] }
 
-fn section(shown: Survey, scale: Worst) -> List<Text> {
+fn section(shown: Survey, scale: Peaks) -> List<Text> {
   var lines = underlined(shown.title)
   lines += wording.conditions(shown.climb)
   lines.push("")
   lines += heading
-  bands = shown.falls.chunks(row_height(shown.climb.top).units).list()
-  for band in reverse bands { lines.push(row(shown.climb, band, scale)) }
+  for band in reverse shown.bands { lines.push(row(shown.climb, band, scale)) }
   lines.push("ground ===")
   lines.push("")
   lines.push("Falls that strike something, by the height of the climber's feet:")
-  for zone in survey.strike_zones(shown.falls) { lines.push("  {wording.strike(zone)}") }
+  for zone in shown.zones { lines.push("  {wording.strike(zone)}") }
   lines.push("")
   lines
 }
@@ -98,6 +87,6 @@ pub fn render(surveys: [Survey]) -> List<Text> {
   // Every report ends with the caution.
   claim result.last_items(wording.caution.size) == wording.caution
 
-  scale = survey.worst(surveys.flat_map(shown => shown.falls))
+  scale = survey.peaks(surveys)
   surveys.flat_map(shown => section(shown, scale)) + summary(surveys) + legend + wording.caution
 }

@@ -18,8 +18,9 @@ test "a row has each measure in its own column" {
     belayer_lift: 0.7,
   }
 
-  falls = [Fall { feet: 2.5, below: :ground, outcome }]
-  expect row(Route { top: 5 }, falls, Worst { ..survey.worst(falls), length: 4.0 })
+  worst = survey.worst([survey.Fall { feet: 2.5, below: :ground, outcome }])
+  scale = Peaks { length: 4.0, climber_force: 3000.0, screw_force: 5000.0 }
+  expect row(Route { top: 5 }, Band { low: 2.5, high: 2.5, worst }, scale)
     == "  2.50  |  !  misses by under 1 m   2.0 #####        5.0 ##########    3.0   0.7"
 }
 

@@ -1,8 +1,8 @@
-import ./survey { Fall }
+import ./survey { Survey }
 
 const wall = Route { top: 12, screws: even_screws(12, 3) }
 
-fn falls_with(change: Change) -> List<Fall> { survey.every_fall(change.apply(wall)) }
+fn survey_with(change: Change) -> Survey { Survey.new(change.title(), change.apply(wall)) }
 
 test "even spacing counts from the ground, and stops at the top" {
   expect even_screws(7.5, 2.5).map(screw => "{screw.height}") == ["2.50", "5.00", "7.50"]
@@ -13,11 +13,11 @@ test "even spacing counts from the ground, and stops at the top" {
 test "wider spacing, more slack and more stretch each put the ground in reach for longer" {
   (less, more): (Change, Change) =
     each((:spacing(2), :spacing(4)), (:slack(0), :slack(1.5)), (:stretch(10), :stretch(40)))
-  expect survey.strike_length(falls_with(less)) < survey.strike_length(falls_with(more))
+  expect survey_with(less).strike_length() < survey_with(more).strike_length()
 }
 
 test "a stiffer rope pulls harder on the climber and the screw" {
-  stiff = survey.worst(falls_with(:stretch(10)))
-  soft = survey.worst(falls_with(:stretch(40)))
+  stiff = survey_with(:stretch(10)).peaks()
+  soft = survey_with(:stretch(40)).peaks()
   expect stiff.climber_force > soft.climber_force and stiff.screw_force > soft.screw_force
 }

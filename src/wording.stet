@@ -39,8 +39,8 @@ pub fn strike(zone: StrikeZone) -> Text {
 }
 
 pub fn summary(shown: Survey) -> List<Text> {
-  worst = survey.worst(shown.falls)
-  struck = meters(survey.strike_length(shown.falls))
+  worst = shown.peaks()
+  struck = meters(shown.strike_length())
   forces =
     "{kilonewtons(worst.screw_force)} on a screw, {kilonewtons(worst.climber_force)} on the climber"
   [

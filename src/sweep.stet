@@ -1,0 +1,77 @@
+// Simulates a fall from every centimeter of several versions of a route, on all the cores.
+import parallel
+import ./flight { Outcome }
+import ./pitch { Pitch }
+import ./route { Meters }
+import ./simulation
+
+// An Outcome in 16 bytes. A fall that strikes is as long as its drop, so `end` has its speed,
+// negated. For any other fall, it has the length.
+pub data Packed { end: F32, climber_force: F32, screw_force: F32, belayer_lift: F32 }
+
+fn pack(outcome: Outcome) -> Packed {
+  Packed {
+    end: if outcome.strike_speed is some(speed) { -speed } else { outcome.length },
+    climber_force: outcome.climber_force,
+    screw_force: outcome.screw_force,
+    belayer_lift: outcome.belayer_lift,
+  }
+}
+
+pub inline fn Packed.outcome(self, drop: F32) -> Outcome {
+  Outcome {
+    length: if @end < 0.0 { drop } else { @end },
+    strike_speed: if @end < 0.0 { -@end } else { none },
+    climber_force: @climber_force,
+    screw_force: @screw_force,
+    belayer_lift: @belayer_lift,
+  }
+}
+
+// One version's falls. They're dealt out like cards, from the lowest up, so that every share has
+// the same amount of work.
+pub type Sweep { shares: List<List<Packed>> }
+
+// Returns the fall from `index + 1` centimeters.
+pub inline fn Sweep.at(self, index: Size) -> Packed {
+  @shares[index % @shares.size][index / @shares.size]
+}
+
+// Returns one number for each fall, from the lowest up.
+pub inline fn Sweep.column(self, measure: fn(Packed) -> F32) -> List<F32> {
+  var values = List.filled(@shares.sum(share => share.size), F32(0))
+  for first, share in @shares {
+    for i, packed in share { values[first + i * @shares.size] = measure(packed) }
+  }
+
+  values
+}
+
+// Returns one share of each version. They run back to back, so the lanes only drain once.
+fn run_share(pitches: [Pitch], first: Size, share_count: Size) -> List<List<Packed>> {
+  size = (pitches[0].climb.top.units - first).ceil_div(share_count)
+  blank = pack(flight.idle.outcome())
+  var shares = pitches.map(_ => List.filled(size, blank))
+  simulation.run_each(
+    pitches.size * size,
+    i => pitches[i / size].setup(Meters.units(1 + first + i % size * share_count)),
+    (i, outcome) => { shares[i / size][i % size] = pack(outcome) },
+  )
+
+  shares
+}
+
+// Returns a Sweep for each pitch. The outcomes are the same for any `share_count`, and come soonest
+// if there's a share for each core.
+pub fn run(pitches: [Pitch], share_count: Size) -> List<Sweep> {
+  require pitches.size > 0, share_count > 0
+  require pitches.all(version => version.climb.top == pitches[0].climb.top)
+
+  var sweeps = pitches.map(_ => Sweep { shares: [] })
+  results = parallel.filled_by(share_count, first => run_share(pitches, first, share_count))
+  for shares in take results {
+    for version, share in take shares { sweeps[version].shares.push(share) }
+  }
+
+  sweeps
+}
