@@ -1,5 +1,5 @@
 // Falls that run side by side, one in each SIMD lane.
-import ./flight { Flight, Given, State, Step, stage_count, steps_per_round }
+import ./flight { Flight, Given, Mode, State, Step, stage_count, steps_per_round }
 import ./rows { Row, row_size }
 
 // Each operation in a time step waits for the one before. So the lanes are in groups, which go
@@ -65,6 +65,7 @@ inline fn take_turns(
   given: Groups<Given<Row>>,
   edit states: Groups<State<Row>>,
   edit steps: Groups<Step<Row>>,
+  mode: Mode,
   is_due: fn(Int, Int) -> Bool,
 ) {
   for turn in 0..group_count {
@@ -73,7 +74,7 @@ inline fn take_turns(
       if is_due(turn, stage) {
         for k in 0..row_size {
           var state = rows.state_at(states[group], k), step = rows.step_at(steps[group], k)
-          flight.run_stage(rows.given_at(given[group], k), edit state, edit step, stage)
+          flight.run_stage(rows.given_at(given[group], k), edit state, edit step, stage, mode)
           rows.set_state(edit states[group], k, state)
           rows.set_step(edit steps[group], k, step)
         }
@@ -82,7 +83,7 @@ inline fn take_turns(
   }
 }
 
-pub simd fn Bank.run_round(edit self) {
+inline fn Bank.run_round_in(edit self, mode: Mode) {
   // A local copy can stay in registers. It's made lane by lane, or the compiler would edit in
   // place.
   var states = [rows.spread_state(flight.idle.state); group_count]
@@ -93,15 +94,25 @@ pub simd fn Bank.run_round(edit self) {
   }
 
   var steps = [rows.spread_step(flight.blank_step); group_count]
-  take_turns(@given, edit states, edit steps, (turn, stage) => stage <= turn)
-  for _ in 1..steps_per_round { take_turns(@given, edit states, edit steps, (_, _) => true) }
-  take_turns(@given, edit states, edit steps, (turn, stage) => stage > turn)
+  take_turns(@given, edit states, edit steps, mode, (turn, stage) => stage <= turn)
+  for _ in 1..steps_per_round {
+    take_turns(@given, edit states, edit steps, mode, (_, _) => true)
+  }
+
+  take_turns(@given, edit states, edit steps, mode, (turn, stage) => stage > turn)
 
   for group in 0..group_count {
     for k in 0..row_size {
       var state = rows.state_at(states[group], k)
-      flight.end_round(edit state)
-      rows.set_state(edit @states[group], k, state)
+      last = rows.step_at(steps[group], k)
+      stands = flight.end_round(rows.given_at(@given[group], k), edit state, last, mode)
+      undone = State { ..rows.state_at(@states[group], k), calm: 0.0 }
+      rows.set_state(edit @states[group], k, if stands { state } else { undone })
     }
   }
 }
+
+// Each mode is compiled separately.
+pub simd fn Bank.run_round(edit self) { @run_round_in(Mode { is_calm: false }) }
+
+pub simd fn Bank.run_calm_round(edit self) { @run_round_in(Mode { is_calm: true }) }

@@ -60,7 +60,8 @@ pub data State<T> {
   peak_tension: T,
   peak_load_squared: T,
   progress: T,  // The two people's peaks added up, as of the last round that wasn't quiet.
-  quiet: T,     // The rounds since then.
+  quiet: T,  // The rounds since then.
+  calm: T,  // 1 if the next round is likely to bring no landing or new peak force, and otherwise 0.
 }
 
 // What each stage of a time step leaves for the later ones.
@@ -76,6 +77,7 @@ pub data Step<T> {
   recoil: T,
   tug: T,
   hoist: T,
+  peak_stretch: T,  // In this round.
 }
 
 pub const blank_step = Step<F32> {
@@ -90,6 +92,7 @@ pub const blank_step = Step<F32> {
   recoil: 0.0,
   tug: 0.0,
   hoist: 0.0,
+  peak_stretch: 0.0,
 }
 
 pub data Flight { given: Given<F32>, state: State<F32> }
@@ -124,6 +127,7 @@ pub const idle = Flight {
     peak_load_squared: 0.0,
     progress: 0.0,
     quiet: 0.0,
+    calm: 0.0,
   },
 }
 
@@ -199,6 +203,12 @@ inline fn smaller(a: F32, b: F32) -> F32 {
   if a < b { a } else { b }
 }
 
+// What a round can leave out.
+pub data Mode {
+  // It doesn't watch for a landing or a peak force, and is undone if there may have been one.
+  is_calm: Bool,
+}
+
 // Once a climber has landed, the rope goes slack and nothing that's reported changes.
 inline fn is_airborne(given: Given<F32>, state: State<F32>) -> Bool { state.fallen < given.drop }
 
@@ -207,10 +217,11 @@ inline fn locate(given: Given<F32>, state: State<F32>, edit step: Step<F32>) {
   step.distance = (state.x * state.x + step.y * step.y).sqrt()
 }
 
-inline fn stretch_rope(given: Given<F32>, state: State<F32>, edit step: Step<F32>) {
+inline fn stretch_rope(given: Given<F32>, state: State<F32>, edit step: Step<F32>, mode: Mode) {
   step.inverse = 1.0 / larger(step.distance, least_distance)
   stretch = step.distance - given.reach - state.lift
-  step.stretch = if is_airborne(given, state) { stretch } else { 0.0 }
+  step.stretch = if mode.is_calm or is_airborne(given, state) { stretch } else { 0.0 }
+  if mode.is_calm { step.peak_stretch = larger(stretch, step.peak_stretch) }
 }
 
 inline fn pull_rope(given: Given<F32>, edit state: State<F32>, edit step: Step<F32>) {
@@ -230,10 +241,11 @@ inline fn pull_rope(given: Given<F32>, edit state: State<F32>, edit step: Step<F
   state.stuck_stretch = pull.belayer_stretch
 }
 
-inline fn weigh(given: Given<F32>, edit state: State<F32>, edit step: Step<F32>) {
+inline fn weigh(given: Given<F32>, edit state: State<F32>, edit step: Step<F32>, mode: Mode) {
   kept = larger(larger(step.recoil, 0.0).mul_add(-recoil_loss, 1.0), 0.0)
   step.tug = step.climber_side * kept * given.climber_gain
   step.hoist = step.belayer_side * kept * given.belayer_gain
+  if mode.is_calm { return }
 
   load_x = step.climber_side * step.out_x + step.belayer_side * given.down_x
   load_y = step.climber_side * step.out_y + step.belayer_side * given.down_y
@@ -241,8 +253,8 @@ inline fn weigh(given: Given<F32>, edit state: State<F32>, edit step: Step<F32>)
   state.peak_tension = larger(step.climber_side, state.peak_tension)
 }
 
-inline fn move_people(given: Given<F32>, edit state: State<F32>, edit step: Step<F32>) {
-  was_airborne = is_airborne(given, state)
+inline fn move_people(given: Given<F32>, edit state: State<F32>, edit step: Step<F32>, mode: Mode) {
+  was_airborne = mode.is_calm or is_airborne(given, state)
   fall_speed = state.fall_speed + (gravity * time_step + step.tug * step.out_y)
   state.fall_speed = if was_airborne { fall_speed } else { state.fall_speed }
   state.fallen = state.fall_speed.mul_add(time_step, state.fallen)
@@ -267,22 +279,53 @@ pub inline fn run_stage(
   edit state: State<F32>,
   edit step: Step<F32>,
   stage: Int,
+  mode: Mode,
 ) {
   match stage {
     0 => locate(given, state, edit step)
-    1 => stretch_rope(given, state, edit step)
+    1 => stretch_rope(given, state, edit step, mode)
     2 => pull_rope(given, edit state, edit step)
-    3 => weigh(given, edit state, edit step)
-    else => move_people(given, edit state, edit step)
+    3 => weigh(given, edit state, edit step, mode)
+    else => move_people(given, edit state, edit step, mode)
   }
 }
 
-pub inline fn end_round(edit state: State<F32>) {
+// Returns a stretch below which neither force can pass its peak so far. The screw's load is at most
+// the two sides' tensions added up, and each of those is greatest where the rope slides. The
+// margins are many times what rounding can add.
+inline fn harmless_stretch(given: Given<F32>, state: State<F32>) -> F32 {
+  sliding_up = (1.00001 - given.least_share) * given.climber_stiffness
+  sliding_back = (1.00001 - given.most_share) * given.climber_stiffness
+  both_sides = larger(
+    sliding_up + given.least_share * given.belayer_stiffness,
+    sliding_back + given.most_share * given.belayer_stiffness,
+  )
+  0.9999 * smaller(state.peak_tension / sliding_up, state.peak_load_squared.sqrt() / both_sides)
+}
+
+// Returns whether the round stands. If not, the fall has to go back to where it began, and not
+// calm.
+pub inline fn end_round(
+  given: Given<F32>,
+  edit state: State<F32>,
+  last: Step<F32>,
+  mode: Mode,
+) -> Bool {
   reached = state.peak_fallen + state.peak_lift
   has_progressed = reached > state.progress + least_progress
   state.progress = if has_progressed { reached } else { state.progress }
   state.quiet = if has_progressed { 0.0 } else { state.quiet + 1.0 }
+
+  limit = harmless_stretch(given, state)
+  if mode.is_calm {
+    return (last.peak_stretch < limit) & (state.peak_fallen < given.drop)
+  }
+
+  state.calm = if larger(last.stretch, 0.0) < limit { 1.0 } else { 0.0 }
+  true
 }
+
+pub inline fn Flight.is_calm(self) -> Bool { @state.calm > 0.0 }
 
 pub inline fn Flight.is_over(self) -> Bool {
   (@state.fallen >= @given.drop) | (@state.quiet >= quiet_rounds)

@@ -70,6 +70,7 @@ pub inline fn spread_state(one: State<F32>) -> State<Row> {
     peak_load_squared: [one.peak_load_squared; row_size],
     progress: [one.progress; row_size],
     quiet: [one.quiet; row_size],
+    calm: [one.calm; row_size],
   }
 }
 
@@ -88,6 +89,7 @@ pub inline fn state_at(rows: State<Row>, k: Lane) -> State<F32> {
     peak_load_squared: rows.peak_load_squared[k],
     progress: rows.progress[k],
     quiet: rows.quiet[k],
+    calm: rows.calm[k],
   }
 }
 
@@ -105,6 +107,7 @@ pub inline fn set_state(edit rows: State<Row>, k: Lane, one: State<F32>) {
   rows.peak_load_squared[k] = one.peak_load_squared
   rows.progress[k] = one.progress
   rows.quiet[k] = one.quiet
+  rows.calm[k] = one.calm
 }
 
 pub inline fn spread_step(one: Step<F32>) -> Step<Row> {
@@ -120,6 +123,7 @@ pub inline fn spread_step(one: Step<F32>) -> Step<Row> {
     recoil: [one.recoil; row_size],
     tug: [one.tug; row_size],
     hoist: [one.hoist; row_size],
+    peak_stretch: [one.peak_stretch; row_size],
   }
 }
 
@@ -136,6 +140,7 @@ pub inline fn step_at(rows: Step<Row>, k: Lane) -> Step<F32> {
     recoil: rows.recoil[k],
     tug: rows.tug[k],
     hoist: rows.hoist[k],
+    peak_stretch: rows.peak_stretch[k],
   }
 }
 
@@ -151,4 +156,5 @@ pub inline fn set_step(edit rows: Step<Row>, k: Lane, one: Step<F32>) {
   rows.recoil[k] = one.recoil
   rows.tug[k] = one.tug
   rows.hoist[k] = one.hoist
+  rows.peak_stretch[k] = one.peak_stretch
 }

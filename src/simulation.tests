@@ -83,3 +83,17 @@ test "a rope with no slack matches the plain simulation, though rounding may sta
   starts = List.filled_by(100, i => Setup.new(climb, route.Meters.units(700 + i)))
   expect run(starts) == starts.map(start => plain.fall(start))
 }
+
+test "a harder jerk or a landing after the first catch isn't missed" {
+  // This belayer is dragged slowly up to the first screw, unless the climber reaches the ledge
+  // first.
+  climb = Route {
+    top: 22,
+    screws: [Screw { height: 6 }, Screw { height: 20, offset: each(0, 0.5) }],
+    ledges: each([], [14]),
+    team: Team { climber: 110, belayer: 50, stretch: 10, slack: 0 },
+  }
+
+  starts = List.filled_by(100, i => Setup.new(climb, route.Meters.units(1900 + i)))
+  expect run(starts) == starts.map(start => plain.fall(start))
+}
