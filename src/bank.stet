@@ -40,16 +40,21 @@ inline fn Bank.flight(self, group: Int, k: rows.Lane) -> Flight {
   Flight { given: rows.given_at(@given[group], k), state: rows.state_at(@states[group], k) }
 }
 
+// Returns a bit for each of the group's falls that passes the test.
+inline fn Bank.lanes_where(self, group: Int, passes: fn(Flight) -> Bool) -> u32 {
+  var lanes: u32 = 0
+  for k in 0..row_size {
+    lanes |= if passes(@flight(group, k)) { u32(1) << k } else { 0 }
+  }
+
+  lanes & @busy[group]
+}
+
 // Frees the lane of each fall that `is_leaving`, and passes the fall to `leave`. A free lane goes
 // on computing, and is ignored.
 pub inline fn Bank.remove_where(edit self, is_leaving: fn(Flight) -> Bool, leave: fn(Entry)) {
   for group in 0..group_count {
-    var leaving: u32 = 0
-    for k in 0..row_size {
-      leaving |= if is_leaving(@flight(group, k)) { u32(1) << k } else { 0 }
-    }
-
-    leaving &= @busy[group]
+    var leaving = @lanes_where(group, is_leaving)
     @busy[group] &= ~leaving
     while leaving != 0 {
       k = Int(leaving.trailing_zeros())
@@ -113,6 +118,21 @@ inline fn Bank.run_round_in(edit self, mode: Mode) {
 }
 
 // Each mode is compiled separately.
-pub simd fn Bank.run_round(edit self) { @run_round_in(Mode { is_calm: false }) }
+simd fn Bank.watch_swinging(edit self) { @run_round_in(Mode { is_calm: false, is_plumb: false }) }
 
-pub simd fn Bank.run_calm_round(edit self) { @run_round_in(Mode { is_calm: true }) }
+simd fn Bank.watch_plumb(edit self) { @run_round_in(Mode { is_calm: false, is_plumb: true }) }
+
+simd fn Bank.coast_swinging(edit self) { @run_round_in(Mode { is_calm: true, is_plumb: false }) }
+
+simd fn Bank.coast_plumb(edit self) { @run_round_in(Mode { is_calm: true, is_plumb: true }) }
+
+pub simd fn Bank.run_round(edit self, is_calm: Bool) {
+  var swinging: u32 = 0
+  for group in 0..group_count { swinging |= @lanes_where(group, fall => fall.swings()) }
+  match (is_calm, swinging == 0) {
+    (false, false) => @watch_swinging()
+    (false, true) => @watch_plumb()
+    (true, false) => @coast_swinging()
+    (true, true) => @coast_plumb()
+  }
+}

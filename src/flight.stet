@@ -207,14 +207,20 @@ inline fn smaller(a: F32, b: F32) -> F32 {
 pub data Mode {
   // It doesn't watch for a landing or a peak force, and is undone if there may have been one.
   is_calm: Bool,
+  // Every climber is in line with their screw, so nobody swings.
+  is_plumb: Bool,
 }
 
 // Once a climber has landed, the rope goes slack and nothing that's reported changes.
 inline fn is_airborne(given: Given<F32>, state: State<F32>) -> Bool { state.fallen < given.drop }
 
-inline fn locate(given: Given<F32>, state: State<F32>, edit step: Step<F32>) {
+inline fn locate(given: Given<F32>, state: State<F32>, edit step: Step<F32>, mode: Mode) {
   step.y = given.start_y - state.fallen
-  step.distance = (state.x * state.x + step.y * step.y).sqrt()
+  step.distance = if mode.is_plumb {
+    step.y.abs()
+  } else {
+    (state.x * state.x + step.y * step.y).sqrt()
+  }
 }
 
 inline fn stretch_rope(given: Given<F32>, state: State<F32>, edit step: Step<F32>, mode: Mode) {
@@ -224,10 +230,13 @@ inline fn stretch_rope(given: Given<F32>, state: State<F32>, edit step: Step<F32
   if mode.is_calm { step.peak_stretch = larger(stretch, step.peak_stretch) }
 }
 
-inline fn pull_rope(given: Given<F32>, edit state: State<F32>, edit step: Step<F32>) {
+inline fn pull_rope(given: Given<F32>, edit state: State<F32>, edit step: Step<F32>, mode: Mode) {
   step.out_x = state.x * step.inverse
   step.out_y = step.y * step.inverse
-  step.recoil = state.fall_speed * step.out_y - state.x_speed * step.out_x + state.lift_speed
+  var approach = state.fall_speed * step.out_y
+  if not mode.is_plumb { approach -= state.x_speed * step.out_x }
+  step.recoil = approach + state.lift_speed
+
   spring = Rope {
     climber_stiffness: given.climber_stiffness,
     belayer_stiffness: given.belayer_stiffness,
@@ -247,7 +256,8 @@ inline fn weigh(given: Given<F32>, edit state: State<F32>, edit step: Step<F32>,
   step.hoist = step.belayer_side * kept * given.belayer_gain
   if mode.is_calm { return }
 
-  load_x = step.climber_side * step.out_x + step.belayer_side * given.down_x
+  var load_x = step.belayer_side * given.down_x
+  if not mode.is_plumb { load_x += step.climber_side * step.out_x }
   load_y = step.climber_side * step.out_y + step.belayer_side * given.down_y
   state.peak_load_squared = larger(load_x * load_x + load_y * load_y, state.peak_load_squared)
   state.peak_tension = larger(step.climber_side, state.peak_tension)
@@ -258,9 +268,11 @@ inline fn move_people(given: Given<F32>, edit state: State<F32>, edit step: Step
   fall_speed = state.fall_speed + (gravity * time_step + step.tug * step.out_y)
   state.fall_speed = if was_airborne { fall_speed } else { state.fall_speed }
   state.fallen = state.fall_speed.mul_add(time_step, state.fallen)
-  state.x_speed -= step.tug * step.out_x
-  state.x = state.x_speed.mul_add(time_step, state.x)
   state.peak_fallen = larger(state.fallen, state.peak_fallen)
+  if not mode.is_plumb {
+    state.x_speed -= step.tug * step.out_x
+    state.x = state.x_speed.mul_add(time_step, state.x)
+  }
 
   lift_speed = state.lift_speed + (step.hoist - gravity * time_step)
   free_lift = lift_speed.mul_add(time_step, state.lift)
@@ -282,9 +294,9 @@ pub inline fn run_stage(
   mode: Mode,
 ) {
   match stage {
-    0 => locate(given, state, edit step)
+    0 => locate(given, state, edit step, mode)
     1 => stretch_rope(given, state, edit step, mode)
-    2 => pull_rope(given, edit state, edit step)
+    2 => pull_rope(given, edit state, edit step, mode)
     3 => weigh(given, edit state, edit step, mode)
     else => move_people(given, edit state, edit step, mode)
   }
@@ -324,6 +336,8 @@ pub inline fn end_round(
   state.calm = if larger(last.stretch, 0.0) < limit { 1.0 } else { 0.0 }
   true
 }
+
+pub inline fn Flight.swings(self) -> Bool { (@state.x != 0.0) | (@state.x_speed != 0.0) }
 
 pub inline fn Flight.is_calm(self) -> Bool { @state.calm > 0.0 }
 

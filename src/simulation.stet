@@ -12,7 +12,7 @@ inline fn Lanes.admit(edit self) {
 }
 
 inline fn Lanes.run_round(edit self, is_calm: Bool, edit other: Lanes, finish: fn(Size, Outcome)) {
-  if is_calm { @bank.run_calm_round() } else { @bank.run_round() }
+  @bank.run_round(is_calm)
   @bank.remove_where(
     fall => fall.is_over() | (fall.is_calm() != is_calm),
     entry => {
