@@ -43,6 +43,9 @@ const invalid_route_code = 1
 const unreadable_code = 2
 const unwritable_code = 3
 
+// Fewer falls than this take less time than starting a thread for them.
+const least_falls_per_core = 500
+
 fn read_route(file: cli.FileOrDash) -> Route {
   bytes = io.reader_or_stdin(file.path()).read_all() catch e {
     fail Failure { exit_code: unreadable_code, message: "{e}" }
@@ -87,7 +90,8 @@ fn run(options: Options) {
     versions.push(Version { title: change.title(), climb: change.apply(climb) })
   }
 
-  surveys = survey.compare(versions, cores.count())
+  useful_cores = (versions.size * climb.top.units).ceil_div(least_falls_per_core)
+  surveys = survey.compare(versions, min(useful_cores, cores.count()))
   if options.svg is some(file) { save_picture(surveys, file.path(), options.route.path()) }
   for line in text_chart.render(surveys) { Console.print(line) }
 }
