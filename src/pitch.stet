@@ -26,12 +26,17 @@ pub type Pitch {
   climber_mass: F32,
   belayer_mass: F32,
 }
-  claim @screws == @climb.screws.sorted_by(screw => screw.height)
+  claim is_permutation(@screws, @climb.screws)
+  claim every j in 0..@screws.size {
+    every i in 0..j { @screws[i].height <= @screws[j].height }
+  }
   claim @ledges == @climb.ledges.sorted()
   claim @clips.size == @screws.size
 
 // Follows the rope up from the belayer, through screws that are in order of height.
 fn thread_rope(screws: [Screw], modulus: F64, friction: F64) -> List<Clip> {
+  claim result.size == screws.size
+
   first = screws.first() else return []
   var clips = List<Clip>()
   var length = F64(first.height - harness_height) + body_give, share = 1.0, lean = 0.0
@@ -79,7 +84,7 @@ pub fn Pitch.new(climb: Route) -> Pitch {
 }
 
 pub fn Pitch.surface_below(self, feet: Height) -> Surface {
-  tested claim result == @climb.surface_below(feet)
+  claim result == @climb.surface_below(feet)
 
   below = @ledges.partition_point(ledge => ledge < feet)
   if below == 0 { :ground } else { :ledge(@ledges[below - 1]) }
@@ -108,11 +113,11 @@ fn Pitch.rig(self, feet: Height) -> Rigging? {
 
 pub fn Pitch.setup(self, feet: Height) -> Setup {
   // Only a screw that the climber has reached can catch the fall, and it's the highest of those.
-  tested claim if result.rigging is some(rigging) {
+  claim if result.rigging is some(rigging) {
     @climb.screws.has(rigging.anchor) and rigging.anchor.height <= feet + 1
   }
 
-  tested claim every screw in @climb.screws {
+  claim every screw in @climb.screws {
     if screw.height <= feet + 1 {
       result.rigging is some(rigging) and screw.height <= rigging.anchor.height
     }
