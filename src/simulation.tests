@@ -97,3 +97,21 @@ test "a harder jerk or a landing after the first catch isn't missed" {
   starts = List.filled_by(100, i => Setup.new(climb, route.Meters.units(1900 + i)))
   expect run(starts) == starts.map(start => plain.fall(start))
 }
+
+test "falls that take over each other's lanes match the plain simulation, with or without a swing" (
+  team: Team,
+  first_screw: route.ScrewHeight,
+  offset: route.Offset,
+  is_plumb: Bool,
+) {
+  top_screw = Screw { height: 60, offset: if is_plumb { 0 } else { offset } }
+  climb = Route {
+    top: 100,
+    screws: [Screw { height: first_screw }, top_screw],
+    ledges: [45, 66],
+    team,
+  }
+
+  starts = List.filled_by(200, i => Setup.new(climb, route.Meters.units(5900 + 4 * i)))
+  expect run(starts) == starts.map(start => plain.fall(start))
+}

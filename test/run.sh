@@ -22,6 +22,15 @@ printf 'top 8\nscrew 3\n' > in
 expect_exit 0 "$PROGRAM" in
 expect_text out '0.01 to 1.99 m: the ground'
 
+expect_exit 0 "$PROGRAM" in --svg /dev/null
+
+# The charts are the same however many cores share the work.
+for count in 1 3; do
+  STET_CORES=$count "$PROGRAM" in --spacing 2 --slack 0 --svg "$count.svg" > "$count.txt"
+done
+cmp 1.txt 3.txt
+cmp 1.svg 3.svg
+
 # The largest route: a screw at every centimeter, in the widest zigzag, and then a ledge at each too.
 awk 'BEGIN {
   print "top 100"
@@ -30,8 +39,9 @@ awk 'BEGIN {
 expect_exit 0 "$PROGRAM" largest
 expect_text out 'ends on the rope'
 awk 'BEGIN { for (cm = 1; cm <= 10000; cm++) print "ledge", cm / 100 }' >> largest
-expect_exit 0 "$PROGRAM" largest
+expect_exit 0 "$PROGRAM" largest --svg largest.svg
 expect_text out '100.00 to 100.00 m: the ledge at 99.99 m'
+expect_text largest.svg '</svg>'
 
 expect_exit 2 "$PROGRAM" missing
 expect_text err 'no such file or folder'
