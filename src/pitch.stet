@@ -26,21 +26,53 @@ pub type Pitch {
   climber_mass: F32,
   belayer_mass: F32,
 }
+  claim @screws == @climb.screws.sorted()
   claim is_permutation(@screws, @climb.screws)
   claim every j in 0..@screws.size {
     every i in 0..j { @screws[i].height <= @screws[j].height }
   }
   claim @ledges == @climb.ledges.sorted()
+  claim is_threaded(@clips, @screws, @modulus, F64(@climb.team.friction))
   claim @clips.size == @screws.size
+  claim identical(@modulus, rope.modulus(F64(@climb.team.stretch) / 100.0))
+  claim identical(@slack, F64(@climb.team.slack))
+  claim identical(@climber_mass, F32(@climb.team.climber))
+  claim identical(@belayer_mass, F32(@climb.team.belayer))
+
+spec fn clip_at(screws: [Screw], i: Int, modulus: F64, friction: F64) -> Clip {
+  require 0 <= i < screws.size
+
+  lower = setup.rope_up_to(screws, i, friction)
+  Clip {
+    start_x: F64(-screws[i].offset),
+    belayer_stiffness: modulus / lower.length,
+    grip: (friction * (pi - lower.lean.abs())).exp(),
+    down_x: F32(-lower.lean.sin()),
+    down_y: F32(-lower.lean.cos()),
+    belayer_share: F32(lower.share),
+    max_lift: F32(screws[0].height - harness_height),
+  }
+}
+
+spec fn is_threaded(clips: [Clip], screws: [Screw], modulus: F64, friction: F64) -> Bool {
+  clips.size <= screws.size
+    and every i in 0..clips.size { identical(clips[i], clip_at(screws, i, modulus, friction)) }
+}
 
 // Follows the rope up from the belayer, through screws that are in order of height.
 fn thread_rope(screws: [Screw], modulus: F64, friction: F64) -> List<Clip> {
-  claim result.size == screws.size
+  claim result.size == screws.size, is_threaded(result, screws, modulus, friction)
 
   first = screws.first() else return []
   var clips = List<Clip>()
   var length = F64(first.height - harness_height) + body_give, share = 1.0, lean = 0.0
   for i, screw in screws {
+    invariant clips.size == i, is_threaded(clips, screws, modulus, friction)
+    invariant identical(
+      setup.LowerRope { length, share, lean },
+      setup.rope_up_to(screws, max(i - 1, 0), friction),
+    )
+
     if i > 0 {
       across = F64(screw.offset - screws[i - 1].offset)
       up = F64(screw.height - screws[i - 1].height)
@@ -69,7 +101,7 @@ pub fn Pitch.new(climb: Route) -> Pitch {
   claim result.climb == climb
 
   team = climb.team
-  screws = climb.screws.sorted_by(screw => screw.height)
+  screws = climb.screws.sorted()
   modulus = rope.modulus(F64(team.stretch) / 100.0)
   Pitch {
     climb,
@@ -123,10 +155,51 @@ pub fn Pitch.setup(self, feet: Height) -> Setup {
     }
   }
 
+  claim identical(result, Setup.new(@climb, feet))
+
+  proof {
+    clipped = @climb.clipped_screws(feet)
+    count = @screws.partition_point(screw => screw.height <= feet + harness_height)
+    prove clipped == @screws[..count] by { clipped_screws_come_first(@climb, feet, count) }
+    if count > 0 {
+      setup.rope_ignores_higher_screws(clipped, @screws, count - 1, F64(@climb.team.friction))
+    }
+  }
+
   Setup {
     drop: route.to_f32(feet - @surface_below(feet).height()),
     climber_mass: @climber_mass,
     belayer_mass: @belayer_mass,
     rigging: @rig(feet),
   }
+}
+
+proof fn clipped_screws_come_first(climb: Route, feet: Height, count: Int) {
+  spec screws = climb.screws.sorted()
+
+  require 0 <= count <= screws.size
+  require every i in 0..screws.size { (i < count) == (screws[i].height <= feet + harness_height) }
+
+  claim climb.clipped_screws(feet) == screws[..count]
+
+  limit = feet + harness_height
+  filter_all(screws[..count], screw => screw.height <= limit)
+  filter_none(screws[count..], screw => screw.height <= limit)
+  filter_join(screws[..count], screws[count..], screw => screw.height <= limit)
+  prove screws[..count] + screws[count..] == screws
+  prove screws.filter(screw => screw.height <= limit) == screws[..count]
+  permutation_filter(screws, climb.screws, screw => screw.height <= limit)
+  prove is_permutation(climb.clipped_screws(feet), screws[..count])
+  permutation_sorted(climb.clipped_screws(feet), screws[..count], (a, b) => a < b)
+}
+
+// A fall starts just the same whatever screws are still ahead of the climber.
+pub proof fn unclipped_screws_change_nothing(a: Pitch, b: Pitch, feet: Height) {
+  require a.climb.team == b.climb.team, a.climb.ledges == b.climb.ledges
+  require a.climb.screws.filter(screw => screw.height <= feet + 1)
+    == b.climb.screws.filter(screw => screw.height <= feet + 1)
+
+  claim identical(a.setup(feet), b.setup(feet))
+
+  setup.unclipped_screws_change_nothing(a.climb, b.climb, feet)
 }

@@ -14,7 +14,11 @@ pub type StretchPercent = Amount where 5 <= it <= 50
 pub type Friction = Amount where 0 <= it <= 0.5
 
 // These give what `F32(length)` and `F64(length)` do for any length on a route, and are quicker.
-pub inline fn to_f32(length: Meters) -> F32 { F32(length.units) / 100.0 }
+pub inline fn to_f32(length: Meters) -> F32 {
+  claim if 0 <= length <= 100 { (F64(result) - F64(length)).abs() <= 0.00002 }
+
+  F32(length.units) / 100.0
+}
 
 pub inline fn to_f64(length: Meters) -> F64 { F64(length.units) / 100.0 }
 
@@ -23,6 +27,9 @@ pub const harness_height: Meters = 1
 
 // `offset` is how far the screw is to the right of the line that the climber follows.
 pub data Screw { height: ScrewHeight, offset: Offset = 0 }
+
+// Screws go by height. No two different ones tie, so a route's have only one order.
+pub Screw is Ordered
 
 // The two people and their rope.
 pub data Team {
@@ -59,7 +66,7 @@ pub fn Route.clipped_screws(self, feet: Height) -> List<Screw> {
 
   claim every i in 1..result.size { result[i - 1].height <= result[i].height }
 
-  @screws.filter(screw => screw.height <= feet + harness_height).sorted_by(screw => screw.height)
+  @screws.filter(screw => screw.height <= feet + harness_height).sorted()
 }
 
 // Returns the first thing that a falling climber would land on. Someone who is level with a ledge

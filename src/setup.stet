@@ -30,19 +30,44 @@ pub data Setup {
 }
 
 // The rope between the belayer and the top clip.
-data LowerRope {
+pub data LowerRope {
   length: F64,  // Of a rope without friction that would stretch as much.
   share: F64,
   lean: F64,  // The angle of its top part from the vertical.
+}
+
+// The rope as far as `screws[top]`. Both ways of setting up a fall are proved against this.
+pub spec fn rope_up_to(screws: [Screw], top: Int, friction: F64) -> LowerRope {
+  require 0 <= top < screws.size
+
+  if top == 0 {
+    length = F64(screws[0].height - harness_height) + body_give
+    return LowerRope { length, share: 1.0, lean: 0.0 }
+  }
+
+  below = rope_up_to(screws, top - 1, friction)
+  across = F64(screws[top].offset - screws[top - 1].offset)
+  up = F64(screws[top].height - screws[top - 1].height)
+  lean = across.atan2(up)
+  passed = (-friction * (lean - below.lean).abs()).exp()
+  LowerRope { length: below.length * passed + across.hypot(up), share: below.share * passed, lean }
+}
+
+pub proof fn rope_ignores_higher_screws(a: [Screw], b: [Screw], top: Int, friction: F64) {
+  require 0 <= top < a.size, top < b.size, every i in 0..=top { a[i] == b[i] }
+  claim identical(rope_up_to(a, top, friction), rope_up_to(b, top, friction))
 }
 
 // Each bend keeps some of the tension from the rope below it, by the capstan equation, so that part
 // stretches less.
 fn lower_rope(clipped: [Screw], friction: F64) -> LowerRope {
   require clipped.size > 0
+  claim identical(result, rope_up_to(clipped, clipped.size - 1, friction))
 
   var length = F64(clipped[0].height - harness_height) + body_give, share = 1.0, lean = 0.0
   for i in 1..clipped.size {
+    invariant identical(LowerRope { length, share, lean }, rope_up_to(clipped, i - 1, friction))
+
     across = F64(clipped[i].offset - clipped[i - 1].offset)
     up = F64(clipped[i].height - clipped[i - 1].height)
     next_lean = across.atan2(up)
@@ -92,7 +117,7 @@ pub fn Setup.new(climb: Route, feet: Height) -> Setup {
   }
 
   Setup {
-    drop: F32(feet - climb.surface_below(feet).height()),
+    drop: route.to_f32(feet - climb.surface_below(feet).height()),
     climber_mass: F32(climb.team.climber),
     belayer_mass: F32(climb.team.belayer),
     rigging: rig(climb.clipped_screws(feet), climb.team, feet),
