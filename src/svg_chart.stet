@@ -242,11 +242,26 @@ fn add_section(edit out: List<u8>, shown: Survey, scales: Scales) {
   add_html(edit out, legend())
 }
 
+// Returns one line of the caution, as it's drawn below this many sections.
+fn caution_line(section_count: Size, index: Size) -> Text {
+  y = F32(section_count * section_height) + line_height * F32(index + 1)
+  label("heading", margin, y, wording.caution[index]).xml()
+}
+
+// Every part of the picture goes through here, so that a claim can name the last.
+fn send<E>(part: [u8], write: fn([u8]) fails E) { write(part) }
+
 // Passes the picture to `write`, a section at a time. The surveys have to have the same top.
 pub fn render<E>(surveys: [Survey], write: fn([u8]) fails E) {
+  // Every picture ends with the whole caution.
+  claim if succeeds {
+    last send(part, _) returned _
+      and wording.caution.size == 2
+      and part.ends_with(caution_line(surveys.size, 0) + caution_line(surveys.size, 1) + "</svg>\n")
+  }
+
   scales = Scales.new(surveys)
-  footer_top = surveys.size * section_height
-  height = footer_top + footer_height
+  height = surveys.size * section_height + footer_height
 
   var out = List<u8>()
   out.extend("<svg xmlns='http://www.w3.org/2000/svg' viewBox='0 0 {page_width} {height}'>")
@@ -256,11 +271,11 @@ pub fn render<E>(surveys: [Survey], write: fn([u8]) fails E) {
     out.extend("<g transform='translate(0 {index * section_height})'>")
     add_section(edit out, shown, scales)
     out.extend("</g>")
-    write(out)
+    send(out, write)
     out.clear()
   }
 
-  add_html(edit out, paragraph("heading", margin, F32(footer_top) + line_height, wording.caution))
+  for index in 0..wording.caution.size { out.extend(caution_line(surveys.size, index)) }
   out.extend("</svg>\n")
-  write(out)
+  send(out, write)
 }

@@ -24,6 +24,32 @@ test "the smallest route can be drawn, though its rope never pulls" {
   expect picture.starts_with("<svg") and not picture.lower_ascii().contains("nan")
 }
 
+test "the caution is on the page, in full, below any number of sections" {
+  count = each(1, 2, 11)
+  picture = picture_of(List.filled(count, Survey.new("Step", Route { top: 0.01 })))
+  expect picture.contains("viewBox='0 0 1160 {720 * count + 70}'")
+  expect picture.ends_with(
+    "</g><text class='heading' x='30.0' y='{720 * count + 20}.0'>"
+      + "This classroom model knows nothing about the ice. Any screw can pull out, real</text>\n"
+      + "<text class='heading' x='30.0' y='{720 * count + 40}.0'>"
+      + "falls can be longer, and any fall can injure. Don&#39;t use it to judge a placement."
+      + "</text>\n</svg>\n"
+  )
+}
+
+test "no color in the style is green" {
+  colors = style.text().split('#').list()
+  expect colors.size > 1 and not style.text().contains("green")
+  for color in colors[1..] {
+    width = color.skip(0, hex_digits) / 3
+    [red, green, blue] =
+      List.filled_by(3, i => color[i * width..(i + 1) * width]) else panic("there are three")
+    expect green <= red or green <= blue
+  }
+}
+
+const hex_digits = ascii_set("0123456789abcdef")
+
 // The plain way to draw the two plots, a point at a time.
 fn plain_curve(falls: [Fall], across: Axis, up: Axis, measure: fn(Fall) -> F32) -> List<Point> {
   falls.map(fall => (across.at(measure(fall)), up.at(F32(fall.feet))))
