@@ -72,13 +72,12 @@ pub fn worst(falls: [Fall]) -> Worst {
 pub data StrikeZone { from: Height, to: Height, surface: Surface, top_speed: F32 } where from <= to
 
 fn add_strikes(edit zones: List<StrikeZone>, falls: [Fall]) {
-  // No strike is left off the list, and none that's on it is lost.
-  claim every fall in falls {
-    if fall.outcome.strike_speed is not none { is_listed(fall, zones) }
-  }
-
-  claim every other: Fall {
-    if is_listed(other, old zones) { is_listed(other, zones) }
+  // The list gains these falls' strikes and nothing else, and loses nothing.
+  claim every feet: Height {
+    every surface: Surface {
+      is_listed(feet, surface, zones)
+        == (is_listed(feet, surface, old zones) or has_strike(feet, surface, falls))
+    }
   }
 
   for fall in falls {
@@ -87,16 +86,23 @@ fn add_strikes(edit zones: List<StrikeZone>, falls: [Fall]) {
   }
 }
 
-spec fn is_listed(fall: Fall, zones: [StrikeZone]) -> Bool {
-  any zone in zones {
-    zone.from <= fall.feet <= zone.to and zone.surface == fall.below
+// The list says that a fall from this height strikes this surface.
+pub spec fn is_listed(feet: Height, surface: Surface, zones: [StrikeZone]) -> Bool {
+  any zone in zones { zone.from <= feet <= zone.to and zone.surface == surface }
+}
+
+spec fn has_strike(feet: Height, surface: Surface, falls: [Fall]) -> Bool {
+  any fall in falls {
+    fall.feet == feet and fall.below == surface and fall.outcome.strike_speed is not none
   }
 }
 
 fn add_strike(edit zones: List<StrikeZone>, fall: Fall, speed: F32) {
-  claim is_listed(fall, zones)
-  claim every other: Fall {
-    if is_listed(other, old zones) { is_listed(other, zones) }
+  claim every feet: Height {
+    every surface: Surface {
+      is_listed(feet, surface, zones)
+        == (is_listed(feet, surface, old zones) or (feet == fall.feet and surface == fall.below))
+    }
   }
 
   if edit zones.last() is some(zone)
