@@ -1,6 +1,8 @@
 // One fall in progress, and its time step. plain.tests has the same step in one piece, and the two
 // have to agree to the last bit, so keep their arithmetic in the same order. `mul_add` is only used
 // with a power of two, where the product is exact and fusing it changes nothing.
+part one_lane, proofs/slack
+
 import ./rope { Rope }
 import ./setup { Setup }
 
@@ -27,6 +29,14 @@ pub data Outcome {
   climber_force: F32,
   screw_force: F32,
   belayer_lift: F32,
+}
+
+// The fall ends short of the surface, or else at it, with a strike at some speed.
+pub spec fn Outcome.stops_at(self, drop: F32) -> Bool {
+  match @strike_speed {
+    some(speed) => speed > 0.0 and identical(@length, drop)
+    none => 0.0 <= @length < drop
+  }
 }
 
 // In these three records, T is F32 for one fall, or an array for several side by side.
@@ -267,7 +277,7 @@ inline fn move_people(given: Given<F32>, edit state: State<F32>, edit step: Step
   was_airborne = mode.is_calm or is_airborne(given, state)
   fall_speed = state.fall_speed + (gravity * time_step + step.tug * step.out_y)
   state.fall_speed = if was_airborne { fall_speed } else { state.fall_speed }
-  state.fallen = state.fall_speed.mul_add(time_step, state.fallen)
+  state.fallen += state.fall_speed * time_step
   state.peak_fallen = larger(state.fallen, state.peak_fallen)
   if not mode.is_plumb {
     state.x_speed -= step.tug * step.out_x
@@ -346,6 +356,8 @@ pub inline fn Flight.is_over(self) -> Bool {
 }
 
 pub fn Flight.outcome(self) -> Outcome {
+  claim if @respects_surface() and not @state.fallen.is_nan() { result.stops_at(@given.drop) }
+
   Outcome {
     length: smaller(@state.peak_fallen, @given.drop),
     strike_speed: if is_airborne(@given, @state) { none } else { @state.fall_speed },
