@@ -295,14 +295,14 @@ inline fn move_people(given: Given<F32>, edit state: State<F32>, edit step: Step
 
 pub const stage_count = 5
 
+pub type Stage = Int where 0 <= it < stage_count
+
+// All that a lane keeps from one stage to the next.
+pub data Lane { state: State<F32>, step: Step<F32> }
+
 // A time step is these stages in order, which each take about as long to give their results.
-pub inline fn run_stage(
-  given: Given<F32>,
-  edit state: State<F32>,
-  edit step: Step<F32>,
-  stage: Int,
-  mode: Mode,
-) {
+pub inline fn after_stage(given: Given<F32>, lane: Lane, stage: Stage, mode: Mode) -> Lane {
+  var state = lane.state, step = lane.step
   match stage {
     0 => locate(given, state, edit step, mode)
     1 => stretch_rope(given, state, edit step, mode)
@@ -310,6 +310,8 @@ pub inline fn run_stage(
     3 => weigh(given, edit state, edit step, mode)
     else => move_people(given, edit state, edit step, mode)
   }
+
+  Lane { state, step }
 }
 
 // Returns a stretch below which neither force can pass its peak so far. The screw's load is at most
@@ -325,14 +327,10 @@ inline fn harmless_stretch(given: Given<F32>, state: State<F32>) -> F32 {
   0.9999 * smaller(state.peak_tension / sliding_up, state.peak_load_squared.sqrt() / both_sides)
 }
 
-// Returns whether the round stands. If not, the fall has to go back to where it began, and not
-// calm.
-pub inline fn end_round(
-  given: Given<F32>,
-  edit state: State<F32>,
-  last: Step<F32>,
-  mode: Mode,
-) -> Bool {
+// Returns where a fall is after a round that took it from `start` to `end`. A calm round that may
+// have missed something is undone, to be run again and watched.
+pub inline fn settled(given: Given<F32>, start: State<F32>, end: Lane, mode: Mode) -> State<F32> {
+  var state = end.state
   reached = state.peak_fallen + state.peak_lift
   has_progressed = reached > state.progress + least_progress
   state.progress = if has_progressed { reached } else { state.progress }
@@ -340,11 +338,12 @@ pub inline fn end_round(
 
   limit = harmless_stretch(given, state)
   if mode.is_calm {
-    return (last.peak_stretch < limit) & (state.peak_fallen < given.drop)
+    stands = (end.step.peak_stretch < limit) & (state.peak_fallen < given.drop)
+    return if stands { state } else { State { ..start, calm: 0.0 } }
   }
 
-  state.calm = if larger(last.stretch, 0.0) < limit { 1.0 } else { 0.0 }
-  true
+  state.calm = if larger(end.step.stretch, 0.0) < limit { 1.0 } else { 0.0 }
+  state
 }
 
 pub inline fn Flight.swings(self) -> Bool { (@state.x != 0.0) | (@state.x_speed != 0.0) }

@@ -2,19 +2,20 @@
 // claimed here.
 part of flight
 
-// All that a lane keeps from one time step to the next.
-pub data Lane { state: State<F32>, step: Step<F32> }
-
-pub spec fn after_stage(given: Given<F32>, lane: Lane, stage: Int, mode: Mode) -> Lane {
-  var state = lane.state, step = lane.step
-  run_stage(given, edit state, edit step, stage, mode)
-  Lane { state, step }
-}
-
 pub spec fn after_step(given: Given<F32>, lane: Lane, mode: Mode) -> Lane {
   stretched = after_stage(given, after_stage(given, lane, 0, mode), 1, mode)
   weighed = after_stage(given, after_stage(given, stretched, 2, mode), 3, mode)
   after_stage(given, weighed, 4, mode)
+}
+
+pub spec fn after_steps(given: Given<F32>, state: State<F32>, count: Int, mode: Mode) -> Lane {
+  if count <= 0 { return Lane { state, step: blank_step } }
+  after_step(given, after_steps(given, state, count - 1, mode), mode)
+}
+
+pub spec fn Flight.after_round(self, mode: Mode) -> Flight {
+  last = after_steps(@given, @state, steps_per_round, mode)
+  Flight { ..self, state: settled(@given, @state, last, mode) }
 }
 
 // No number is anywhere near overflowing.

@@ -41,6 +41,11 @@ pub inline fn given_at(rows: Given<Row>, k: Lane) -> Given<F32> {
 }
 
 pub inline fn set_given(edit rows: Given<Row>, k: Lane, one: Given<F32>) {
+  claim identical(given_at(rows, k), one)
+  claim every i in 0..row_size {
+    i == k or identical(given_at(rows, i), given_at(old rows, i))
+  }
+
   rows.drop[k] = one.drop
   rows.climber_gain[k] = one.climber_gain
   rows.belayer_gain[k] = one.belayer_gain
@@ -94,6 +99,11 @@ pub inline fn state_at(rows: State<Row>, k: Lane) -> State<F32> {
 }
 
 pub inline fn set_state(edit rows: State<Row>, k: Lane, one: State<F32>) {
+  claim identical(state_at(rows, k), one)
+  claim every i in 0..row_size {
+    i == k or identical(state_at(rows, i), state_at(old rows, i))
+  }
+
   rows.x[k] = one.x
   rows.x_speed[k] = one.x_speed
   rows.fallen[k] = one.fallen
@@ -145,6 +155,9 @@ pub inline fn step_at(rows: Step<Row>, k: Lane) -> Step<F32> {
 }
 
 pub inline fn set_step(edit rows: Step<Row>, k: Lane, one: Step<F32>) {
+  claim identical(step_at(rows, k), one)
+  claim every i in 0..row_size { i == k or identical(step_at(rows, i), step_at(old rows, i)) }
+
   rows.y[k] = one.y
   rows.distance[k] = one.distance
   rows.inverse[k] = one.inverse
