@@ -1,4 +1,4 @@
-// One fall in progress, and its time step. plain.tests has the same step in one piece, and the two
+// One fall in progress, and its time step. plain.stet has the same step in one piece, and the two
 // have to agree to the last bit, so keep their arithmetic in the same order. `mul_add` is only used
 // with a power of two, where the product is exact and fusing it changes nothing.
 part one_lane, proofs/slack

@@ -1,9 +1,15 @@
+import random
+import ./any_route
 import ./plain
 import ./route { Height, Route, Screw, Team }
 import ./rope
 
 fn fall_from(feet: Height, screws: [Screw], team: Team) -> Outcome {
   run([Setup.new(Route { top: feet, screws, team }, feet)])[0]
+}
+
+fn plain_outcomes(starts: [Setup]) -> List<Outcome> {
+  starts.map(start => plain.fall(start) else panic("every real fall stays in range"))
 }
 
 test "each lane gives just what the plain simulation does, whatever is beside it" (
@@ -13,7 +19,7 @@ test "each lane gives just what the plain simulation does, whatever is beside it
 ) {
   starts = falls.map(((team, feet)) => Setup.new(Route { top: 100, screws, ledges, team }, feet))
   outcomes = run(starts)
-  expect outcomes == starts.map(start => plain.fall(start))
+  expect outcomes == plain_outcomes(starts)
 
   // Nobody falls through a ledge or the ground, or reaches one without a strike.
   for lane, outcome in outcomes {
@@ -81,7 +87,7 @@ test "friction makes a shorter and harder fall" {
 test "a rope with no slack matches the plain simulation, though rounding may start it taut" {
   climb = Route { top: 9, screws: [Screw { height: 8, offset: 0.37 }], team: Team { slack: 0 } }
   starts = List.filled_by(100, i => Setup.new(climb, route.Meters.units(700 + i)))
-  expect run(starts) == starts.map(start => plain.fall(start))
+  expect run(starts) == plain_outcomes(starts)
 }
 
 test "a harder jerk or a landing after the first catch isn't missed" {
@@ -95,7 +101,7 @@ test "a harder jerk or a landing after the first catch isn't missed" {
   }
 
   starts = List.filled_by(100, i => Setup.new(climb, route.Meters.units(1900 + i)))
-  expect run(starts) == starts.map(start => plain.fall(start))
+  expect run(starts) == plain_outcomes(starts)
 }
 
 test "falls that take over each other's lanes match the plain simulation, with or without a swing" (
@@ -113,5 +119,40 @@ test "falls that take over each other's lanes match the plain simulation, with o
   }
 
   starts = List.filled_by(200, i => Setup.new(climb, route.Meters.units(5900 + 4 * i)))
-  expect run(starts) == starts.map(start => plain.fall(start))
+  expect run(starts) == plain_outcomes(starts)
+}
+
+test "falls from across every range stay within what the proofs cover, and match" (seed: u32) {
+  var rng = random.new(seed)
+  starts = List.filled_by(100, _ => {
+    climb = any_route.choose(edit rng, highest: 100)
+    Setup.new(climb, any_route.between(edit rng, 0.01, climb.top))
+  })
+
+  expect run(starts) == plain_outcomes(starts)
+}
+
+test "so do falls on the longest and the shortest rope, at the ends of every range" {
+  zigzag = List.filled_by(9901, i => Screw {
+    height: route.Meters.units(100 + i),
+    offset: if i % 2 == 0 { -2 } else { 2 },
+  })
+
+  var starts = List<Setup>()
+  for ends in 0..32 {
+    team = Team {
+      climber: if ends & 1 == 0 { 20 } else { 200 },
+      belayer: if ends & 2 == 0 { 20 } else { 200 },
+      stretch: if ends & 4 == 0 { 5 } else { 50 },
+      slack: if ends & 8 == 0 { 0 } else { 10 },
+      friction: if ends & 16 == 0 { 0 } else { 0.5 },
+    }
+
+    for screws in [zigzag, [Screw { height: 1 }], []] {
+      climb = Route { top: 100, screws, team }
+      starts += [Setup.new(climb, 0.01), Setup.new(climb, 100)]
+    }
+  }
+
+  expect run(starts) == plain_outcomes(starts)
 }

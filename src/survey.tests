@@ -20,7 +20,7 @@ test "the list of strikes is the plain simulation's" {
   for index, fall in falls {
     feet = Meters.units(index + 1)
     below: Surface = if feet > 6 { :ledge(6) } else { :ground }
-    outcome = plain.fall(Setup.new(pillar, feet))
+    outcome = plain.fall(Setup.new(pillar, feet)) else panic("every real fall stays in range")
     expect fall == Fall { feet, below, outcome }
 
     listed = zones.filter(zone => zone.from <= feet <= zone.to).map(zone => zone.surface)

@@ -1,0 +1,42 @@
+// Routes from across every range that a route file allows. Generated values lean toward small
+// numbers, and so seldom put a screw near the climber.
+import random { Rng }
+import ./route { Meters, Route, Screw, Team }
+
+// Each end of the range comes up one time in six.
+pub fn between(edit rng: Rng, low: Meters, high: Meters) -> Meters {
+  match rng.below(6) {
+    0 => low
+    1 => high
+    else => low + Meters.units(rng.below((high - low).units + 1))
+  }
+}
+
+fn amount(edit rng: Rng, low: Meters, high: Meters) -> route.Amount {
+  route.Amount.units(between(edit rng, low, high).units)
+}
+
+// Returns up to `most` different heights, from the lowest up.
+fn heights(edit rng: Rng, most: Size, low: Meters, high: Meters) -> List<Meters> {
+  var chosen = List.filled_by(most, _ => between(edit rng, low, high)).sorted()
+  chosen.dedup()
+  chosen
+}
+
+pub fn choose(edit rng: Rng, highest: Meters) -> Route {
+  top = between(edit rng, 1, if rng.below(2) == 0 { min(highest, 12) } else { highest })
+  widths: List<Meters> = [0, 0.5, 2]
+  width = widths[rng.below(3)]
+  screws = heights(edit rng, 1 + rng.below(8), 1, top)
+    .map(height => Screw { height, offset: between(edit rng, -width, width) })
+  ledges = heights(edit rng, rng.below(3), 0.01, top).map(height => route.Height(height))
+  team = Team {
+    climber: amount(edit rng, 20, 200),
+    belayer: amount(edit rng, 20, 200),
+    stretch: amount(edit rng, 5, 50),
+    slack: between(edit rng, 0, if rng.below(2) == 0 { 1 } else { 10 }),
+    friction: amount(edit rng, 0, 0.5),
+  }
+
+  Route { top, screws, ledges, team }
+}
