@@ -21,7 +21,8 @@
 - Reaching a ledge or the ground is a strike at any speed, and ends the fall. So a strike shows 0 kN
   if the rope never came taut.
 - Only the climber's strikes are listed. The belayer is stopped by the first screw, and by no ledge.
-- A fall is over once three seconds pass with the climber no lower and the belayer no higher.
+- A fall is over once three seconds pass with the climber no lower and the belayer no higher, by
+  1 mm between them, or by 0.05% of the stretch on the belayer's side if that's more.
 - Lines may come in any order. A setting that's given twice is refused, and so are two screws or two
   ledges at one height, and any above the top.
 - No text from the route file appears in a chart, and nothing in the picture is green.

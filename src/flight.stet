@@ -15,6 +15,11 @@ pub const steps_per_round = 128
 const quiet_rounds: F32 = 24.0
 const least_progress: F32 = 0.001
 
+// In each step, rounding can let 2^-24 of the belayer's side's stretch slip through a clip where
+// the rope should stick. In three seconds, that moves the two people by less than this share of it.
+// If that counted as progress, they would creep on for an hour, and by meters.
+const rounding_slip: F32 = 0.0005
+
 // A rope gives back less than it took. For each m/s at which it springs back, this share of its
 // pull on both people is lost.
 const recoil_loss: F32 = 0.25
@@ -332,7 +337,8 @@ inline fn harmless_stretch(given: Given<F32>, state: State<F32>) -> F32 {
 pub inline fn settled(given: Given<F32>, start: State<F32>, end: Lane, mode: Mode) -> State<F32> {
   var state = end.state
   reached = state.peak_fallen + state.peak_lift
-  has_progressed = reached > state.progress + least_progress
+  margin = larger(state.stuck_stretch * rounding_slip, least_progress)
+  has_progressed = reached > state.progress + margin
   state.progress = if has_progressed { reached } else { state.progress }
   state.quiet = if has_progressed { 0.0 } else { state.quiet + 1.0 }
 

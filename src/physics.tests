@@ -171,3 +171,17 @@ test "the time step is short enough at the ends of every range" {
     }
   }
 }
+
+test "two heavy people at rest on a long, soft rope don't creep down to a ledge" {
+  climb = Route {
+    top: 60,
+    screws: [Screw { height: 28.61 }, Screw { height: 59.42 }],
+    ledges: [44.5],
+    team: Team { climber: 200, belayer: 196.97, stretch: 50, slack: 1.41, friction: 0.17 },
+  }
+
+  outcome = simulation.run([Setup.new(climb, 58.66)])[0]
+  peaks = unobstructed_fall(climb, 58.66) else panic("a screw is clipped")
+  expect outcome.strike_speed is none
+  expect F64(outcome.length).is_near(peaks.length, 0.01)
+}

@@ -100,7 +100,7 @@ pub fn Fall.next(take self, start: Setup) -> Fall {
   }
 
   reached = @peak.length + @peak.belayer_lift
-  if reached > @progress + 0.001 {
+  if reached > @progress + max(@belayer_stretch * 0.0005, 0.001) {
     Fall { ..self, steps: 0, progress: reached, quiet_checks: 0.0 }
   } else {
     Fall { ..self, steps: 0, quiet_checks: @quiet_checks + 1.0 }
