@@ -1,7 +1,10 @@
 // A second opinion on the physics, which shares no code or shortcut with the program. It works in
-// double precision with a shorter step, and watches every fall for twelve seconds. Each strand
-// between two clips is its own spring, and the rope slides or sticks at each clip separately.
+// double precision with a shorter step, and watches every fall for twelve seconds after the climber
+// last got a millimeter lower. Each strand between two clips is its own spring, and the rope slides
+// or sticks at each clip separately.
 import math { pi }
+import random
+import ./any_route
 import ./route { Route, Screw, Team }
 import ./setup { Setup }
 import ./simulation
@@ -26,6 +29,7 @@ data Peaks {
   length: F64 = 0.0,
   climber_force: F64 = 0.0,
   screw_force: F64 = 0.0,
+  lift: F64 = 0.0,
   second_jerk: F64 = 0.0,       // The hardest pull after the rope first eased off.
   is_second_dip: Bool = false,  // Whether the lowest point came after that too.
 }
@@ -43,8 +47,9 @@ fn unobstructed_fall(climb: Route, feet: route.Height) -> Peaks? {
   elongation = F64(team.stretch) / 100.0
   modulus = 80.0 * 9.81 * (1.77 + elongation) / (0.5 * elongation.powi(2))
 
-  // The rope's path, from the belayer to a climber who hangs from it.
-  var path: List<(F64, F64)> = [(first.0, 1.0)]
+  // The rope's path, from the belayer to a climber who hangs from it. Neither end is ever quite
+  // at a screw, so that every strand has a heading.
+  var path: List<(F64, F64)> = [(first.0, 1.0 - 1e-9)]
   path.extend(clips)
   path.push((top.0, top.1 - reach - 1e-9))
   var strands = List<Strand>(), headings = List<F64>()
@@ -63,8 +68,8 @@ fn unobstructed_fall(climb: Route, feet: route.Height) -> Peaks? {
 
   dt = 0.0005
   var x = 0.0, y = start, vx = 0.0, vy = 0.0, lift = 0.0, lift_speed = 0.0, peaks = Peaks {}
-  var has_eased = false, last_pull = 0.0
-  for _ in 0..24_000 {
+  var has_eased = false, last_pull = 0.0, lowest = 0.0, quiet_steps = 0
+  while quiet_steps < 24_000 {
     stretch = (x - top.0).hypot(y - top.1) - reach - lift
     var pull = 0.0, hoist = 0.0
     angle = (y - top.1).atan2(x - top.0)
@@ -100,11 +105,14 @@ fn unobstructed_fall(climb: Route, feet: route.Height) -> Peaks? {
     (x, y) = (x + vx * dt, y + vy * dt)
     if start - y > peaks.length { peaks.is_second_dip = has_eased }
     peaks.length = max(peaks.length, start - y)
+    quiet_steps += 1
+    if peaks.length > lowest + 0.001 { (lowest, quiet_steps) = (peaks.length, 0) }
 
     lift_speed += (hoist / F64(team.belayer) - 9.81) * dt
     risen = (lift + lift_speed * dt).clamp(0.0, first.1 - 1.0) - lift
     lift_speed = risen / dt
     lift += risen
+    peaks.lift = max(peaks.lift, lift)
     strands[0].stretch -= risen
   }
 
@@ -184,4 +192,47 @@ test "two heavy people at rest on a long, soft rope don't creep down to a ledge"
   peaks = unobstructed_fall(climb, 58.66) else panic("a screw is clipped")
   expect outcome.strike_speed is none
   expect F64(outcome.length).is_near(peaks.length, 0.01)
+}
+
+fn is_within(share: F64, value: F32, expected: F64) -> Bool {
+  F64(value).is_near(expected, share * expected + 0.002)
+}
+
+// The seeds are fixed, because the two models are only alike, and not the same, after the first
+// catch: the program's lower clips don't stick, and a swing makes small differences grow.
+test "the two models agree on routes from across every range" {
+  set_time_limit(120s)
+  var rng = random.new(each(0..8)), caught = 0, alike = 0
+  while caught < 50 {
+    climb = any_route.choose(edit rng, highest: 100)
+    feet = any_route.between(edit rng, 0.01, climb.top)
+    outcome = simulation.run([Setup.new(climb, feet)])[0]
+    peaks = unobstructed_fall(climb, feet) else {
+      expect outcome.strike_speed is not none
+      continue
+    }
+
+    is_one_catch = not peaks.is_second_dip and peaks.second_jerk < 0.85 * peaks.climber_force
+    share = if is_one_catch { 0.005 } else { 0.15 }
+    drop = F64(feet) - F64(climb.ledges.filter(ledge => ledge < feet).max() else route.Meters(0))
+    expect is_within(share, outcome.length, min(peaks.length, drop))
+    if not is_within(share, F32(drop), peaks.length) {
+      expect (outcome.strike_speed is not none) == (peaks.length > drop)
+    }
+
+    // The program fades the rope's pull within a millimeter of the screw.
+    if outcome.strike_speed is not none or peaks.length < 0.01 { continue }
+
+    has_same_forces = is_within(0.01, outcome.climber_force, peaks.climber_force)
+      and is_within(0.01, outcome.screw_force, peaks.screw_force)
+    if is_one_catch { expect has_same_forces }
+    caught += 1
+    if has_same_forces
+        and is_within(0.01, outcome.length, peaks.length)
+        and F64(outcome.belayer_lift).is_near(peaks.lift, 0.01 * peaks.length) {
+      alike += 1
+    }
+  }
+
+  expect alike >= 45
 }
