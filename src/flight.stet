@@ -1,8 +1,9 @@
 // One fall in progress, and its time step. plain.stet has the same step in one piece, and the two
 // have to agree to the last bit, so keep their arithmetic in the same order. `mul_add` is only used
 // with a power of two, where the product is exact and fusing it changes nothing.
-part one_lane, proofs/slack
+part one_lane, proofs/floats, proofs/slack, proofs/full_step
 
+import ./plain
 import ./rope { Rope }
 import ./setup { Setup }
 

@@ -2,10 +2,18 @@
 // claimed here.
 part of flight
 
+// The lane after the first two stages.
+spec fn stretched(given: Given<F32>, lane: Lane, mode: Mode) -> Lane {
+  after_stage(given, after_stage(given, lane, 0, mode), 1, mode)
+}
+
+// The lane after all but the last.
+spec fn weighed(given: Given<F32>, lane: Lane, mode: Mode) -> Lane {
+  after_stage(given, after_stage(given, stretched(given, lane, mode), 2, mode), 3, mode)
+}
+
 pub spec fn after_step(given: Given<F32>, lane: Lane, mode: Mode) -> Lane {
-  stretched = after_stage(given, after_stage(given, lane, 0, mode), 1, mode)
-  weighed = after_stage(given, after_stage(given, stretched, 2, mode), 3, mode)
-  after_stage(given, weighed, 4, mode)
+  after_stage(given, weighed(given, lane, mode), 4, mode)
 }
 
 pub spec fn after_steps(given: Given<F32>, state: State<F32>, count: Int, mode: Mode) -> Lane {
@@ -63,12 +71,10 @@ pub proof fn slack_rope_never_pulls(given: Given<F32>, lane: Lane, mode: Mode) {
   claim if has_slack(given, lane.state) { next.step.stretch <= 0.0 }
   claim if next.step.stretch <= 0.0 { moved_freely(given, lane.state, next.state) }
 
-  stretched = after_stage(given, after_stage(given, lane, 0, mode), 1, mode)
-  weighed = after_stage(given, after_stage(given, stretched, 2, mode), 3, mode)
   slack_is_measured(given, lane, mode)
-  if stretched.step.stretch <= 0.0 {
-    slack_gives_no_force(given, stretched, mode)
-    no_force_leaves_gravity(given, weighed, mode)
+  if next.step.stretch <= 0.0 {
+    slack_gives_no_force(given, stretched(given, lane, mode), mode)
+    no_force_leaves_gravity(given, weighed(given, lane, mode), mode)
   }
 }
 

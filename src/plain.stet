@@ -52,7 +52,7 @@ pub fn Fall.feel_rope(edit self, start: Setup) -> Push {
 
   inverse = 1.0 / max(distance, 0.001)
   (out_x, out_y) = (@x * inverse, y * inverse)
-  load_x = on_climber * out_x + on_belayer * rigging.down_x
+  load_x = on_belayer * rigging.down_x + on_climber * out_x
   load_y = on_climber * out_y + on_belayer * rigging.down_y
   raise(edit @peak.climber_force, on_climber)
   raise(edit @peak.screw_force, (load_x * load_x + load_y * load_y).sqrt())
@@ -140,7 +140,7 @@ pub fn Fall.is_in_range(self, start: Setup) -> Bool {
   y = (start.rigging?.start_y else 0.0) - @fallen
   if start.rigging is some(rigging) {
     stretch = (@x * @x + y * y).sqrt() - rigging.reach - @lift
-    if 0.0 < stretch < 1e-15 or not is_realistic(rigging) { return false }
+    if 0.0 < stretch < 1e-12 or not is_realistic(rigging) { return false }
   }
 
   0.0 < start.drop <= 100.0
