@@ -1,7 +1,7 @@
 // One fall in progress, and its time step. plain.stet has the same step in one piece, and the two
 // have to agree to the last bit, so keep their arithmetic in the same order. `mul_add` is only used
 // with a power of two, where the product is exact and fusing it changes nothing.
-part one_lane, proofs/floats, proofs/slack, proofs/full_step
+part one_lane, proofs/floats, proofs/slack, proofs/full_step, proofs/cheaper_steps
 
 import ./plain
 import ./rope { Rope }
@@ -320,17 +320,28 @@ pub inline fn after_stage(given: Given<F32>, lane: Lane, stage: Stage, mode: Mod
   Lane { state, step }
 }
 
-// Returns a stretch below which neither force can pass its peak so far. The screw's load is at most
-// the two sides' tensions added up, and each of those is greatest where the rope slides. The
-// margins are many times what rounding can add.
+// The most tension that a meter of stretch can put on the climber's side.
+inline fn tension_rate(given: Given<F32>) -> F32 {
+  (1.00001 - given.least_share) * given.climber_stiffness
+}
+
+// The same for the two sides added up, if the belayer's has this share of the stretch.
+inline fn both_sides_rate(given: Given<F32>, share: F32) -> F32 {
+  (1.00001 - share) * given.climber_stiffness + share * given.belayer_stiffness
+}
+
+// The screw's load is at most that sum, which is greatest where the rope slides.
+inline fn load_rate(given: Given<F32>) -> F32 {
+  larger(both_sides_rate(given, given.least_share), both_sides_rate(given, given.most_share))
+}
+
+// Returns a stretch below which neither force can pass its peak so far. The margins here and in the
+// rates are proved to cover rounding, by `calm_step_changes_nothing`.
 inline fn harmless_stretch(given: Given<F32>, state: State<F32>) -> F32 {
-  sliding_up = (1.00001 - given.least_share) * given.climber_stiffness
-  sliding_back = (1.00001 - given.most_share) * given.climber_stiffness
-  both_sides = larger(
-    sliding_up + given.least_share * given.belayer_stiffness,
-    sliding_back + given.most_share * given.belayer_stiffness,
+  0.9999 * smaller(
+    state.peak_tension / tension_rate(given),
+    state.peak_load_squared.sqrt() / load_rate(given),
   )
-  0.9999 * smaller(state.peak_tension / sliding_up, state.peak_load_squared.sqrt() / both_sides)
 }
 
 // Returns where a fall is after a round that took it from `start` to `end`. A calm round that may

@@ -34,3 +34,31 @@ proof fn zeros_add_alike(value: F32, a: F32, b: F32) {
     }
   }
 }
+
+proof fn products_keep_order(factor: F32, low: F32, high: F32) {
+  require 0.0 < factor <= 1e9, low <= high
+  claim factor * low <= factor * high
+}
+
+proof fn share_is_no_larger(whole: F32, share: F32) {
+  require 0.0 <= share <= 1.0, 0.0 <= whole <= 600.0
+  claim 0.0 <= whole * share <= whole
+}
+
+// A vector that's no longer than 1, give or take rounding.
+spec fn is_direction(x: F32, y: F32) -> Bool {
+  x.abs() <= 1.1 and y.abs() <= 1.1 and x * x + y * y <= 1.00001
+}
+
+// Two forces together are no greater than their sizes added up.
+proof fn triangle(a: F32, a_x: F32, a_y: F32, b: F32, b_x: F32, b_y: F32) {
+  require 0.0 <= a <= 1e10, 0.0 <= b <= 1e10, is_direction(a_x, a_y), is_direction(b_x, b_y)
+
+  spec x = b * b_x + a * a_x
+  spec y = a * a_y + b * b_y
+  claim x * x + y * y <= 1.00003 * ((a + b) * (a + b)) + 1e-32
+
+  prove (a_x - b_x) * (a_x - b_x) >= 0.0
+  prove (a_y - b_y) * (a_y - b_y) >= 0.0
+  prove a_x * b_x + a_y * b_y <= 1.000015
+}
