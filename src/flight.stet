@@ -1,7 +1,7 @@
 // One fall in progress, and its time step. plain.stet has the same step in one piece, and the two
 // have to agree to the last bit, so keep their arithmetic in the same order. `mul_add` is only used
 // with a power of two, where the product is exact and fusing it changes nothing.
-part one_lane, proofs/floats, proofs/slack, proofs/full_step, proofs/cheaper_steps
+part one_lane, proofs/floats, proofs/slack, proofs/full_step, proofs/cheaper_steps, proofs/rounds
 
 import ./plain
 import ./rope { Rope }
@@ -344,6 +344,13 @@ inline fn harmless_stretch(given: Given<F32>, state: State<F32>) -> F32 {
   )
 }
 
+// Whether a round that ended here can have missed no landing and no peak force.
+inline fn stands(given: Given<F32>, end: Lane, mode: Mode) -> Bool {
+  if not mode.is_calm { return true }
+  (end.step.peak_stretch < harmless_stretch(given, end.state))
+    & (end.state.peak_fallen < given.drop)
+}
+
 // Returns where a fall is after a round that took it from `start` to `end`. A calm round that may
 // have missed something is undone, to be run again and watched.
 pub inline fn settled(given: Given<F32>, start: State<F32>, end: Lane, mode: Mode) -> State<F32> {
@@ -354,13 +361,12 @@ pub inline fn settled(given: Given<F32>, start: State<F32>, end: Lane, mode: Mod
   state.progress = if has_progressed { reached } else { state.progress }
   state.quiet = if has_progressed { 0.0 } else { state.quiet + 1.0 }
 
-  limit = harmless_stretch(given, state)
   if mode.is_calm {
-    stands = (end.step.peak_stretch < limit) & (state.peak_fallen < given.drop)
-    return if stands { state } else { State { ..start, calm: 0.0 } }
+    return if stands(given, end, mode) { state } else { State { ..start, calm: 0.0 } }
   }
 
-  state.calm = if larger(end.step.stretch, 0.0) < limit { 1.0 } else { 0.0 }
+  is_calm = larger(end.step.stretch, 0.0) < harmless_stretch(given, state)
+  state.calm = if is_calm { 1.0 } else { 0.0 }
   state
 }
 

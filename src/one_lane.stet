@@ -103,3 +103,37 @@ pub proof fn landing_ends_the_fall(given: Given<F32>, lane: Lane, mode: Mode) {
     after.state.fallen >= given.drop and identical(after.outcome(), before.outcome())
   }
 }
+
+// The fall began at `start`, and is headed for the outcome that the plain simulation gives that.
+pub spec fn Flight.is_on_course(self, start: Setup) -> Bool {
+  opaque
+
+  if start.drop > 0.0 {
+    @comes_from(start) and if plain.fall(start) is some(outcome) { @leads_to(start, 0, outcome) }
+  }
+}
+
+pub spec fn Flight.may_run(self, mode: Mode) -> Bool {
+  not @is_over() and not (mode.is_plumb and @swings())
+}
+
+// No round, with or without its shortcuts, changes how a fall will end.
+pub proof fn round_stays_on_course(start: Setup, fall: Flight, mode: Mode) {
+  require fall.is_on_course(start), fall.may_run(mode)
+  claim fall.after_round(mode).is_on_course(start)
+
+  if start.drop > 0.0 {
+    unfold fall.is_on_course(start)
+    end = after_steps(fall.given, fall.state, steps_per_round, mode)
+    steps_keep_books(fall, steps_per_round, mode)
+    prove fall.after_round(mode).comes_from(start)
+    if plain.fall(start) is some(outcome) {
+      if stands(fall.given, end, mode) {
+        steps_stay_on_course(start, fall, steps_per_round, mode, outcome)
+        settling_stays_on_course(start, fall, end, mode, outcome)
+      }
+
+      prove fall.after_round(mode).leads_to(start, 0, outcome)
+    }
+  }
+}

@@ -49,7 +49,7 @@ spec fn is_ordinary(given: Given<F32>, state: State<F32>) -> Bool {
     and not identical(state.x_speed, -0.0)
 }
 
-pub proof fn range_is_ordinary(start: Setup, fall: Flight, steps: plain.StepsSinceCheck) {
+proof fn range_is_ordinary(start: Setup, fall: Flight, steps: plain.StepsSinceCheck) {
   require fall.comes_from(start), is_airborne(fall.given, fall.state)
   require fall.as_plain(steps).is_in_range(start)
   claim is_ordinary(fall.given, fall.state)
@@ -182,6 +182,7 @@ proof fn moving_is_plain(
   spec next = after_stage(given, lane, 4, full).state
   spec plainly = moved(fall.as_plain(steps), start, push)
   claim identical(plainly, Flight { given, state: next }.as_plain(steps))
+  claim not next.fallen.is_nan()
 
   zeros_add_alike(lane.state.x_speed, push.x, lane.step.tug * lane.step.out_x)
   zeros_add_alike(gravity * time_step, push.down, lane.step.tug * lane.step.out_y)
@@ -196,7 +197,7 @@ proof fn moving_is_plain(
   prove identical(plainly.lift_speed, next.lift_speed)
 }
 
-pub proof fn full_step_is_plain(
+proof fn full_step_is_plain(
   start: Setup,
   given: Given<F32>,
   lane: Lane,
@@ -210,6 +211,7 @@ pub proof fn full_step_is_plain(
     Flight { given, state: after_step(given, lane, full).state }.as_plain(steps + 1),
     fall.as_plain(steps).next(start),
   )
+  claim not after_step(given, lane, full).state.fallen.is_nan()
 
   forces_are_bounded(given, lane)
   rope_is_plain(start, given, lane, steps)
