@@ -1,7 +1,13 @@
 // One fall in progress, and its time step. plain.stet has the same step in one piece, and the two
 // have to agree to the last bit, so keep their arithmetic in the same order. `mul_add` is only used
 // with a power of two, where the product is exact and fusing it changes nothing.
-part one_lane, proofs/floats, proofs/slack, proofs/full_step, proofs/cheaper_steps, proofs/rounds
+part one_lane
+part proofs/floats
+part proofs/slack
+part proofs/full_step
+part proofs/cheaper_steps
+part proofs/rounds
+part proofs/free_fall
 
 import ./plain
 import ./rope { Rope }
@@ -170,11 +176,19 @@ fn let_go(start: Setup) -> Flight {
 
 data FreeFall { fallen: F32, speed: F32 }
 
-// Returns where a fall that nothing slows has got to after each round, as far as `depth`.
-fn free_fall_rounds(depth: F32) -> List<FreeFall> {
+// Where a fall that nothing slows has got to after each round.
+type FreeFallTable { rounds: List<FreeFall> }
+  claim every i, round in @rounds { identical(round, free_fall_after(i + 1)) }
+
+fn FreeFallTable.new(depth: F32) -> FreeFallTable {
   var rounds = List<FreeFall>(), fallen = F32(0), speed = F32(0)
   while fallen < depth {
-    for _ in 0..steps_per_round {
+    invariant every i, round in rounds { identical(round, free_fall_after(i + 1)) }
+    invariant identical(FreeFall { fallen, speed }, free_fall_after(rounds.size))
+
+    for step in 0..steps_per_round {
+      invariant identical(FreeFall { fallen, speed }, free_fall_after(rounds.size).after(step))
+
       speed += gravity * time_step
       fallen += speed * time_step
     }
@@ -182,10 +196,10 @@ fn free_fall_rounds(depth: F32) -> List<FreeFall> {
     rounds.push(FreeFall { fallen, speed })
   }
 
-  rounds
+  FreeFallTable { rounds }
 }
 
-const free_fall = free_fall_rounds(100.0)
+const free_fall = FreeFallTable.new(depth: 100.0)
 
 inline fn Flight.would_be_slack(self, fallen: F32) -> Bool {
   y = @given.start_y - fallen
@@ -196,17 +210,26 @@ inline fn Flight.would_be_slack(self, fallen: F32) -> Bool {
 // in which the climber lands. On a straight drop, a rope that's slack at both ends of a round is
 // slack all through it.
 pub fn Flight.new(start: Setup) -> Flight {
+  claim result.is_on_course(start)
+  claim if start.drop > 0.0 { not result.is_over() }
+
+  proof letting_go_is_on_course(start)
   var fall = let_go(start)
   if not fall.would_be_slack(0.0) { return fall }  // With no slack, rounding can leave it taut.
 
-  for round in free_fall {
+  for skipped, round in free_fall.rounds {
+    invariant identical(fall, skipping(start, skipped)), fall.is_on_course(start)
+    invariant free_fall_after(skipped).is_downward(), fall.would_be_slack(fall.state.fallen)
+
+    prove identical(round, free_fall_after(skipped + 1))
     if round.fallen >= start.drop or not fall.would_be_slack(round.fallen) { break }
+    proof skipping_stays_on_course(start, skipped)
     fall.state.fallen = round.fallen
     fall.state.fall_speed = round.speed
+    fall.state.peak_fallen = round.fallen
+    fall.state.progress = round.fallen
   }
 
-  fall.state.peak_fallen = fall.state.fallen
-  fall.state.progress = fall.state.fallen
   fall
 }
 

@@ -172,6 +172,7 @@ fn is_realistic(rigging: Rigging) -> Bool {
   0.0 <= rigging.start_y <= 250.0
     and 0.0 <= rigging.reach <= 250.0
     and 0.0 <= rigging.max_lift <= 250.0
+    and not is_minus_zero(rigging.max_lift)
     and 0.0 <= rigging.belayer_share <= 1.0
     and 0.1 <= rope.climber_stiffness <= 1e7
     and 0.1 <= rope.belayer_stiffness <= 1e7

@@ -1,6 +1,21 @@
 // Facts about floats that the other proofs share.
 part of flight
 
+proof fn sums_keep_order(low: F32, high: F32, more: F32) {
+  require low <= high, more.is_finite()
+  claim low + more <= high + more
+}
+
+proof fn differences_keep_order(from: F32, low: F32, high: F32) {
+  require low <= high, from.is_finite()
+  claim from - low >= from - high
+}
+
+proof fn squares_keep_order(near: F32, far: F32) {
+  require 0.0 <= near <= far <= 1000.0 or 0.0 >= near >= far >= -1000.0
+  claim near * near <= far * far
+}
+
 proof fn roots_keep_order(low: F32, high: F32) {
   require 0.0 <= low <= high
   claim low.sqrt() <= high.sqrt()

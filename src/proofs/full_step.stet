@@ -45,6 +45,7 @@ spec fn is_ordinary(given: Given<F32>, state: State<F32>) -> Bool {
     and state.stuck_stretch.abs() <= 1000.0
     and (stretch <= 0.0 or (1e-12 <= stretch <= 600.0 and has_real_rope(given)))
     and (y * y).sqrt() == y.abs()
+    and not identical(given.max_lift, -0.0)
     and not identical(state.x, -0.0)
     and not identical(state.x_speed, -0.0)
 }
