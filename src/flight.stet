@@ -51,6 +51,14 @@ pub spec fn Outcome.stops_at(self, drop: F32) -> Bool {
   }
 }
 
+// The fall stops at the surface, and is the plain simulation's to the last bit, unless that left
+// its range.
+pub spec fn Outcome.is_right_for(self, start: Setup) -> Bool {
+  if start.drop > 0.0 {
+    @stops_at(start.drop) and if plain.fall(start) is some(outcome) { identical(self, outcome) }
+  }
+}
+
 // In these three records, T is F32 for one fall, or an array for several side by side.
 
 // What a fall takes from its Setup.
@@ -411,4 +419,20 @@ pub fn Flight.outcome(self) -> Outcome {
     screw_force: @state.peak_load_squared.sqrt(),
     belayer_lift: @state.peak_lift,
   }
+}
+
+pub fn Flight.final_outcome(self) -> Outcome {
+  proved require @is_over()
+  claim every start: Setup {
+    if @is_on_course(start) { result.is_right_for(start) }
+  }
+
+  if @state.fallen.is_nan() { panic("no number in a fall overflows") }
+  prove every start: Setup {
+    if @is_on_course(start) { @outcome().is_right_for(start) }
+  } by {
+    course_ends_right(start, self)
+  }
+
+  @outcome()
 }

@@ -17,7 +17,7 @@ inline fn Lanes.run_round(edit self, is_calm: Bool, edit other: Lanes, finish: f
     fall => fall.is_over() | (fall.is_calm() != is_calm),
     entry => {
       if entry.flight.is_over() {
-        finish(entry.index, entry.flight.outcome())
+        finish(entry.index, entry.flight.final_outcome())
       } else {
         other.waiting.push(entry)
       }

@@ -1,32 +1,9 @@
 // Simulates a fall from every centimeter of several versions of a route, on all the cores.
 import parallel
-import ./flight { Outcome }
+import ./packing { Packed }
 import ./pitch { Pitch }
 import ./route { Meters }
 import ./simulation
-
-// An Outcome in 16 bytes. A fall that strikes is as long as its drop, so `end` has its speed,
-// negated. For any other fall, it has the length.
-pub data Packed { end: F32, climber_force: F32, screw_force: F32, belayer_lift: F32 }
-
-fn pack(outcome: Outcome) -> Packed {
-  Packed {
-    end: if outcome.strike_speed is some(speed) { -speed } else { outcome.length },
-    climber_force: outcome.climber_force,
-    screw_force: outcome.screw_force,
-    belayer_lift: outcome.belayer_lift,
-  }
-}
-
-pub inline fn Packed.outcome(self, drop: F32) -> Outcome {
-  Outcome {
-    length: if @end < 0.0 { drop } else { @end },
-    strike_speed: if @end < 0.0 { -@end } else { none },
-    climber_force: @climber_force,
-    screw_force: @screw_force,
-    belayer_lift: @belayer_lift,
-  }
-}
 
 // One version's falls. They're dealt out like cards, from the lowest up, so that every share has
 // the same amount of work.
@@ -50,12 +27,11 @@ pub inline fn Sweep.column(self, measure: fn(Packed) -> F32) -> List<F32> {
 // Returns one share of each version. They run back to back, so the lanes only drain once.
 fn run_share(pitches: [Pitch], first: Size, share_count: Size) -> List<List<Packed>> {
   size = (pitches[0].climb.top.units - first).ceil_div(share_count)
-  blank = pack(flight.idle.outcome())
-  var shares = pitches.map(_ => List.filled(size, blank))
+  var shares = pitches.map(_ => List.filled(size, packing.blank))
   simulation.run_each(
     pitches.size * size,
     i => pitches[i / size].setup(Meters.units(1 + first + i % size * share_count)),
-    (i, outcome) => { shares[i / size][i % size] = pack(outcome) },
+    (i, outcome) => { shares[i / size][i % size] = packing.pack(outcome) },
   )
 
   shares

@@ -150,3 +150,13 @@ proof fn settling_stays_on_course(
     plain.leads_step_by_step(start, next.as_plain(0), outcome)
   }
 }
+
+proof fn course_ends_right(start: Setup, fall: Flight) {
+  require fall.is_on_course(start), fall.is_over(), not fall.state.fallen.is_nan()
+  claim fall.outcome().is_right_for(start)
+
+  unfold fall.is_on_course(start)
+  if plain.fall(start) is some(outcome) {
+    plain.leads_step_by_step(start, fall.as_plain(0), outcome)
+  }
+}
