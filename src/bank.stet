@@ -1,68 +1,151 @@
 // Falls that run side by side, one in each SIMD lane.
-part proofs/pipeline
+part proofs/pipeline, proofs/lanes
 
+import masks
+import ./setup { Setup }
 import ./flight { Flight, Given, Mode, State, Step, stage_count, steps_per_round }
 import ./rows { Row, row_size }
 
 // Each operation in a time step waits for the one before. So the lanes are in groups, which go
 // through the stages one behind another, and the processor always has several to work on.
 const group_count = stage_count
-const lane_count = group_count * row_size
 
 type Groups<T> = [T; group_count]
 
-// A fall, and its place in the list of outcomes.
-pub data Entry { index: Size, flight: Flight }
+// Where a fall's outcome goes, among several lists of them.
+pub data Place { list: Size, item: Size }
+
+pub data Entry { place: Place, flight: Flight }
+
+pub spec fn Entry.is_in(self, entries: [Entry]) -> Bool {
+  any other in entries { identical(other, self) }
+}
 
 pub type Bank {
   given: Groups<Given<Row>> = [rows.spread_given(flight.idle.given); group_count],
   states: Groups<State<Row>> = [rows.spread_state(flight.idle.state); group_count],
-  indexes: Groups<[Size; row_size]> = [[0; row_size]; group_count],
-  busy: Groups<u32> = [0; group_count],  // A bit for each lane that has a fall.
-  size: Size = 0,
+  places: Groups<[Place; row_size]> = [[Place { list: 0, item: 0 }; row_size]; group_count],
+  busy: Groups<u16> = [0; group_count],  // A bit for each lane that has a fall.
 }
 
-pub fn Bank.new() -> Bank { Bank {} }
-
-pub fn Bank.is_empty(self) -> Bool { @size == 0 }
-
-pub fn Bank.is_full(self) -> Bool { @size == lane_count }
-
-pub fn Bank.add(edit self, entry: Entry) {
-  group = @busy.find_where(lanes => lanes.count_ones() < row_size) else panic("there's a free lane")
-  k = Int((~@busy[group]).trailing_zeros())
-  rows.set_given(edit @given[group], k, entry.flight.given)
-  rows.set_state(edit @states[group], k, entry.flight.state)
-  @indexes[group][k] = entry.index
-  @busy[group] |= u32(1) << k
-  @size += 1
-}
-
-inline fn Bank.flight(self, group: Int, k: rows.Lane) -> Flight {
+inline fn Bank.flight(self, group: Group, k: rows.Lane) -> Flight {
   Flight { given: rows.given_at(@given[group], k), state: rows.state_at(@states[group], k) }
 }
 
-// Returns a bit for each of the group's falls that passes the test.
-inline fn Bank.lanes_where(self, group: Int, passes: fn(Flight) -> Bool) -> u32 {
-  var lanes: u32 = 0
-  for k in 0..row_size {
-    lanes |= if passes(@flight(group, k)) { u32(1) << k } else { 0 }
-  }
-
-  lanes & @busy[group]
+inline fn Bank.entry(self, group: Group, k: rows.Lane) -> Entry {
+  Entry { place: @places[group][k], flight: @flight(group, k) }
 }
 
-// Frees the lane of each fall that `is_leaving`, and passes the fall to `leave`. A free lane goes
-// on computing, and is ignored.
-pub inline fn Bank.remove_where(edit self, is_leaving: fn(Flight) -> Bool, leave: fn(Entry)) {
+spec fn Bank.holds_at(self, group: Group, k: rows.Lane, entry: Entry) -> Bool {
+  has_bit(@busy[group], k) and identical(@entry(group, k), entry)
+}
+
+pub spec fn Bank.holds(self, entry: Entry) -> Bool {
+  opaque
+
+  any group in 0..group_count {
+    any k in 0..row_size { @holds_at(group, k, entry) }
+  }
+}
+
+pub spec fn Bank.is_running(self) -> Bool {
+  every entry: Entry {
+    if @holds(entry) { not entry.flight.is_over() }
+  }
+}
+
+pub fn Bank.new() -> Bank {
+  claim every entry: Entry { not result.holds(entry) }
+
+  Bank {}
+}
+
+pub fn Bank.is_empty(self) -> Bool {
+  claim if result {
+    every entry: Entry { not @holds(entry) }
+  }
+
+  @busy.all(lanes => lanes == 0)
+}
+
+pub fn Bank.is_full(self) -> Bool {
+  claim if result { not @is_empty() }
+
+  @busy.all(lanes => lanes == u16.max_value())
+}
+
+pub fn Bank.add(edit self, added: Entry) {
+  claim every entry: Entry {
+    @holds(entry) == ((old self).holds(entry) or identical(entry, added))
+  }
+
+  group = @busy.find_where(lanes => lanes != u16.max_value()) else panic("there's a free lane")
+  k = first_lane(~@busy[group])
+  rows.set_given(edit @given[group], k, added.flight.given)
+  rows.set_state(edit @states[group], k, added.flight.state)
+  @places[group][k] = added.place
+  @busy[group] = flipped(@busy[group], k)
+  prove not has_bit((old self).busy[group], k)
+  prove @holds_at(group, k, added)
+  proof one_more_lane(old self, self, group, k)
+}
+
+inline fn first_lane(lanes: u16) -> rows.Lane {
+  require lanes != 0
+  claim has_bit(lanes, result)
+
+  lanes.trailing_zeros()
+}
+
+inline fn flipped(lanes: u16, lane: rows.Lane) -> u16 {
+  claim every k in 0..row_size { has_bit(result, k) == (has_bit(lanes, k) != (k == lane)) }
+
+  lanes ^ (u16(1) << lane)
+}
+
+// Returns a bit for each of the group's falls that passes the test.
+inline fn Bank.lanes_where(self, group: Group, passes: fn(Flight) -> Bool) -> u16 {
+  claim every k in 0..row_size {
+    has_bit(result, k) == (has_bit(@busy[group], k) and passes(@flight(group, k)))
+  }
+
+  masks.bitmask_x16(k => passes(@flight(group, k))) & @busy[group]
+}
+
+// Between them, the bank and the list have the same falls as they did before.
+spec fn Bank.keeps_all(self, left: [Entry], before: Bank, left_before: [Entry]) -> Bool {
+  every entry: Entry {
+    (@holds(entry) or entry.is_in(left)) == (before.holds(entry) or entry.is_in(left_before))
+  }
+}
+
+inline fn Bank.release_lane(edit self, group: Group, k: rows.Lane, edit left: List<Entry>) {
+  proved require has_bit(@busy[group], k)
+  claim @keeps_all(left, old self, old left)
+
+  left.push(@entry(group, k))
+  @busy[group] = flipped(@busy[group], k)
+  proof one_more_lane(self, old self, group, k)
+}
+
+// Moves each fall that's over, or belongs in the other bank, to `left`. Its lane goes on computing,
+// and is ignored.
+pub inline fn Bank.release(edit self, is_calm: Bool, edit left: List<Entry>) {
+  claim @keeps_all(left, old self, old left), @is_running()
+
   for group in 0..group_count {
-    var leaving = @lanes_where(group, is_leaving)
-    @busy[group] &= ~leaving
+    invariant @keeps_all(left, old self, old left)
+    invariant every g in 0..group { @is_running_but(g, 0) }
+
+    var leaving = @lanes_where(group, fall => fall.is_over() | (fall.is_calm() != is_calm))
     while leaving != 0 {
-      k = Int(leaving.trailing_zeros())
-      leave(Entry { index: @indexes[group][k], flight: @flight(group, k) })
-      leaving &= leaving - 1
-      @size -= 1
+      invariant @keeps_all(left, old self, old left)
+      invariant every g in 0..group { @is_running_but(g, 0) }
+      invariant @is_running_but(group, leaving)
+
+      k = first_lane(leaving)
+      @release_lane(group, k, edit left)
+      leaving = flipped(leaving, k)
     }
   }
 }
@@ -103,6 +186,16 @@ inline fn lane_at(states: State<Row>, steps: Step<Row>, k: rows.Lane) -> flight.
   flight.Lane { state: rows.state_at(states, k), step: rows.step_at(steps, k) }
 }
 
+type Phase = filling | full | draining
+
+inline fn Phase.is_due(self, turn: Int, stage: Int) -> Bool {
+  match self {
+    :filling => stage <= turn
+    :full => true
+    :draining => stage > turn
+  }
+}
+
 // In each turn, one group begins a time step, and every other is at a later stage of its own. `lap`
 // counts the calls since the round began at `start`.
 inline fn take_turns(
@@ -110,10 +203,17 @@ inline fn take_turns(
   edit states: Groups<State<Row>>,
   edit steps: Groups<Step<Row>>,
   mode: Mode,
+  phase: Phase,
   start: ProofOnly<Groups<State<Row>>>,
-  lap: Size,
+  lap: ProofOnly<Int>,
 ) {
   spec round = Round { given, start, mode }
+  proved require match phase {
+    :filling => lap == 0
+    :full => 0 < lap < steps_per_round
+    :draining => lap == steps_per_round
+  }
+
   proved require round.has_taken(lap * group_count, states, steps)
   claim round.has_taken((lap + 1) * group_count, states, steps)
 
@@ -135,9 +235,9 @@ inline fn take_turns(
 
       group = (turn + group_count - stage) % group_count
       spec (old_states, old_steps) = (states[group], steps[group])
-      time_step = if stage > turn { lap - 1 } else { lap }
+      spec time_step = if stage > turn { lap - 1 } else { lap }
       prove lap * group_count + turn - group == time_step * stage_count + stage
-      if 0 <= time_step < steps_per_round {
+      if phase.is_due(turn, stage) {
         run_stage(given[group], edit states[group], edit steps[group], stage, mode)
         proof one_more_stage(
           round,
@@ -225,14 +325,22 @@ inline fn Bank.run_round_in(edit self, mode: Mode) {
   }
 
   var steps = [rows.spread_step(flight.blank_step); group_count]
-  take_turns(@given, edit states, edit steps, mode, proof_only(@states), 0)
+  take_turns(@given, edit states, edit steps, mode, :filling, proof_only(@states), proof_only(0))
   for lap in 1..steps_per_round {
     invariant round.has_taken(lap * group_count, states, steps)
 
-    take_turns(@given, edit states, edit steps, mode, proof_only(@states), lap)
+    take_turns(@given, edit states, edit steps, mode, :full, proof_only(@states), proof_only(lap))
   }
 
-  take_turns(@given, edit states, edit steps, mode, proof_only(@states), steps_per_round)
+  take_turns(
+    @given,
+    edit states,
+    edit steps,
+    mode,
+    :draining,
+    proof_only(@states),
+    proof_only(steps_per_round),
+  )
 
   for group in 0..group_count {
     invariant every g in group..group_count { identical(@states[g], round.start[g]) }
@@ -246,9 +354,8 @@ inline fn Bank.run_round_in(edit self, mode: Mode) {
 // Every lane has run one round just as it would alone, and holds the same fall as before.
 spec fn Bank.follows(self, before: Bank, mode: Mode) -> Bool {
   identical(@given, before.given)
-    and @indexes == before.indexes
+    and identical(@places, before.places)
     and @busy == before.busy
-    and @size == before.size
     and every group in 0..group_count {
       every k in 0..row_size {
         identical(@flight(group, k), before.flight(group, k).after_round(mode))
@@ -281,13 +388,61 @@ simd fn Bank.coast_plumb(edit self) {
   @run_round_in(Mode { is_calm: true, is_plumb: true })
 }
 
+inline fn Bank.is_plumb(self) -> Bool {
+  claim if result {
+    every group in 0..group_count { @is_plumb_in(group) }
+  }
+
+  var swinging: u16 = 0
+  for group in 0..group_count {
+    invariant if swinging == 0 {
+      every g in 0..group { @is_plumb_in(g) }
+    }
+
+    swinging |= @lanes_where(group, fall => fall.swings())
+  }
+
+  swinging == 0
+}
+
+pub spec fn Entry.continues(self, before: Entry) -> Bool {
+  @place == before.place and keeps_course(before.flight, @flight)
+}
+
+spec fn keeps_course(before: Flight, after: Flight) -> Bool {
+  opaque
+
+  every start: Setup {
+    if before.is_on_course(start) { after.is_on_course(start) }
+  }
+}
+
+spec fn Bank.continues(self, before: Bank) -> Bool {
+  (every now: Entry {
+    if @holds(now) {
+      any was: Entry { before.holds(was) and now.continues(was) }
+    }
+  })
+    and every was: Entry {
+      if before.holds(was) {
+        any now: Entry { @holds(now) and now.continues(was) }
+      }
+    }
+}
+
 pub simd fn Bank.run_round(edit self, is_calm: Bool) {
-  var swinging: u32 = 0
-  for group in 0..group_count { swinging |= @lanes_where(group, fall => fall.swings()) }
-  match (is_calm, swinging == 0) {
+  proved require @is_running()
+
+  // The bank holds the same falls as before, each one round further along its course.
+  claim @continues(old self)
+
+  is_plumb = @is_plumb()
+  match (is_calm, is_plumb) {
     (false, false) => @watch_swinging()
     (false, true) => @watch_plumb()
     (true, false) => @coast_swinging()
     (true, true) => @coast_plumb()
   }
+
+  proof round_continues_each_fall(old self, self, Mode { is_calm, is_plumb })
 }

@@ -54,9 +54,7 @@ pub spec fn Outcome.stops_at(self, drop: F32) -> Bool {
 // The fall stops at the surface, and is the plain simulation's to the last bit, unless that left
 // its range.
 pub spec fn Outcome.is_right_for(self, start: Setup) -> Bool {
-  if start.drop > 0.0 {
-    @stops_at(start.drop) and if plain.fall(start) is some(outcome) { identical(self, outcome) }
-  }
+  @stops_at(start.drop) and if plain.fall(start) is some(outcome) { identical(self, outcome) }
 }
 
 // In these three records, T is F32 for one fall, or an array for several side by side.
@@ -219,7 +217,7 @@ inline fn Flight.would_be_slack(self, fallen: F32) -> Bool {
 // slack all through it.
 pub fn Flight.new(start: Setup) -> Flight {
   claim result.is_on_course(start)
-  claim if start.drop > 0.0 { not result.is_over() }
+  claim not result.is_over()
 
   proof letting_go_is_on_course(start)
   var fall = let_go(start)

@@ -108,9 +108,7 @@ pub proof fn landing_ends_the_fall(given: Given<F32>, lane: Lane, mode: Mode) {
 pub spec fn Flight.is_on_course(self, start: Setup) -> Bool {
   opaque
 
-  if start.drop > 0.0 {
-    @comes_from(start) and if plain.fall(start) is some(outcome) { @leads_to(start, 0, outcome) }
-  }
+  @comes_from(start) and if plain.fall(start) is some(outcome) { @leads_to(start, 0, outcome) }
 }
 
 pub spec fn Flight.may_run(self, mode: Mode) -> Bool {
@@ -122,18 +120,16 @@ pub proof fn round_stays_on_course(start: Setup, fall: Flight, mode: Mode) {
   require fall.is_on_course(start), fall.may_run(mode)
   claim fall.after_round(mode).is_on_course(start)
 
-  if start.drop > 0.0 {
-    unfold fall.is_on_course(start)
-    end = after_steps(fall.given, fall.state, steps_per_round, mode)
-    steps_keep_books(fall, steps_per_round, mode)
-    prove fall.after_round(mode).comes_from(start)
-    if plain.fall(start) is some(outcome) {
-      if stands(fall.given, end, mode) {
-        steps_stay_on_course(start, fall, steps_per_round, mode, outcome)
-        settling_stays_on_course(start, fall, end, mode, outcome)
-      }
-
-      prove fall.after_round(mode).leads_to(start, 0, outcome)
+  unfold fall.is_on_course(start)
+  end = after_steps(fall.given, fall.state, steps_per_round, mode)
+  steps_keep_books(fall, steps_per_round, mode)
+  prove fall.after_round(mode).comes_from(start)
+  if plain.fall(start) is some(outcome) {
+    if stands(fall.given, end, mode) {
+      steps_stay_on_course(start, fall, steps_per_round, mode, outcome)
+      settling_stays_on_course(start, fall, end, mode, outcome)
     }
+
+    prove fall.after_round(mode).leads_to(start, 0, outcome)
   }
 }

@@ -1,5 +1,6 @@
 // Keeps a whole route's outcomes small.
 import ./flight { Outcome }
+import ./setup { Setup }
 
 // An Outcome in 16 bytes. A fall that strikes is as long as its drop, so `end` has its speed,
 // negated. For any other fall, it has the length.
@@ -30,4 +31,10 @@ pub inline fn Packed.outcome(self, drop: F32) -> Outcome {
     screw_force: @screw_force,
     belayer_lift: @belayer_lift,
   }
+}
+
+pub spec fn Packed.is_right_for(self, start: Setup) -> Bool {
+  opaque
+
+  @outcome(start.drop).is_right_for(start)
 }

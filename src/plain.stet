@@ -109,16 +109,22 @@ pub fn Fall.next(take self, start: Setup) -> Fall {
 
 pub fn Fall.is_over(self) -> Bool { @peak.strike_speed is not none or @quiet_checks >= 3.0 * 8.0 }
 
-// Returns none if the fall leaves the range that the proofs cover, as no real route's has.
+// A quarter of an hour. The slowest of two million falls took under four minutes.
+const max_steps = 15 * 60 * 1024
+
+// Returns none if the fall never settles, or leaves the range that the proofs cover. No real
+// route's is known to.
 pub fn fall(start: Setup) -> Outcome? {
   claim if result is some(outcome) { leads_to(start, Fall.new(start), outcome) }
 
   var now = Fall.new(start)
-  while not now.is_over() {
+  for _ in 0..max_steps {
     invariant every outcome: Outcome {
       if leads_to(start, now, outcome) { leads_to(start, Fall.new(start), outcome) }
     }
 
+    proof leads_step_by_step(start, now, now.peak)
+    if now.is_over() { return now.peak }
     if not now.is_in_range(start) { return none }
     prove every outcome: Outcome {
       if leads_to(start, now.next(start), outcome) { leads_to(start, now, outcome) }
@@ -129,8 +135,7 @@ pub fn fall(start: Setup) -> Outcome? {
     now = now.next(start)
   }
 
-  proof leads_step_by_step(start, now, now.peak)
-  now.peak
+  none
 }
 
 pub fn Fall.new(start: Setup) -> Fall { Fall { x: start.rigging?.start_x else 0.0 } }

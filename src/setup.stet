@@ -27,7 +27,7 @@ pub data Setup {
   climber_mass: F32,
   belayer_mass: F32,
   rigging: Rigging?,  // There's none until a screw is clipped.
-}
+} where drop > 0.0
 
 // The rope between the belayer and the top clip.
 pub data LowerRope {

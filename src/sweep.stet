@@ -1,5 +1,7 @@
 // Simulates a fall from every centimeter of several versions of a route, on all the cores.
 import parallel
+import ./bank { Place }
+import ./setup { Setup }
 import ./packing { Packed }
 import ./pitch { Pitch }
 import ./route { Meters }
@@ -24,17 +26,24 @@ pub inline fn Sweep.column(self, measure: fn(Packed) -> F32) -> List<F32> {
   values
 }
 
+// The result is optional so that claims can ask about any place, even one that has no fall.
+inline fn setup_at(pitches: [Pitch], first: Size, share_count: Size, place: Place) -> Setup? {
+  pitches[place.list].setup(Meters.units(1 + first + place.item * share_count))
+}
+
 // Returns one share of each version. They run back to back, so the lanes only drain once.
 fn run_share(pitches: [Pitch], first: Size, share_count: Size) -> List<List<Packed>> {
   size = (pitches[0].climb.top.units - first).ceil_div(share_count)
-  var shares = pitches.map(_ => List.filled(size, packing.blank))
   simulation.run_each(
-    pitches.size * size,
-    i => pitches[i / size].setup(Meters.units(1 + first + i % size * share_count)),
-    (i, outcome) => { shares[i / size][i % size] = packing.pack(outcome) },
+    pitches.size,
+    size,
+    proof_only(
+      range_list(0, pitches.size)
+        .map(list => range_list(0, size)
+          .map(item => setup_at(pitches, first, share_count, Place { list, item })))
+    ),
+    place => setup_at(pitches, first, share_count, place),
   )
-
-  shares
 }
 
 // Returns a Sweep for each pitch. The outcomes are the same for any `share_count`, and come soonest

@@ -180,9 +180,7 @@ proof fn letting_go_is_on_course(start: Setup) {
 
   prove identical(F32(0.0).sqrt(), 0.0)
 
-  if start.drop > 0.0 {
-    prove identical(let_go(start).as_plain(0), plain.Fall.new(start))
-  }
+  prove identical(let_go(start).as_plain(0), plain.Fall.new(start))
 }
 
 proof fn skipping_stays_on_course(start: Setup, rounds: Size) {
@@ -196,12 +194,10 @@ proof fn skipping_stays_on_course(start: Setup, rounds: Size) {
   claim skipping(start, rounds + 1).is_on_course(start), to.is_downward()
 
   free_fall_descends(from, 0, steps_per_round)
-  if start.drop > 0.0 {
-    unfold skipping(start, rounds).is_on_course(start)
-    prove skipping(start, rounds + 1).comes_from(start)
-    if plain.fall(start) is some(outcome) {
-      plain.leads_step_by_step(start, skipping(start, rounds).as_plain(0), outcome)
-      free_round(start, from, outcome)
-    }
+  unfold skipping(start, rounds).is_on_course(start)
+  prove skipping(start, rounds + 1).comes_from(start)
+  if plain.fall(start) is some(outcome) {
+    plain.leads_step_by_step(start, skipping(start, rounds).as_plain(0), outcome)
+    free_round(start, from, outcome)
   }
 }

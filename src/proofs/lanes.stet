@@ -1,0 +1,74 @@
+// From what's in each lane to which falls a bank holds.
+part of bank
+
+// The lanes in `leaving` are busy, and no fall in the group's other lanes is over.
+spec fn Bank.is_running_but(self, group: Group, leaving: u16) -> Bool {
+  every k in 0..row_size {
+    is_busy = has_bit(@busy[group], k)
+    if has_bit(leaving, k) { is_busy } else { not (is_busy and @flight(group, k).is_over()) }
+  }
+}
+
+spec fn Bank.is_plumb_in(self, group: Group) -> Bool {
+  every k in 0..row_size {
+    not (has_bit(@busy[group], k) and @flight(group, k).swings())
+  }
+}
+
+proof fn one_more_lane(fewer: Bank, more: Bank, group: Group, lane: rows.Lane) {
+  require has_bit(more.busy[group], lane), not has_bit(fewer.busy[group], lane)
+  require every g in 0..group_count {
+    every k in 0..row_size {
+      if g != group or k != lane {
+        has_bit(more.busy[g], k) == has_bit(fewer.busy[g], k)
+          and identical(more.entry(g, k), fewer.entry(g, k))
+      }
+    }
+  }
+
+  claim every entry: Entry {
+    more.holds(entry) == (fewer.holds(entry) or identical(entry, more.entry(group, lane)))
+  }
+
+  prove more.holds_at(group, lane, more.entry(group, lane))
+}
+
+proof fn round_continues_each_fall(before: Bank, after: Bank, mode: Mode) {
+  require before.is_running(), after.follows(before, mode)
+  require if mode.is_plumb {
+    every group in 0..group_count { before.is_plumb_in(group) }
+  }
+
+  claim after.continues(before)
+
+  prove every group in 0..group_count {
+    every k in 0..row_size { continues_lane(before, after, group, k) }
+  } by {
+    round_continues_lane(before, after, mode, group, k)
+  }
+}
+
+spec fn continues_lane(before: Bank, after: Bank, group: Group, k: rows.Lane) -> Bool {
+  (was, now) = (before.entry(group, k), after.entry(group, k))
+  if has_bit(before.busy[group], k) {
+    before.holds(was) and after.holds(now) and now.continues(was)
+  }
+}
+
+proof fn round_continues_lane(before: Bank, after: Bank, mode: Mode, group: Group, k: rows.Lane) {
+  require before.is_running(), after.follows(before, mode)
+  require if mode.is_plumb { before.is_plumb_in(group) }
+  claim continues_lane(before, after, group, k)
+
+  (was, now) = (before.entry(group, k), after.entry(group, k))
+  if has_bit(before.busy[group], k) {
+    prove before.holds_at(group, k, was) and after.holds_at(group, k, now)
+    prove before.holds(was) and after.holds(now)
+    prove identical(now.flight, was.flight.after_round(mode))
+    prove every start: Setup {
+      if was.flight.is_on_course(start) { now.flight.is_on_course(start) }
+    } by {
+      flight.round_stays_on_course(start, was.flight, mode)
+    }
+  }
+}
