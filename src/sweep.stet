@@ -16,6 +16,31 @@ pub inline fn Sweep.at(self, index: Size) -> Packed {
   @shares[index % @shares.size][index / @shares.size]
 }
 
+// The sweep has the outcome of the fall from `index + 1` centimeters, and not some other fall's.
+pub spec fn Sweep.is_right_at(self, index: Size, prepared: Pitch) -> Bool {
+  @shares.size > 0
+    and has_fall(@shares[index % @shares.size], index / @shares.size, prepared, index)
+}
+
+pub spec fn Sweep.is_right_for(self, prepared: Pitch) -> Bool {
+  every index in 0..prepared.climb.top.units { @is_right_at(index, prepared) }
+}
+
+spec fn has_fall(share: [Packed], item: Int, prepared: Pitch, index: Int) -> Bool {
+  0 <= item < share.size
+    and 0 <= index < prepared.climb.top.units
+    and setup_at(prepared, index) is some(start)
+    and share[item].is_right_for(start)
+}
+
+spec fn is_dealt(share: [Packed], prepared: Pitch, first: Int, share_count: Int) -> Bool {
+  opaque
+
+  share_count > 0 and every index in 0..prepared.climb.top.units {
+    if index % share_count == first { has_fall(share, index / share_count, prepared, index) }
+  }
+}
+
 // Returns one number for each fall, from the lowest up.
 pub inline fn Sweep.column(self, measure: fn(Packed) -> F32) -> List<F32> {
   var values = List.filled(@shares.sum(share => share.size), F32(0))
@@ -26,24 +51,50 @@ pub inline fn Sweep.column(self, measure: fn(Packed) -> F32) -> List<F32> {
   values
 }
 
-// The result is optional so that claims can ask about any place, even one that has no fall.
-inline fn setup_at(pitches: [Pitch], first: Size, share_count: Size, place: Place) -> Setup? {
-  pitches[place.list].setup(Meters.units(1 + first + place.item * share_count))
+// These two results are optional so that claims can ask about any fall, even one that isn't there.
+inline fn setup_at(prepared: Pitch, index: Size) -> Setup? {
+  prepared.setup(Meters.units(index + 1))
+}
+
+inline fn dealt_setup(pitches: [Pitch], first: Size, share_count: Size, place: Place) -> Setup? {
+  setup_at(pitches[place.list], first + place.item * share_count)
 }
 
 // Returns one share of each version. They run back to back, so the lanes only drain once.
 fn run_share(pitches: [Pitch], first: Size, share_count: Size) -> List<List<Packed>> {
+  require first < share_count, pitches.all(version => version.climb.top == pitches[0].climb.top)
+  claim result.size == pitches.size
+  claim every version, share in result { is_dealt(share, pitches[version], first, share_count) }
+
   size = (pitches[0].climb.top.units - first).ceil_div(share_count)
-  simulation.run_each(
+  shares = simulation.run_each(
     pitches.size,
     size,
     proof_only(
       range_list(0, pitches.size)
-        .map(list => range_list(0, size)
-          .map(item => setup_at(pitches, first, share_count, Place { list, item })))
+        .map(
+          list => range_list(0, size)
+            .map(item => dealt_setup(pitches, first, share_count, Place { list, item }))
+        )
     ),
-    place => setup_at(pitches, first, share_count, place),
+    place => dealt_setup(pitches, first, share_count, place),
   )
+
+  prove every list in 0..pitches.size {
+    every index in 0..pitches[list].climb.top.units {
+      if index % share_count == first {
+        has_fall(shares[list], index / share_count, pitches[list], index)
+      }
+    }
+  } by {
+    place = Place { list, item: index / share_count }
+    prove first + place.item * share_count == index
+    prove place.item < size
+    prove dealt_setup(pitches, first, share_count, place) is some(start)
+      and shares[list][place.item].is_right_for(start)
+  }
+
+  shares
 }
 
 // Returns a Sweep for each pitch. The outcomes are the same for any `share_count`, and come soonest
@@ -51,12 +102,39 @@ fn run_share(pitches: [Pitch], first: Size, share_count: Size) -> List<List<Pack
 pub fn run(pitches: [Pitch], share_count: Size) -> List<Sweep> {
   require pitches.size > 0, share_count > 0
   require pitches.all(version => version.climb.top == pitches[0].climb.top)
+  claim result.size == pitches.size
+  claim every version, swept in result { swept.is_right_for(pitches[version]) }
 
-  var sweeps = pitches.map(_ => Sweep { shares: [] })
-  results = parallel.filled_by(share_count, first => run_share(pitches, first, share_count))
-  for shares in take results {
-    for version, share in take shares { sweeps[version].shares.push(share) }
+  dealt = parallel.filled_by(share_count, first => run_share(pitches, first, share_count))
+  gather(dealt, pitches.size)
+}
+
+// Turns a list for each share into a Sweep for each version.
+fn gather(take dealt: List<List<List<Packed>>>, version_count: Size) -> List<Sweep> {
+  require dealt.all(shares => shares.size == version_count)
+  claim result.size == version_count
+  claim every version, swept in result { swept.has_shares(dealt, version, dealt.size) }
+
+  var sweeps = List.filled(version_count, Sweep { shares: [] })
+  for first, shares in take dealt {
+    invariant sweeps.size == version_count
+    invariant every i, swept in sweeps { swept.has_shares(old dealt, i, first) }
+
+    for version, share in take shares {
+      invariant sweeps.size == version_count
+      invariant every i, swept in sweeps {
+        swept.has_shares(old dealt, i, if i < version { first + 1 } else { first })
+      }
+
+      sweeps[version].shares.push(share)
+    }
   }
 
   sweeps
+}
+
+spec fn Sweep.has_shares(self, dealt: [List<List<Packed>>], version: Size, count: Int) -> Bool {
+  @shares.size == count <= dealt.size and every first in 0..count {
+    version < dealt[first].size and identical(@shares[first], dealt[first][version])
+  }
 }
