@@ -1,4 +1,8 @@
 // A fall from every centimeter of a route, and what those falls add up to.
+part proofs/summing_up
+
+import ./plain
+import ./setup { Setup }
 import ./route { Height, Meters, Route, Surface }
 import ./pitch { Pitch }
 import ./flight { Outcome }
@@ -156,17 +160,57 @@ inline fn fall_at(prepared: Pitch, swept: Sweep, index: Size) -> Fall {
 
 // A Fall is three times the size of a packed one, so only one band is unpacked at a time.
 simd fn Survey.sum_up(edit self, prepared: Pitch) {
+  spec was_blank = (old @zones).is_empty()
+  claim @climb == old @climb, identical(@sweep, old @sweep)
+  claim if was_blank { lists_first(@climb.top.units, @zones, prepared, @sweep) }
+  claim marks_first(@climb.top.units, @bands, prepared, @sweep)
+
   count = @climb.top.units
   band_size = band_height(@climb.top).units
-  for start in 0..count by band_size {
+  var start: Size = 0
+  while start < count {
+    invariant start <= count
+    invariant if was_blank { lists_first(start, @zones, prepared, @sweep) }
+    invariant marks_first(start, @bands, prepared, @sweep)
+
     size = min(band_size, count - start)
     falls = List.filled_by(size, i => fall_at(prepared, @sweep, start + i))
-    @bands.push(Band { low: falls[0].feet, high: falls[size - 1].feet, worst: worst(falls) })
+    prove are_falls_from(start, falls, prepared, @sweep)
+    spec (bands, zones) = (@bands, @zones)
+    band = Band { low: falls[0].feet, high: falls[size - 1].feet, worst: worst(falls) }
+    @bands.push(band)
     add_strikes(edit @zones, falls)
+    proof band_marks_its_strikes(start, falls, bands, band, prepared, @sweep)
+    proof zones_gain_its_strikes(start, falls, zones, @zones, prepared, @sweep)
     for i, fall in falls {
       extend_runs(edit @endings, start + i, fall.ending())
       extend_runs(edit @surfaces, start + i, fall.below)
     }
+
+    start += size
+  }
+}
+
+fn plain_outcome(climb: Route, feet: Height) -> Outcome? { plain.fall(Setup.new(climb, feet)) }
+
+// The row for this height says that a fall strikes something.
+spec fn is_marked(feet: Height, bands: [Band]) -> Bool {
+  any band in bands {
+    band.low <= feet <= band.high and band.worst.ending is :ground_strike | :ledge_strike
+  }
+}
+
+// This height is on the list just if the plain simulation's fall from it strikes, and then it's
+// with the nearest surface below, and its row shows a strike too.
+spec fn Survey.matches_plain_at(self, feet: Height) -> Bool {
+  if feet > @climb.top {
+    return every surface: Surface { not is_listed(feet, surface, @zones) }
+  }
+
+  outcome = plain_outcome(@climb, feet) else return true  // It left the range that proofs cover.
+  strikes = outcome.strike_speed is not none
+  (if strikes { is_marked(feet, @bands) }) and every surface: Surface {
+    is_listed(feet, surface, @zones) == (strikes and surface == @climb.surface_below(feet))
   }
 }
 
@@ -174,10 +218,19 @@ pub data Version { title: Text, climb: Route }
 
 // Surveys versions of a route that all have the same top.
 pub fn compare(versions: [Version], core_count: Size) -> List<Survey> {
+  // The list of falls that strike a ledge or the ground matches a plain simulation.
+  claim result.size == versions.size
+  claim every i, shown in result {
+    shown.climb == versions[i].climb and every feet: Height { shown.matches_plain_at(feet) }
+  }
+
   pitches = versions.map(version => Pitch.new(version.climb))
   sweeps = sweep.run(pitches, share_count: core_count)
   var surveys = List<Survey>()
   for i, swept in take sweeps {
+    invariant surveys.size == i
+    invariant every j, shown in surveys { shown.is_swept(pitches[j]) and shown.zones.is_empty() }
+
     Version { title, climb } = versions[i]
     surveys.push(Survey {
       title,
@@ -190,7 +243,22 @@ pub fn compare(versions: [Version], core_count: Size) -> List<Survey> {
     })
   }
 
-  surveys.parallel_each((i, edit shown) => shown.sum_up(pitches[i]))
+  surveys.parallel_each((i, edit shown) => {
+    invariant surveys.size == pitches.size
+    invariant every j, other in surveys {
+      other.is_swept(pitches[j])
+        and if j < i { other.is_summed_up(pitches[j]) } else { other.zones.is_empty() }
+    }
+
+    shown.sum_up(pitches[i])
+  })
+
+  prove every i in 0..surveys.size {
+    every feet: Height { surveys[i].matches_plain_at(feet) }
+  } by {
+    summed_up_matches_plain(surveys[i], pitches[i], feet)
+  }
+
   surveys
 }
 
