@@ -1,5 +1,9 @@
 // These tests run the real main on a simulated machine.
+import random
 import server/scenarios { CommandResult, read_file, run_command }
+import ./any_route
+import ./plain
+import ./setup { Setup }
 
 const pillar: Str = embed "../routes/pillar.txt"
 
@@ -79,6 +83,7 @@ test "no chart vouches for a screw or the ice, even if the route file does" (
   with_tool(() => {
     report = run_command("- --spacing {gap} --slack 0 --stretch 5 --svg chart.svg", input: input)
     picture = read_file("chart.svg") else panic("the picture was saved")
+    expect_only_known_words(report.stdout)
     for chart in [report.stdout, picture] {
       expect chart.contains("knows nothing about the ice. Any screw can pull out")
       lower = chart.lower_ascii()
@@ -87,4 +92,76 @@ test "no chart vouches for a screw or the ice, even if the route file does" (
       }
     }
   })
+}
+
+fn as_file(climb: Route) -> Text {
+  route.Team { climber, belayer, stretch, slack, friction } = climb.team
+  var text = "climber {climber}\nbelayer {belayer}\nstretch {stretch}\nslack {slack}\n"
+  for screw in reverse climb.screws {
+    side = if screw.offset < 0 { "left" } else { "right" }
+    text.add("screw {screw.height} {side} {screw.offset.abs()}\n")
+  }
+
+  for ledge in reverse climb.ledges { text.add("ledge {ledge}\n") }
+  text + "friction {friction}\ntop {climb.top}\n"
+}
+
+data PlainFall { feet: route.Meters, floor: route.Meters, speed: F32? }
+
+// The list of strikes as it should be printed, worked out a centimeter at a time.
+fn plain_list(climb: Route) -> List<Text> {
+  falls = List.filled_by(climb.top.units, i => {
+    feet = route.Meters.units(i + 1)
+    outcome = plain.fall(Setup.new(climb, feet)) else panic("every real fall stays in range")
+    floor = climb.ledges.filter(ledge => ledge < feet).max() else route.Meters(0)
+    PlainFall { feet, floor, speed: outcome.strike_speed }
+  })
+
+  falls.chunks_by(fall => (fall.floor, fall.speed is none)).filter_map(run => {
+    speed = try run.filter_map(fall => fall.speed).max()
+    surface = if run[0].floor == 0 { "the ground" } else { "the ledge at {F64(run[0].floor)} m" }
+    "  {run[0].feet} to {run[run.size - 1].feet} m: {surface}, at up to {speed.to_fixed(1)} m/s"
+  })
+}
+
+test "any route file's strikes are printed and drawn as the plain simulation has them" (seed: u32)
+    with scenarios {
+  var rng = random.new(seed)
+  climb = any_route.choose(edit rng, highest: 15)
+  expected =
+    plain_list(climb) + plain_list(Route { ..climb, team: route.Team { ..climb.team, slack: 1 } })
+  with_tool(() => {
+    report = run_command("- --slack 1 --svg chart.svg", input: as_file(climb)).stdout
+    expect report.lines().filter(line => line.contains(", at up to ")).join("\n")
+      == expected.join("\n")
+
+    picture = read_file("chart.svg") else panic("the picture was saved")
+    for surface in ["ground", "ledge"] {
+      expect picture.count("<rect class='{surface}_strike faint'")
+        == expected.count(line => line.contains(surface))
+    }
+
+    expect_only_known_words(report)
+    for part in picture.split_text("</text>") {
+      expect_only_known_words(part.cut_last('>').1 else "")
+    }
+  })
+}
+
+// A list of approvals can't be complete, so this is every word that a chart may use. Before you add
+// one, see that its sentence doesn't vouch for a placement or the ice.
+const known_words = """
+  a about and any are as at be belayer below by can centimeter classroom climber clipped described
+  don each ending ends every fall falls far feet force forces friction from ground has height how
+  ice impact injure is it judge kg kn knows leave ledge ledges length lift longer longest m misses
+  model nothing o of on once out peak peaks placement pull pulled real room rope row s screw
+  screws since slack something stretch strike strikes summary t that the this to top under up use
+  with worst x xx
+  """
+
+fn expect_only_known_words(text: Str) {
+  lower = text.lower_ascii()
+  for word in lower.split_in(not_letters) {
+    expect word.is_empty() or known_words.words().has(word)
+  }
 }

@@ -16,6 +16,10 @@ pub inline fn Sweep.at(self, index: Size) -> Packed {
   @shares[index % @shares.size][index / @shares.size]
 }
 
+pub spec fn Sweep.has(self, index: Size) -> Bool {
+  @shares.size > 0 and index / @shares.size < @shares[index % @shares.size].size
+}
+
 // The sweep has the outcome of the fall from `index + 1` centimeters, and not some other fall's.
 pub spec fn Sweep.is_right_at(self, index: Size, prepared: Pitch) -> Bool {
   @shares.size > 0

@@ -50,7 +50,11 @@ fn row(climb: Route, band: Band, scale: Peaks) -> Text {
 
 fn underlined(title: Str) -> List<Text> { [title, "=".repeat(title.size)] }
 
+fn strike_line(zone: survey.StrikeZone) -> Text { "  {wording.strike(zone)}" }
+
 fn section(shown: Survey, scale: Peaks) -> List<Text> {
+  claim every zone in shown.zones { result.has(strike_line(zone)) }
+
   var lines = underlined(shown.title)
   lines += wording.conditions(shown.climb)
   lines.push("")
@@ -59,7 +63,7 @@ fn section(shown: Survey, scale: Peaks) -> List<Text> {
   lines.push("ground ===")
   lines.push("")
   lines.push("Falls that strike something, by the height of the climber's feet:")
-  for zone in shown.zones { lines.push("  {wording.strike(zone)}") }
+  for zone in shown.zones { lines.push(strike_line(zone)) }
   lines.push("")
   lines
 }
@@ -86,6 +90,11 @@ const legend: List<Text> = [
 pub fn render(surveys: [Survey]) -> List<Text> {
   // Every report ends with the caution.
   claim result.last_items(wording.caution.size) == wording.caution
+
+  // Every stretch on a list of strikes has its line.
+  claim every shown in surveys {
+    every zone in shown.zones { result.has(strike_line(zone)) }
+  }
 
   scale = survey.peaks(surveys)
   surveys.flat_map(shown => section(shown, scale)) + summary(surveys) + legend + wording.caution

@@ -7,6 +7,7 @@ fn known_fall(prepared: Pitch, swept: Sweep, index: Size) -> Fall? {
 
 // What the sweep's fall from this height strikes.
 spec fn struck_from(feet: Height, prepared: Pitch, swept: Sweep) -> Surface? {
+  if not swept.has(feet.units - 1) { return none }
   (try known_fall(prepared, swept, feet.units - 1)).struck()
 }
 
