@@ -85,9 +85,7 @@ pub fn Bank.add(edit self, added: Entry) {
   rows.set_state(edit @states[group], k, added.flight.state)
   @places[group][k] = added.place
   @busy[group] = flipped(@busy[group], k)
-  prove not has_bit((old self).busy[group], k)
   prove @holds_at(group, k, added)
-  proof one_more_lane(old self, self, group, k)
 }
 
 inline fn first_lane(lanes: u16) -> rows.Lane {
@@ -125,7 +123,6 @@ inline fn Bank.release_lane(edit self, group: Group, k: rows.Lane, edit left: Li
 
   left.push(@entry(group, k))
   @busy[group] = flipped(@busy[group], k)
-  proof one_more_lane(self, old self, group, k)
 }
 
 // Moves each fall that's over, or belongs in the other bank, to `left`. Its lane goes on computing,
@@ -134,13 +131,10 @@ pub inline fn Bank.release(edit self, is_calm: Bool, edit left: List<Entry>) {
   claim @keeps_all(left, old self, old left), @is_running()
 
   for group in 0..group_count {
-    invariant @keeps_all(left, old self, old left)
     invariant every g in 0..group { @is_running_but(g, 0) }
 
     var leaving = @lanes_where(group, fall => fall.is_over() | (fall.is_calm() != is_calm))
     while leaving != 0 {
-      invariant @keeps_all(left, old self, old left)
-      invariant every g in 0..group { @is_running_but(g, 0) }
       invariant @is_running_but(group, leaving)
 
       k = first_lane(leaving)
@@ -218,8 +212,6 @@ inline fn take_turns(
   claim round.has_taken((lap + 1) * group_count, states, steps)
 
   for turn in 0..group_count {
-    invariant round.has_taken(lap * group_count + turn, states, steps)
-
     for stage in 0..stage_count {
       invariant every g in 0..group_count {
         round.has_run(
@@ -235,8 +227,6 @@ inline fn take_turns(
 
       group = (turn + group_count - stage) % group_count
       spec (old_states, old_steps) = (states[group], steps[group])
-      spec time_step = if stage > turn { lap - 1 } else { lap }
-      prove lap * group_count + turn - group == time_step * stage_count + stage
       if phase.is_due(turn, stage) {
         run_stage(given[group], edit states[group], edit steps[group], stage, mode)
         proof one_more_stage(
@@ -260,11 +250,7 @@ inline fn take_turns(
 inline fn copy_lanes(edit to: State<Row>, from: State<Row>) {
   claim every k in 0..row_size { identical(rows.state_at(to, k), rows.state_at(from, k)) }
 
-  for k in 0..row_size {
-    invariant every i in 0..k { identical(rows.state_at(to, i), rows.state_at(from, i)) }
-
-    rows.set_state(edit to, k, rows.state_at(from, k))
-  }
+  for k in 0..row_size { rows.set_state(edit to, k, rows.state_at(from, k)) }
 }
 
 // Moves each lane of `kept` on to where its round ended, if that round stands.
@@ -315,18 +301,12 @@ inline fn Bank.run_round_in(edit self, mode: Mode) {
 
   spec round = Round { given: @given, start: @states, mode }
   var states = [rows.spread_state(flight.idle.state); group_count]
-  for group in 0..group_count {
-    invariant every g in 0..group {
-      round.has_run(g, -g, states[g], rows.spread_step(flight.blank_step))
-    }
-
-    copy_lanes(edit states[group], @states[group])
-    proof no_stages_yet(round, group, states[group])
-  }
+  for group in 0..group_count { copy_lanes(edit states[group], @states[group]) }
 
   var steps = [rows.spread_step(flight.blank_step); group_count]
   take_turns(@given, edit states, edit steps, mode, :filling, proof_only(@states), proof_only(0))
   for lap in 1..steps_per_round {
+    // Each lap takes every group through one whole time step.
     invariant round.has_taken(lap * group_count, states, steps)
 
     take_turns(@given, edit states, edit steps, mode, :full, proof_only(@states), proof_only(lap))
@@ -394,13 +374,7 @@ inline fn Bank.is_plumb(self) -> Bool {
   }
 
   var swinging: u16 = 0
-  for group in 0..group_count {
-    invariant if swinging == 0 {
-      every g in 0..group { @is_plumb_in(g) }
-    }
-
-    swinging |= @lanes_where(group, fall => fall.swings())
-  }
+  for group in 0..group_count { swinging |= @lanes_where(group, fall => fall.swings()) }
 
   swinging == 0
 }

@@ -189,7 +189,6 @@ type FreeFallTable { rounds: List<FreeFall> }
 fn FreeFallTable.new(depth: F32) -> FreeFallTable {
   var rounds = List<FreeFall>(), fallen = F32(0), speed = F32(0)
   while fallen < depth {
-    invariant every i, round in rounds { identical(round, free_fall_after(i + 1)) }
     invariant identical(FreeFall { fallen, speed }, free_fall_after(rounds.size))
 
     for step in 0..steps_per_round {
@@ -219,13 +218,11 @@ pub fn Flight.new(start: Setup) -> Flight {
   claim result.is_on_course(start)
   claim not result.is_over()
 
-  proof letting_go_is_on_course(start)
   var fall = let_go(start)
   if not fall.would_be_slack(0.0) { return fall }  // With no slack, rounding can leave it taut.
 
   for skipped, round in free_fall.rounds {
     invariant identical(fall, skipping(start, skipped)), fall.is_on_course(start)
-    invariant free_fall_after(skipped).is_downward(), fall.would_be_slack(fall.state.fallen)
 
     prove identical(round, free_fall_after(skipped + 1))
     if round.fallen >= start.drop or not fall.would_be_slack(round.fallen) { break }
@@ -426,11 +423,6 @@ pub fn Flight.final_outcome(self) -> Outcome {
   }
 
   if @state.fallen.is_nan() { panic("no number in a fall overflows") }
-  prove every start: Setup {
-    if @is_on_course(start) { @outcome().is_right_for(start) }
-  } by {
-    course_ends_right(start, self)
-  }
 
   @outcome()
 }

@@ -120,16 +120,12 @@ pub proof fn round_stays_on_course(start: Setup, fall: Flight, mode: Mode) {
   require fall.is_on_course(start), fall.may_run(mode)
   claim fall.after_round(mode).is_on_course(start)
 
-  unfold fall.is_on_course(start)
   end = after_steps(fall.given, fall.state, steps_per_round, mode)
   steps_keep_books(fall, steps_per_round, mode)
-  prove fall.after_round(mode).comes_from(start)
   if plain.fall(start) is some(outcome) {
     if stands(fall.given, end, mode) {
       steps_stay_on_course(start, fall, steps_per_round, mode, outcome)
       settling_stays_on_course(start, fall, end, mode, outcome)
     }
-
-    prove fall.after_round(mode).leads_to(start, 0, outcome)
   }
 }

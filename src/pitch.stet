@@ -190,7 +190,6 @@ proof fn clipped_screws_come_first(climb: Route, feet: Height, count: Int) {
   prove screws.filter(screw => screw.height <= limit) == screws[..count]
   permutation_filter(screws, climb.screws, screw => screw.height <= limit)
   prove is_permutation(climb.clipped_screws(feet), screws[..count])
-  permutation_sorted(climb.clipped_screws(feet), screws[..count], (a, b) => a < b)
 }
 
 // A fall starts just the same whatever screws are still ahead of the climber.

@@ -123,7 +123,6 @@ pub fn fall(start: Setup) -> Outcome? {
       if leads_to(start, now, outcome) { leads_to(start, Fall.new(start), outcome) }
     }
 
-    proof leads_step_by_step(start, now, now.peak)
     if now.is_over() { return now.peak }
     if not now.is_in_range(start) { return none }
     prove every outcome: Outcome {
@@ -216,13 +215,9 @@ pub proof fn leads_step_by_step(start: Setup, now: Fall, outcome: Outcome) {
       == (now.is_in_range(start) and leads_to(start, now.next(start), outcome))
   }
 
-  if now.is_over() {
-    prove ends_within(start, now, Limit { steps: 0 }, outcome) == identical(now.peak, outcome)
-  } else if now.is_in_range(start) {
+  if not now.is_over() and now.is_in_range(start) {
     prove every limit: Limit {
       if ends_within(start, now, limit, outcome) { leads_to(start, now.next(start), outcome) }
-    } by {
-      prove ends_within(start, now.next(start), Limit { steps: limit.steps - 1 }, outcome)
     }
 
     prove every limit: Limit {

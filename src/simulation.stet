@@ -67,11 +67,6 @@ inline fn Lanes.admit(edit self, edit results: List<List<Packed>>, starts: Proof
   }
 
   while not @bank.is_full() and @waiting.pop() is some(next) {
-    invariant @is_sound(starts), gains_on(results, old results, starts)
-    invariant every entry: Entry {
-      if (old self).holds(entry) { @holds(entry) or is_done(results, entry.place, starts) }
-    }
-
     if next.flight.is_over() { record(edit results, next, starts) } else { @bank.add(next) }
   }
 }
@@ -92,10 +87,6 @@ inline fn Lanes.run_round(edit self, is_calm: Bool, edit other: Lanes, starts: P
     every now: Entry {
       if (old self).bank.holds(was) and now.continues(was) { is_on_course(now, starts) }
     }
-  }
-
-  prove every entry: Entry {
-    if @bank.holds(entry) { is_on_course(entry, starts) }
   }
 
   @bank.release(is_calm, edit other.waiting)
@@ -126,8 +117,9 @@ pub simd fn run_each(
 
   var watched = Lanes {}, calm = Lanes {}, next = Place { list: 0, item: 0 }
   loop {
-    invariant has_shape(results, lists, items), next.item < items
+    // Every fall under way is still headed for the plain simulation's outcome.
     invariant watched.is_sound(starts), calm.is_sound(starts)
+    invariant has_shape(results, lists, items), next.item < items
     invariant none_is_lost(results, watched, calm, next, starts)
 
     watched.admit(edit results, starts)

@@ -169,13 +169,12 @@ simd fn Survey.sum_up(edit self, prepared: Pitch) {
   band_size = band_height(@climb.top).units
   var start: Size = 0
   while start < count {
-    invariant start <= count
+    // The list and the rows cover every centimeter below this band.
     invariant if was_blank { lists_first(start, @zones, prepared, @sweep) }
     invariant marks_first(start, @bands, prepared, @sweep)
 
     size = min(band_size, count - start)
     falls = List.filled_by(size, i => fall_at(prepared, @sweep, start + i))
-    prove are_falls_from(start, falls, prepared, @sweep)
     spec (bands, zones) = (@bands, @zones)
     band = Band { low: falls[0].feet, high: falls[size - 1].feet, worst: worst(falls) }
     @bands.push(band)
@@ -228,7 +227,6 @@ pub fn compare(versions: [Version], core_count: Size) -> List<Survey> {
   sweeps = sweep.run(pitches, share_count: core_count)
   var surveys = List<Survey>()
   for i, swept in take sweeps {
-    invariant surveys.size == i
     invariant every j, shown in surveys { shown.is_swept(pitches[j]) and shown.zones.is_empty() }
 
     Version { title, climb } = versions[i]

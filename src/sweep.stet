@@ -121,17 +121,9 @@ fn gather(take dealt: List<List<List<Packed>>>, version_count: Size) -> List<Swe
 
   var sweeps = List.filled(version_count, Sweep { shares: [] })
   for first, shares in take dealt {
-    invariant sweeps.size == version_count
     invariant every i, swept in sweeps { swept.has_shares(old dealt, i, first) }
 
-    for version, share in take shares {
-      invariant sweeps.size == version_count
-      invariant every i, swept in sweeps {
-        swept.has_shares(old dealt, i, if i < version { first + 1 } else { first })
-      }
-
-      sweeps[version].shares.push(share)
-    }
+    for version, share in take shares { sweeps[version].shares.push(share) }
   }
 
   sweeps

@@ -28,14 +28,7 @@ proof fn plumb_distance(y: F32) {
   require (y * y).sqrt() == y.abs(), y.abs() <= 500.0
   claim identical((F32(0.0) * 0.0 + y * y).sqrt(), y.abs())
 
-  prove identical(F32(0.0) * 0.0 + y * y, y * y)
-
-  if y == 0.0 {
-    prove identical(y, 0.0) or identical(y, -0.0)
-    prove identical(y * y, 0.0)
-    prove identical(y.abs(), 0.0)
-    prove identical(F32(0.0).sqrt(), 0.0)
-  }
+  if y == 0.0 { prove identical(F32(0.0).sqrt(), 0.0) }
 }
 
 proof fn plumb_forces(given: Given<F32>, lane: Lane, is_calm: Bool) {
@@ -52,9 +45,6 @@ proof fn plumb_forces(given: Given<F32>, lane: Lane, is_calm: Bool) {
   claim identical(a.state, b.state), pushes_alike(a.step, b.step)
 
   prove a.step.recoil == b.step.recoil
-  prove identical(larger(a.step.recoil, 0.0), larger(b.step.recoil, 0.0))
-  across = b.step.belayer_side * given.down_x
-  prove across + b.step.climber_side * b.step.out_x == across
 }
 
 spec fn pushes_alike(a: Step<F32>, b: Step<F32>) -> Bool {
@@ -89,8 +79,6 @@ pub proof fn calm_step_changes_nothing(given: Given<F32>, lane: Lane) {
     products_keep_order(step.stretch, given.least_share, given.most_share)
     pull_is_harmless(given, lane.state, step, weighed(given, lane, full).state.stuck_stretch)
   }
-
-  prove identical(weighed(given, lane, calm).state, weighed(given, lane, full).state)
 }
 
 proof fn pull_is_harmless(given: Given<F32>, state: State<F32>, step: Step<F32>, lower: F32) {
@@ -134,8 +122,6 @@ proof fn tension_stays_under(given: Given<F32>, stretch: F32, lower: F32, peak: 
   require is_shared_out(given, stretch, lower), 0.0 <= peak <= 1e9
   require stretch < 0.9999 * (peak / tension_rate(given))
   claim (stretch - lower) * given.climber_stiffness <= peak
-
-  share_is_no_larger(stretch, given.most_share)
 }
 
 proof fn sides_are_bounded(given: Given<F32>, stretch: F32, lower: F32) {

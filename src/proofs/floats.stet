@@ -25,29 +25,13 @@ proof fn root_of_larger(a: F32, b: F32) {
   require a >= 0.0, b >= 0.0
   claim identical(larger(a, b).sqrt(), larger(a.sqrt(), b.sqrt()))
 
-  if a > b {
-    roots_keep_order(b, a)
-    roots_keep_order(1e-45, a)
-    prove a.sqrt() > 0.0
-  } else {
-    roots_keep_order(a, b)
-  }
+  if a > b { roots_keep_order(b, a) } else { roots_keep_order(a, b) }
 }
 
 // Equal floats can only differ in the sign of a zero.
 proof fn zeros_add_alike(value: F32, a: F32, b: F32) {
   require a == b, value.abs() <= 1000.0, not identical(value, -0.0)
   claim identical(value + a, value + b), identical(value - a, value - b)
-
-  if a == 0.0 {
-    prove identical(a, 0.0) or identical(a, -0.0)
-    prove identical(b, 0.0) or identical(b, -0.0)
-    if value == 0.0 {
-      prove identical(value, 0.0)
-    } else {
-      prove value - a == value - b == value and value + a == value + b == value
-    }
-  }
 }
 
 proof fn products_keep_order(factor: F32, low: F32, high: F32) {
@@ -72,8 +56,4 @@ proof fn triangle(a: F32, a_x: F32, a_y: F32, b: F32, b_x: F32, b_y: F32) {
   spec x = b * b_x + a * a_x
   spec y = a * a_y + b * b_y
   claim x * x + y * y <= 1.00003 * ((a + b) * (a + b)) + 1e-32
-
-  prove (a_x - b_x) * (a_x - b_x) >= 0.0
-  prove (a_y - b_y) * (a_y - b_y) >= 0.0
-  prove a_x * b_x + a_y * b_y <= 1.000015
 }

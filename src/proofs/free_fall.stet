@@ -42,7 +42,6 @@ proof fn free_fall_speeds_up(from: FreeFall, steps: plain.StepsSinceCheck) {
 
   if steps > 0 {
     free_fall_speeds_up(from, steps - 1)
-    prove 0.009 * F32(steps - 1) + gravity * time_step >= 0.009 * F32(steps)
     sums_keep_order(0.009 * F32(steps - 1), from.after(steps - 1).speed, gravity * time_step)
   }
 }
@@ -67,7 +66,6 @@ proof fn slack_between(fall: Flight, top: F32, middle: F32, bottom: F32) {
 
   y = fall.given.start_y - middle
   further = fall.given.start_y - if y >= 0.0 { top } else { bottom }
-  differences_keep_order(fall.given.start_y, top, middle)
   differences_keep_order(fall.given.start_y, middle, bottom)
   squares_keep_order(y, further)
   across = fall.state.x * fall.state.x
@@ -113,18 +111,12 @@ proof fn free_motion(given: Given<F32>, lane: Lane) {
   spec next = after_stage(given, lane, 4, full).state
   claim identical(next, State { ..state, fallen, fall_speed, peak_fallen: fallen })
 
-  zeros_add_alike(0.0, lane.step.tug * lane.step.out_x, 0.0)
-  prove identical(next.x_speed, 0.0)
   prove identical(F32(0.0).mul_add(time_step, 0.0), 0.0)
-  prove state.x != 0.0 or identical(state.x, 0.0)
   prove next.x == state.x
-  prove identical(next.x, state.x)
   prove identical(next.fall_speed, fall_speed)
   prove fallen >= state.fallen and fallen > 0.0
-  prove identical(next.peak_fallen, fallen)
   prove (state.lift_speed + (lane.step.hoist - gravity * time_step)).mul_add(time_step, state.lift)
     < 0.0
-  prove identical(next.lift, 0.0)
 }
 
 proof fn free_steps(start: Setup, from: FreeFall, steps: plain.StepsSinceCheck, outcome: Outcome) {
@@ -141,10 +133,8 @@ proof fn free_steps(start: Setup, from: FreeFall, steps: plain.StepsSinceCheck, 
     before = unslowed(start, now, from.fallen)
     free_steps(start, from, steps - 1, outcome)
     free_fall_descends(from, 0, steps - 1)
-    free_fall_descends(from, steps - 1, steps_per_round)
     slack_between(let_go(start), from.fallen, now.fallen, from.after(steps_per_round).fallen)
     free_step(start, now, from.fallen)
-    prove identical(now.after(1), from.after(steps))
     lane = Lane { state: before.state, step: blank_step }
     step_stays_on_course(start, before.given, lane, steps - 1, full, outcome)
   }
@@ -175,14 +165,6 @@ spec fn skipping(start: Setup, rounds: Int) -> Flight {
   unslowed(start, free_fall_after(rounds), free_fall_after(rounds).fallen)
 }
 
-proof fn letting_go_is_on_course(start: Setup) {
-  claim let_go(start).is_on_course(start)
-
-  prove identical(F32(0.0).sqrt(), 0.0)
-
-  prove identical(let_go(start).as_plain(0), plain.Fall.new(start))
-}
-
 proof fn skipping_stays_on_course(start: Setup, rounds: Size) {
   spec from = free_fall_after(rounds)
   spec to = free_fall_after(rounds + 1)
@@ -194,8 +176,6 @@ proof fn skipping_stays_on_course(start: Setup, rounds: Size) {
   claim skipping(start, rounds + 1).is_on_course(start), to.is_downward()
 
   free_fall_descends(from, 0, steps_per_round)
-  unfold skipping(start, rounds).is_on_course(start)
-  prove skipping(start, rounds + 1).comes_from(start)
   if plain.fall(start) is some(outcome) {
     plain.leads_step_by_step(start, skipping(start, rounds).as_plain(0), outcome)
     free_round(start, from, outcome)

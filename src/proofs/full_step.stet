@@ -123,7 +123,6 @@ proof fn recoil_is_plain(recoil: F32) {
   claim identical(kept, if recoil > 0.0 { max(recoil.mul_add(-0.25, 1.0), 0.0) } else { 1.0 })
 
   prove F32(0.0).mul_add(-0.25, 1.0) == 1.0
-  prove recoil.mul_add(-0.25, 1.0).abs() <= 2000.0
 }
 
 proof fn rope_is_plain(start: Setup, given: Given<F32>, lane: Lane, steps: plain.StepsSinceCheck) {

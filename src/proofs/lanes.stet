@@ -15,24 +15,6 @@ spec fn Bank.is_plumb_in(self, group: Group) -> Bool {
   }
 }
 
-proof fn one_more_lane(fewer: Bank, more: Bank, group: Group, lane: rows.Lane) {
-  require has_bit(more.busy[group], lane), not has_bit(fewer.busy[group], lane)
-  require every g in 0..group_count {
-    every k in 0..row_size {
-      if g != group or k != lane {
-        has_bit(more.busy[g], k) == has_bit(fewer.busy[g], k)
-          and identical(more.entry(g, k), fewer.entry(g, k))
-      }
-    }
-  }
-
-  claim every entry: Entry {
-    more.holds(entry) == (fewer.holds(entry) or identical(entry, more.entry(group, lane)))
-  }
-
-  prove more.holds_at(group, lane, more.entry(group, lane))
-}
-
 proof fn round_continues_each_fall(before: Bank, after: Bank, mode: Mode) {
   require before.is_running(), after.follows(before, mode)
   require if mode.is_plumb {
@@ -63,8 +45,6 @@ proof fn round_continues_lane(before: Bank, after: Bank, mode: Mode, group: Grou
   (was, now) = (before.entry(group, k), after.entry(group, k))
   if has_bit(before.busy[group], k) {
     prove before.holds_at(group, k, was) and after.holds_at(group, k, now)
-    prove before.holds(was) and after.holds(now)
-    prove identical(now.flight, was.flight.after_round(mode))
     prove every start: Setup {
       if was.flight.is_on_course(start) { now.flight.is_on_course(start) }
     } by {

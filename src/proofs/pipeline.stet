@@ -53,14 +53,6 @@ spec fn Round.has_ended(self, group: Group, states: State<Row>) -> Bool {
   }
 }
 
-proof fn no_stages_yet(round: Round, group: Group, states: State<Row>) {
-  require every k in 0..row_size {
-    identical(rows.state_at(states, k), rows.state_at(round.start[group], k))
-  }
-
-  claim round.has_run(group, -group, states, rows.spread_step(flight.blank_step))
-}
-
 proof fn idle_stage(round: Round, group: Group, done: Int, states: State<Row>, steps: Step<Row>) {
   require round.has_run(group, done, states, steps), not 0 <= done < stages_per_round
   claim round.has_run(group, done + 1, states, steps)

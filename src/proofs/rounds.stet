@@ -22,7 +22,6 @@ proof fn course_is_ordinary(
   claim is_ordinary(fall.given, fall.state)
   claim plain.leads_to(start, fall.as_plain(steps).next(start), outcome)
 
-  plain.leads_step_by_step(start, fall.as_plain(steps), outcome)
   range_is_ordinary(start, fall, steps)
 }
 
@@ -38,16 +37,6 @@ spec fn keeps_books(before: Lane, after: Lane, mode: Mode) -> Bool {
     }
 }
 
-proof fn step_keeps_books(given: Given<F32>, lane: Lane, mode: Mode) {
-  require lane.state.peak_fallen >= 0.0, lane.step.peak_stretch >= 0.0
-
-  spec next = after_step(given, lane, mode)
-  claim keeps_books(lane, next, mode), not (next.state.fallen > next.state.peak_fallen)
-  claim if mode.is_calm {
-    not (stretched(given, lane, mode).step.stretch > next.step.peak_stretch)
-  }
-}
-
 proof fn steps_keep_books(fall: Flight, count: Size, mode: Mode) {
   require fall.respects_surface()
 
@@ -60,7 +49,6 @@ proof fn steps_keep_books(fall: Flight, count: Size, mode: Mode) {
   if count > 0 {
     before = after_steps(fall.given, fall.state, count - 1, mode)
     steps_keep_books(fall, count - 1, mode)
-    step_keeps_books(fall.given, before, mode)
     if not mode.is_calm { landing_ends_the_fall(fall.given, before, mode) }
   }
 }
@@ -91,12 +79,9 @@ proof fn step_stays_on_course(
     course_is_ordinary(start, fall, steps, outcome)
     if mode.is_plumb { plumb_step_changes_nothing(given, lane, mode.is_calm) }
     if mode.is_calm { calm_step_changes_nothing(given, lane) }
-    prove identical(next.state, after_step(given, lane, full).state)
     full_step_is_plain(start, given, lane, steps)
   } else {
     landing_ends_the_fall(given, lane, mode)
-    plain.leads_step_by_step(start, fall.as_plain(steps), outcome)
-    plain.leads_step_by_step(start, next.as_plain(steps + 1), outcome)
   }
 }
 
@@ -121,7 +106,6 @@ proof fn steps_stay_on_course(
   if count > 0 {
     before = after_steps(fall.given, fall.state, count - 1, mode)
     steps_keep_books(fall, count - 1, mode)
-    step_keeps_books(fall.given, before, mode)
     steps_stay_on_course(start, fall, count - 1, mode, outcome)
     step_stays_on_course(start, fall.given, before, count - 1, mode, outcome)
   }
@@ -148,15 +132,5 @@ proof fn settling_stays_on_course(
   } else {
     plain.leads_step_by_step(start, last.as_plain(steps_per_round), outcome)
     plain.leads_step_by_step(start, next.as_plain(0), outcome)
-  }
-}
-
-proof fn course_ends_right(start: Setup, fall: Flight) {
-  require fall.is_on_course(start), fall.is_over(), not fall.state.fallen.is_nan()
-  claim fall.outcome().is_right_for(start)
-
-  unfold fall.is_on_course(start)
-  if plain.fall(start) is some(outcome) {
-    plain.leads_step_by_step(start, fall.as_plain(0), outcome)
   }
 }

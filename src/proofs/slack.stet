@@ -27,11 +27,6 @@ proof fn no_force_leaves_gravity(given: Given<F32>, lane: Lane, mode: Mode) {
   require lane.step.tug == 0.0, lane.step.hoist == 0.0
   require lane.step.out_x.abs() <= 1e6, lane.step.out_y.abs() <= 1e6
   claim moved_freely(given, lane.state, after_stage(given, lane, 4, mode).state)
-
-  next = after_stage(given, lane, 4, mode).state
-  prove next.fall_speed == lane.state.fall_speed + 9.81 / 1024.0
-  prove next.x_speed == lane.state.x_speed
-  prove identical(lane.step.hoist - gravity * time_step, F32(-9.81 / 1024.0))
 }
 
 proof fn distance_is_accurate(x: F32, start_y: F32, fallen: F32) {

@@ -108,8 +108,6 @@ proof fn summed_up_matches_plain(shown: Survey, prepared: Pitch, feet: Height) {
   require shown.is_swept(prepared), shown.is_summed_up(prepared)
   claim shown.matches_plain_at(feet)
 
-  unfold lists_first(shown.climb.top.units, shown.zones, prepared, shown.sweep)
-  unfold marks_first(shown.climb.top.units, shown.bands, prepared, shown.sweep)
   if feet <= shown.climb.top and plain_outcome(shown.climb, feet) is some(outcome) {
     sweep_has_plain_strike(shown.sweep, prepared, feet, outcome)
   }
@@ -120,8 +118,4 @@ proof fn sweep_has_plain_strike(swept: Sweep, prepared: Pitch, feet: Height, out
   require plain_outcome(prepared.climb, feet) is some(expected) and identical(expected, outcome)
   claim struck_from(feet, prepared, swept)
     == Fall { feet, below: prepared.climb.surface_below(feet), outcome }.struck()
-
-  start = Setup.new(prepared.climb, feet)
-  prove swept.at(feet.units - 1).is_right_for(start)
-  prove identical(swept.at(feet.units - 1).outcome(start.drop), outcome)
 }
