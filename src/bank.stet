@@ -2,9 +2,9 @@
 part proofs/pipeline, proofs/lanes
 
 import masks
-import ./setup { Setup }
 import ./flight { Flight, Given, Mode, State, Step, stage_count, steps_per_round }
 import ./rows { Row, row_size }
+import ./setup { Setup }
 
 // Each operation in a time step waits for the one before. So the lanes are in groups, which go
 // through the stages one behind another, and the processor always has several to work on.
@@ -144,35 +144,63 @@ pub inline fn Bank.release(edit self, is_calm: Bool, edit left: List<Entry>) {
   }
 }
 
+// This takes all the groups, since passing it just one makes the AVX2 code half as fast.
 inline fn run_stage(
-  given: Given<Row>,
-  edit states: State<Row>,
-  edit steps: Step<Row>,
+  given: Groups<Given<Row>>,
+  edit states: Groups<State<Row>>,
+  edit steps: Groups<Step<Row>>,
+  group: Group,
   stage: flight.Stage,
   mode: Mode,
 ) {
   claim every k in 0..row_size {
     identical(
-      lane_at(states, steps, k),
-      flight.after_stage(rows.given_at(given, k), lane_at(old states, old steps, k), stage, mode),
+      lane_at(states[group], steps[group], k),
+      flight.after_stage(
+        rows.given_at(given[group], k),
+        lane_at((old states)[group], (old steps)[group], k),
+        stage,
+        mode,
+      ),
     )
   }
 
+  claim every g in 0..group_count {
+    g == group or identical((states[g], steps[g]), ((old states)[g], (old steps)[g]))
+  }
+
   for k in 0..row_size {
+    invariant every g in 0..group_count {
+      g == group or identical((states[g], steps[g]), ((old states)[g], (old steps)[g]))
+    }
+
     invariant every i in k..row_size {
-      identical(lane_at(states, steps, i), lane_at(old states, old steps, i))
+      identical(
+        lane_at(states[group], steps[group], i),
+        lane_at((old states)[group], (old steps)[group], i),
+      )
     }
 
     invariant every i in 0..k {
       identical(
-        lane_at(states, steps, i),
-        flight.after_stage(rows.given_at(given, i), lane_at(old states, old steps, i), stage, mode),
+        lane_at(states[group], steps[group], i),
+        flight.after_stage(
+          rows.given_at(given[group], i),
+          lane_at((old states)[group], (old steps)[group], i),
+          stage,
+          mode,
+        ),
       )
     }
 
-    lane = flight.after_stage(rows.given_at(given, k), lane_at(states, steps, k), stage, mode)
-    rows.set_state(edit states, k, lane.state)
-    rows.set_step(edit steps, k, lane.step)
+    lane = flight.after_stage(
+      rows.given_at(given[group], k),
+      lane_at(states[group], steps[group], k),
+      stage,
+      mode,
+    )
+    rows.set_state(edit states[group], k, lane.state)
+    rows.set_step(edit steps[group], k, lane.step)
   }
 }
 
@@ -228,7 +256,7 @@ inline fn take_turns(
       group = (turn + group_count - stage) % group_count
       spec (old_states, old_steps) = (states[group], steps[group])
       if phase.is_due(turn, stage) {
-        run_stage(given[group], edit states[group], edit steps[group], stage, mode)
+        run_stage(given, edit states, edit steps, group, stage, mode)
         proof one_more_stage(
           round,
           group,
