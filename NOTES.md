@@ -7,6 +7,9 @@
   at the hip. Pulling up rope to clip overhead can be shown as extra slack.
 - **What shape is a route?** We take one vertical pitch, belayed from the ground, with ledges that
   span its whole width. Screws may be left or right of the climber's line.
+- **How long is a fall watched?** We stop after three quiet seconds. A very long, soft rope can take
+  longer than that to bounce, so a later bounce that lifts the belayer further, or takes the climber
+  a little lower, can be missed. Watching longer would make every run slower.
 
 ## Rules that must always hold
 1. A slack rope never pulls.
