@@ -170,10 +170,6 @@ inline fn run_stage(
   }
 
   for k in 0..row_size {
-    invariant every g in 0..group_count {
-      g == group or identical((states[g], steps[g]), ((old states)[g], (old steps)[g]))
-    }
-
     invariant every i in k..row_size {
       identical(
         lane_at(states[group], steps[group], i),

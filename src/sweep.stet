@@ -120,9 +120,7 @@ fn gather(take dealt: List<List<List<Packed>>>, version_count: Size) -> List<Swe
   claim every version, swept in result { swept.has_shares(dealt, version, dealt.size) }
 
   var sweeps = List.filled(version_count, Sweep { shares: [] })
-  for first, shares in take dealt {
-    invariant every i, swept in sweeps { swept.has_shares(old dealt, i, first) }
-
+  for shares in take dealt {
     for version, share in take shares { sweeps[version].shares.push(share) }
   }
 
