@@ -66,6 +66,13 @@ test "--svg saves a picture too, but never over the route" with scenarios {
   })
 }
 
+test "--svg doesn't replace a route that came by standard input" with scenarios {
+  with_tool(() => {
+    expect run_command("- --svg pillar", input: pillar).exit_code == 3
+    expect read_file("pillar") == pillar
+  })
+}
+
 const not_letters = ascii_set_where(c => c is not 'a'..='z')
 
 const approvals: List<Text> = [
