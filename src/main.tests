@@ -1,6 +1,6 @@
 // These tests run the real main on a simulated machine.
 import random
-import server/scenarios { CommandResult, read_file, run_command }
+import server/scenarios { CommandResult, read_file, run_command, write_file }
 import ./any_route
 import ./plain
 import ./setup { Setup }
@@ -111,6 +111,25 @@ fn as_file(climb: Route) -> Text {
 
   for ledge in reverse climb.ledges { text.add("ledge {ledge}\n") }
   text + "friction {friction}\ntop {climb.top}\n"
+}
+
+test "however a route arrives, --svg leaves its file alone and replaces any other" (seed: u32)
+    with scenarios {
+  var rng = random.new(seed)
+  input = as_file(any_route.choose(edit rng, highest: 1))
+  source = each("climb", "./climb", "-")
+  with_tool(() => {
+    write_file("climb", input)
+    for target in ["climb", "./climb"] {
+      expect run_command("{source} --svg {target}", input: input)
+        == CommandResult { exit_code: 3, stderr: "falls: --svg would overwrite the route\n" }
+    }
+
+    write_file("other", "x".repeat(input.size + rng.below(3) - 1))
+    expect run_command("{source} --svg other", input: input).exit_code == 0
+    expect read_file("other") is some(picture) and picture.ends_with("</svg>\n")
+    expect read_file("climb") == input
+  })
 }
 
 data PlainFall { feet: route.Meters, floor: route.Meters, speed: F32? }

@@ -24,6 +24,17 @@ expect_text out '0.01 to 1.99 m: the ground'
 
 expect_exit 0 "$PROGRAM" in --svg /dev/null
 
+# No name for the route's file lets the picture replace it, however the route is read.
+cp in original
+ln -s in soft
+ln in hard
+for name in in soft hard; do
+  expect_exit 3 "$PROGRAM" in --svg "$name"
+  expect_exit 3 "$PROGRAM" - --svg "$name" < in
+  cat in | expect_exit 3 "$PROGRAM" - --svg "$name"
+  cmp "$name" original
+done
+
 # The charts are the same however many cores share the work.
 for count in 1 3; do
   STET_CORES=$count "$PROGRAM" in --spacing 2 --slack 0 --svg "$count.svg" > "$count.txt"
