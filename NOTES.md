@@ -29,4 +29,4 @@
 - Lines may come in any order. A setting that's given twice is refused, and so are two screws or two
   ledges at one height, and any above the top.
 - No text from the route file appears in a chart, and nothing in the picture is green.
-- `--svg` replaces an existing file, unless it's the one that's named as the route.
+- `--svg` replaces an existing file, unless it holds just the route that was read.

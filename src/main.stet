@@ -46,13 +46,15 @@ const unwritable_code = 3
 // Fewer falls than this take less time than starting a thread for them.
 const least_falls_per_core = 500
 
-fn read_route(file: cli.FileOrDash) -> Route {
-  bytes = io.reader_or_stdin(file.path()).read_all() catch e {
+fn read_input(file: cli.FileOrDash) -> List<u8> {
+  io.reader_or_stdin(file.path()).read_all() catch e {
     fail Failure { exit_code: unreadable_code, message: "{e}" }
   }
+}
 
+fn parse_route(input: [u8]) -> Route {
   // A comment may be in any encoding. Anywhere else, a byte that isn't ASCII is refused.
-  route_file.parse(bytes.utf8_lossy()) catch e {
+  route_file.parse(input.utf8_lossy()) catch e {
     fail Failure { exit_code: invalid_route_code, message: e.message }
   }
 }
@@ -63,9 +65,15 @@ fn Options.changes(self) -> List<Change> {
     + @stretch.map(stretch => Change.stretch(stretch))
 }
 
-fn save_picture(surveys: [Survey], path: Path, route_file_path: Path?) {
+fn has_contents(path: Path, contents: [u8]) -> Bool {
+  stat = io.stat(path) else return false
+  stat.kind is :file and stat.size == contents.size and io.read(path) == contents
+}
+
+fn save_picture(surveys: [Survey], path: Path, input: [u8]) {
   {
-    if route_file_path is some(input) and io.is_same_file(input, path) {
+    // A route that's piped in has no path, so its file is known by what's in it.
+    if has_contents(path, input) {
       fail Failure { exit_code: unwritable_code, message: "--svg would overwrite the route" }
     }
 
@@ -84,7 +92,8 @@ fn save_picture(surveys: [Survey], path: Path, route_file_path: Path?) {
 }
 
 fn run(options: Options) {
-  climb = read_route(options.route)
+  input = read_input(options.route)
+  climb = parse_route(input)
   var versions: List<Version> = [Version { title: "As described", climb }]
   for change in options.changes() {
     versions.push(Version { title: change.title(), climb: change.apply(climb) })
@@ -92,7 +101,7 @@ fn run(options: Options) {
 
   useful_cores = (versions.size * climb.top.units).ceil_div(least_falls_per_core)
   surveys = survey.compare(versions, min(useful_cores, cores.count()))
-  if options.svg is some(file) { save_picture(surveys, file.path(), options.route.path()) }
+  if options.svg is some(file) { save_picture(surveys, file.path(), input) }
   for line in text_chart.render(surveys) { Console.print(line) }
 }
 
