@@ -8,6 +8,10 @@ test "comments, blank lines and Windows text are read" {
     == Route { top: 12.5, screws: [Screw { height: 3 }] }
 }
 
+test "a comment ends at a carriage return" {
+  expect parse("top 18 # the pillar\rledge 10\r") == Route { top: 18, ledges: [10] }
+}
+
 test "a route that's written out reads back the same" (
   team: Team,
   screw: Screw,
