@@ -12,6 +12,29 @@ test "a comment ends at a carriage return" {
   expect parse("top 18 # the pillar\rledge 10\r") == Route { top: 18, ledges: [10] }
 }
 
+// Unicode's mandatory line breaks.
+const line_ends: List<Text> = [
+  "\n",
+  "\r\n",
+  "\r",
+  "\u{b}",
+  "\u{c}",
+  "\u{85}",
+  "\u{2028}",
+  "\u{2029}",
+]
+
+test "every line is read and counted, however it ends" (lines: [(u8, Bool); 8]) {
+  var text = "top 9\n"
+  for i, (end, has_comment) in lines {
+    comment = if has_comment { " # icy" } else { "" }
+    text.add("ledge {i + 1}{comment}{line_ends[Int(end) % line_ends.size]}")
+  }
+
+  expect parse(text) == Route { top: 9, ledges: [1, 2, 3, 4, 5, 6, 7, 8] }
+  expect problem("{text}top 9") == "line 10: top was already given"
+}
+
 test "a route that's written out reads back the same" (
   team: Team,
   screw: Screw,
