@@ -28,5 +28,6 @@
   1 mm between them, or by 0.05% of the stretch on the belayer's side if that's more.
 - Lines may come in any order. A setting that's given twice is refused, and so are two screws or two
   ledges at one height, and any above the top.
+- A line, and its comment, end at any of Unicode's line breaks, such as a lone carriage return.
 - No text from the route file appears in a chart, and nothing in the picture is green.
 - `--svg` replaces an existing file, unless it holds just the route that was read.

@@ -88,9 +88,19 @@ fn Draft.add_line(edit self, line: Str) {
   @given.add(fact)
 }
 
+// Splits wherever an editor may show a new line, or a comment would hide the facts after it.
+fn split_lines(text: Str) -> List<Text> {
+  var unified = text.replace("\r\n", "\n")
+  for line_end in ["\r", "\u{b}", "\u{c}", "\u{85}", "\u{2028}", "\u{2029}"] {
+    unified = unified.replace(line_end, "\n")
+  }
+
+  unified.lines().map(line => copy line)
+}
+
 pub fn parse(text: Str) -> Route {
   var draft = Draft {}
-  for index, line in text.trim_prefix("\u{feff}").lines() {
+  for index, line in split_lines(text.trim_prefix("\u{feff}")) {
     draft.add_line(line) catch e {
       fail InvalidRoute { message: "line {index + 1}: {e.message}" }
     }
