@@ -23,6 +23,14 @@ expect_exit 0 "$PROGRAM" in
 expect_text out '0.01 to 1.99 m: the ground'
 
 expect_exit 0 "$PROGRAM" in --svg /dev/null
+expect_exit 3 "$PROGRAM" in --svg /dev/full
+
+# The picture can go straight to another program.
+mkfifo pipe
+timeout 20 cat pipe > piped.svg &
+expect_exit 0 "$PROGRAM" in --svg pipe
+wait
+expect_text piped.svg '</svg>'
 
 # No name for the route's file lets the picture replace it, however the route is read.
 cp in original
