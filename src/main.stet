@@ -77,15 +77,7 @@ fn save_picture(surveys: [Survey], path: Path, input: [u8]) {
       fail Failure { exit_code: unwritable_code, message: "--svg would overwrite the route" }
     }
 
-    io.save_with(
-      path,
-      add => svg_chart.render(surveys, add),
-    ) catch io.Error { reason: :invalid, .. } {
-      // A device can only be given the picture whole.
-      var picture = List<u8>()
-      svg_chart.render(surveys, part => picture.extend(part))
-      io.save(path, picture)
-    }
+    io.save_or_print(path, add => svg_chart.render(surveys, add))
   } catch io.Error(e) {
     fail Failure { exit_code: unwritable_code, message: "{e}" }
   }
