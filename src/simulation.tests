@@ -156,3 +156,20 @@ test "so do falls on the longest and the shortest rope, at the ends of every ran
 
   expect run(starts) == plain_outcomes(starts)
 }
+
+test "so does a fall on screws that are a centimeter apart" {
+  screws = List.filled_by(20, i => Screw {
+    height: route.Meters.units(100 + i),
+    offset: if i % 2 == 0 { 0 } else { 0.01 },
+  })
+
+  starts = [Setup.new(Route { top: 2, screws, team: Team { stretch: 5, friction: 0.5 } }, 2)]
+  expect run(starts) == plain_outcomes(starts)
+}
+
+test "the proofs cover a climber who's lowered for more than a quarter of an hour" {
+  // Friction all but balances these two, so they coast.
+  team = Team { climber: 24.22, belayer: 20.06, stretch: 5, slack: 0, friction: 0.06 }
+  start = Setup.new(Route { top: 100, screws: [Screw { height: 100 }], team }, 99)
+  expect plain.fall(start) is some(outcome) and outcome.length > 90.0
+}
