@@ -23,6 +23,19 @@ fn heights(edit rng: Rng, most: Size, low: Meters, high: Meters) -> List<Meters>
   chosen
 }
 
+// A dense zigzag of screws, where the strand that does the stretching can be a centimeter long.
+pub fn crowded(edit rng: Rng) -> Route {
+  first = between(edit rng, 1, 95)
+  gap = between(edit rng, 0.01, 0.05)
+  width = between(edit rng, 0.01, if rng.below(2) == 0 { 0.05 } else { 2 })
+  screws = List.filled_by(1 + rng.below(100), i => Screw {
+    height: first + gap * i,
+    offset: if i % 2 == 0 { 0 } else { width },
+  })
+
+  Route { top: 100, screws, team: choose(edit rng, highest: 100).team }
+}
+
 pub fn choose(edit rng: Rng, highest: Meters) -> Route {
   top = between(edit rng, 1, if rng.below(2) == 0 { min(highest, 12) } else { highest })
   widths: List<Meters> = [0, 0.5, 2]

@@ -117,6 +117,11 @@ const max_steps = 15 * 60 * 1024
 pub fn fall(start: Setup) -> Outcome? {
   claim if result is some(outcome) { leads_to(start, Fall.new(start), outcome) }
 
+  // It never gives up on a fall that would end in range, however long that takes.
+  claim every outcome: Outcome {
+    if leads_to(start, Fall.new(start), outcome) { result is not none }
+  }
+
   var now = Fall.new(start)
   for _ in 0..max_steps {
     invariant every outcome: Outcome {

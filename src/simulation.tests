@@ -167,6 +167,18 @@ test "so does a fall on screws that are a centimeter apart" {
   expect run(starts) == plain_outcomes(starts)
 }
 
+test "so do falls on any crowded screws" (seed: u32) {
+  var rng = random.new(seed)
+  starts = List.filled_by(50, _ => {
+    climb = any_route.crowded(edit rng)
+    last_clip = climb.screws[climb.screws.size - 1].height - 0.99
+    highest = if rng.below(2) == 0 { last_clip + 1 } else { 100 }
+    Setup.new(climb, any_route.between(edit rng, last_clip, highest))
+  })
+
+  expect run(starts) == plain_outcomes(starts)
+}
+
 test "the proofs cover a climber who's lowered for more than a quarter of an hour" {
   // Friction all but balances these two, so they coast.
   team = Team { climber: 24.22, belayer: 20.06, stretch: 5, slack: 0, friction: 0.06 }
