@@ -109,11 +109,10 @@ pub fn Fall.next(take self, start: Setup) -> Fall {
 
 pub fn Fall.is_over(self) -> Bool { @peak.strike_speed is not none or @quiet_checks >= 3.0 * 8.0 }
 
-// A quarter of an hour. The slowest of two million falls took under four minutes.
-const max_steps = 15 * 60 * 1024
+// No fall gets this far. It has to gain a millimeter every three seconds, and its range is 500 m.
+const max_steps = 2_000_000_000
 
-// Returns none if the fall never settles, or leaves the range that the proofs cover. No real
-// route's is known to.
+// Returns none if the fall leaves the range that the proofs cover. No real route's is known to.
 pub fn fall(start: Setup) -> Outcome? {
   claim if result is some(outcome) { leads_to(start, Fall.new(start), outcome) }
 
@@ -123,19 +122,21 @@ pub fn fall(start: Setup) -> Outcome? {
   }
 
   var now = Fall.new(start)
-  for _ in 0..max_steps {
+  for taken in 0..max_steps {
+    invariant now.keeps_pace(taken)
     invariant every outcome: Outcome {
-      if leads_to(start, now, outcome) { leads_to(start, Fall.new(start), outcome) }
+      leads_to(start, now, outcome) == leads_to(start, Fall.new(start), outcome)
     }
 
     if now.is_over() { return now.peak }
     if not now.is_in_range(start) { return none }
     prove every outcome: Outcome {
-      if leads_to(start, now.next(start), outcome) { leads_to(start, now, outcome) }
+      leads_to(start, now.next(start), outcome) == leads_to(start, now, outcome)
     } by {
       leads_step_by_step(start, now, outcome)
     }
 
+    proof step_keeps_pace(start, now, taken)
     now = now.next(start)
   }
 
@@ -184,11 +185,27 @@ fn is_realistic(rigging: Rigging) -> Bool {
     and not is_minus_zero(rigging.max_lift)
     and 0.0 <= rigging.belayer_share <= 1.0
     and 0.1 <= rope.climber_stiffness <= 1e7
-    and 0.1 <= rope.belayer_stiffness <= 1e7
-    and 0.0001 <= rope.least_share <= rope.most_share <= 1.0
+    and 0.1 <= rope.belayer_stiffness <= 2e8
+    and 0.00001 <= rope.least_share <= rope.most_share <= 1.0
     and down_x.abs() <= 1.0
     and down_y.abs() <= 1.0
     and down_x * down_x + down_y * down_y <= 1.00001
+}
+
+// The fall has made enough progress to account for this many steps, with margins for rounding.
+spec fn Fall.keeps_pace(self, taken: Int) -> Bool {
+  quiet_steps = F64(@quiet_checks) * 130.0 + F64(@steps) * 1.001
+  0.0 <= @quiet_checks <= 25.0
+    and 0.0 <= @progress <= 500.0
+    and (@peak.length <= 250.0 or @peak.length <= @fallen)
+    and (@peak.belayer_lift <= 250.0 or @peak.belayer_lift <= @lift)
+    and 0 <= taken < max_steps
+    and F64(taken) <= F64(@progress) * 3.5e6 + quiet_steps
+}
+
+proof fn step_keeps_pace(start: Setup, now: Fall, taken: Int) {
+  require now.keeps_pace(taken), now.is_in_range(start), not now.is_over()
+  claim now.next(start).keeps_pace(taken + 1)
 }
 
 spec data Limit { steps: Int }

@@ -18,8 +18,8 @@ pub proof fn plumb_step_changes_nothing(given: Given<F32>, lane: Lane, is_calm: 
   (a, b) = (weighed(given, lane, plumb), weighed(given, lane, swinging))
   prove b.step.out_x == 0.0
   prove is_bounded(b.step)
-    and b.step.climber_side.abs() <= 1e10
-    and b.step.belayer_side.abs() <= 1e10
+    and b.step.climber_side.abs() <= 2e11
+    and b.step.belayer_side.abs() <= 2e11
   plumb_forces(given, stretched(given, lane, swinging), is_calm)
   plumb_motion(given, a, b, is_calm)
 }
@@ -39,8 +39,8 @@ proof fn plumb_forces(given: Given<F32>, lane: Lane, is_calm: Bool) {
 
   require is_moderate(given, lane.state), lane.state.x_speed == 0.0, b.step.out_x == 0.0
   require b.step.out_y.abs() <= 1.1,
-    b.step.climber_side.abs() <= 1e10,
-    b.step.belayer_side.abs() <= 1e10
+    b.step.climber_side.abs() <= 2e11,
+    b.step.belayer_side.abs() <= 2e11
 
   claim identical(a.state, b.state), pushes_alike(a.step, b.step)
 
@@ -115,7 +115,7 @@ spec fn is_shared_out(given: Given<F32>, stretch: F32, lower: F32) -> Bool {
 
 proof fn rates_are_bounded(given: Given<F32>) {
   require has_real_rope(given)
-  claim 1e-7 <= tension_rate(given) <= 3e7, 1e-7 <= load_rate(given) <= 3e7
+  claim 1e-7 <= tension_rate(given) <= 3e8, 1e-7 <= load_rate(given) <= 3e8
 }
 
 proof fn tension_stays_under(given: Given<F32>, stretch: F32, lower: F32, peak: F32) {
@@ -129,7 +129,7 @@ proof fn sides_are_bounded(given: Given<F32>, stretch: F32, lower: F32) {
 
   spec above = (stretch - lower) * given.climber_stiffness
   spec below = lower * given.belayer_stiffness
-  claim 0.0 <= above <= 1e10, 0.0 <= below <= 1e10, 5e-14 <= above + below <= 3e10
+  claim 0.0 <= above <= 2e11, 0.0 <= below <= 2e11, 5e-14 <= above + below <= 3e11
 
   share_is_no_larger(stretch, given.most_share)
 }
@@ -148,7 +148,7 @@ proof fn sides_add_up(given: Given<F32>, stretch: F32, lower: F32) {
 }
 
 proof fn load_stays_under(stretch: F32, rate: F32, sum: F32, square: F32, peak: F32) {
-  require 1e-12 <= stretch <= 600.0, 1e-7 <= rate <= 3e7, 5e-14 <= sum <= 3e10, 0.0 <= peak <= 1e19
+  require 1e-12 <= stretch <= 600.0, 1e-7 <= rate <= 3e8, 5e-14 <= sum <= 3e11, 0.0 <= peak <= 1e19
   require sum <= 1.00001 * (stretch * rate), stretch < 0.9999 * (peak.sqrt() / rate)
   require square <= 1.00003 * (sum * sum) + 1e-32
   claim square <= peak

@@ -51,7 +51,7 @@ spec fn is_direction(x: F32, y: F32) -> Bool {
 
 // Two forces together are no greater than their sizes added up.
 proof fn triangle(a: F32, a_x: F32, a_y: F32, b: F32, b_x: F32, b_y: F32) {
-  require 0.0 <= a <= 1e10, 0.0 <= b <= 1e10, is_direction(a_x, a_y), is_direction(b_x, b_y)
+  require 0.0 <= a <= 2e11, 0.0 <= b <= 2e11, is_direction(a_x, a_y), is_direction(b_x, b_y)
 
   spec x = b * b_x + a * a_x
   spec y = a * a_y + b * b_y

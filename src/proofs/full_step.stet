@@ -31,8 +31,8 @@ spec fn stretch_of(given: Given<F32>, state: State<F32>) -> F32 {
 
 spec fn has_real_rope(given: Given<F32>) -> Bool {
   0.1 <= given.climber_stiffness <= 1e7
-    and 0.1 <= given.belayer_stiffness <= 1e7
-    and 0.0001 <= given.least_share <= given.most_share <= 1.0
+    and 0.1 <= given.belayer_stiffness <= 2e8
+    and 0.00001 <= given.least_share <= given.most_share <= 1.0
     and given.down_x * given.down_x + given.down_y * given.down_y <= 1.00001
 }
 
@@ -75,8 +75,8 @@ proof fn distance_is_bounded(x: F32, y: F32) {
 }
 
 spec fn is_bounded(step: Step<F32>) -> Bool {
-  step.tug.abs() <= 1e11
-    and step.hoist.abs() <= 1e11
+  step.tug.abs() <= 5e11
+    and step.hoist.abs() <= 5e11
     and step.out_x.abs() <= 1.1
     and step.out_y.abs() <= 1.1
 }
@@ -101,11 +101,11 @@ proof fn forces_are_bounded(given: Given<F32>, lane: Lane) {
   require is_ordinary(given, lane.state)
 
   spec step = weighed(given, lane, full).step
-  claim is_bounded(step), step.climber_side.abs() <= 1e10, step.belayer_side.abs() <= 1e10
+  claim is_bounded(step), step.climber_side.abs() <= 2e11, step.belayer_side.abs() <= 2e11
   claim step.recoil.abs() <= 4000.0
 
   distance_is_bounded(lane.state.x, given.start_y - lane.state.fallen)
-  prove step.climber_side.abs() <= 1e10 and step.belayer_side.abs() <= 1e10
+  prove step.climber_side.abs() <= 2e11 and step.belayer_side.abs() <= 2e11
   prove step.recoil.abs() <= 4000.0
   prove 0.0 <= larger(larger(step.recoil, 0.0).mul_add(-recoil_loss, 1.0), 0.0) <= 1.1
 }
