@@ -13,6 +13,27 @@ test "a strike from a single centimeter of the tallest route is thick enough to 
   expect bands.text().contains(rectangle("ledge_strike", 210.0, plot_top, 10.0, 2.0).text())
 }
 
+test "a band spans its stretch, and the wall has each screw and ledge in its place" {
+  screws: List<Screw> = [Screw { height: 3, offset: -1 }, Screw { height: 4.5, offset: 0.5 }]
+  climb = Route { top: 5, screws, ledges: [2], team: Team { slack: 10 } }
+  picture = picture_of([Survey.new("Loose", climb)])
+
+  // A meter is 100 pixels up from 635, or 28 across from 145.
+  for shape in [
+    "'ground_strike faint' x='210.0' y='435.0' width='860.0' height='199.0'",
+    "'ground_strike' x='210.0' y='435.0' width='10.0' height='199.0'",
+    "'ledge_strike faint' x='210.0' y='135.0' width='860.0' height='299.0'",
+    "'ledge_strike' x='210.0' y='135.0' width='10.0' height='299.0'",
+    "y='539.5'>6.3 m/s<",
+    "y='289.5'>7.7 m/s<",
+    "'rock' x='80.0' y='435.0'",
+    "'screw' cx='117.0' cy='335.0'",
+    "'screw' cx='159.0' cy='185.0'",
+  ] {
+    expect picture.contains(shape)
+  }
+}
+
 test "an axis has round ticks, and room for its greatest value" {
   axis = horizontal_axis(100.0, 23.7)
   expect axis.ticks() == [0.0, 5.0, 10.0, 15.0, 20.0]

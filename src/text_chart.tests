@@ -1,3 +1,5 @@
+import random
+import ./any_route
 import ./route { Screw, Team }
 import ./flight
 
@@ -26,4 +28,65 @@ test "a row has each measure in its own column" {
 
 test "any route's chart fits in 80 columns" (top: route.Height, screws: List<Screw>, team: Team) {
   expect render([Survey.new("Any", Route { top, screws, team })]).all(line => line.size <= 80)
+}
+
+fn most(falls: [survey.Fall], measure: fn(flight.Outcome) -> F32) -> F32 {
+  falls.map(fall => measure(fall.outcome)).max() else panic("there's a fall")
+}
+
+fn kilonewtons(newtons: F32) -> Text { (newtons / 1000.0).to_fixed(1) }
+
+fn plain_ending(falls: [survey.Fall]) -> Str {
+  strikes = falls.filter(fall => fall.outcome.strike_speed is not none)
+  if strikes.any(fall => fall.below == :ground) { return "XX strikes the ground" }
+  if not strikes.is_empty() { return "X strikes a ledge" }
+
+  is_near = falls.any(fall => F32(fall.feet - fall.below.height()) - fall.outcome.length < 1.0)
+  if is_near { "! misses by under 1 m" } else { "ends on the rope" }
+}
+
+// A row without its padding. `all` has the falls of every version, which set the bars' scale.
+fn plain_row(climb: Route, falls: [survey.Fall], all: [survey.Fall]) -> Text {
+  heights = falls.map(fall => fall.feet.units)
+  screw = if climb.screws.any(placed => heights.has(placed.height.units)) { "o" } else { "|" }
+  ledge = if climb.ledges.any(height => heights.has(height.units)) { "=" } else { "" }
+  (length, load) = (most(falls, end => end.length), most(falls, end => end.screw_force))
+  cells: List<Text> = [
+    "{falls[falls.size - 1].feet} {ledge}{screw}{ledge} {plain_ending(falls)}",
+    "{length.to_fixed(1)} {bar(length, most(all, end => end.length))}",
+    "{kilonewtons(load)} {bar(load, most(all, end => end.screw_force))}",
+    kilonewtons(most(falls, end => end.climber_force)),
+    most(falls, end => end.belayer_lift).to_fixed(1),
+  ]
+  unpadded(cells.join(" "))
+}
+
+fn plain_summary(title: Str, falls: [survey.Fall]) -> Text {
+  struck = F64(falls.count(fall => fall.outcome.strike_speed is not none)) / 100.0
+  longest = most(falls, end => end.length).to_fixed(1)
+  on_screw = kilonewtons(most(falls, end => end.screw_force))
+  on_climber = kilonewtons(most(falls, end => end.climber_force))
+  """
+    {title}
+    A fall strikes something from {struck} m of the {F64(falls.size) / 100.0} m.
+    Longest fall {longest} m. Peaks: {on_screw} kN on a screw, {on_climber} kN on the climber.
+    """
+}
+
+fn unpadded(line: Str) -> Text { line.words().list().join(" ") }
+
+test "each version's rows and summary say what its falls did, on one scale" (seed: u32) {
+  var rng = random.new(seed)
+  climb = any_route.choose(edit rng, highest: 6)
+  looser = Route { ..climb, team: Team { ..climb.team, slack: 1 } }
+  surveys = [Survey.new("First", climb), Survey.new("Second", looser)]
+  all = surveys.flat_map(shown => shown.falls())
+  report = render(surveys).map(line => unpadded(line)).join("\n")
+  sections = report.split_text("ground ===").list()
+  for i, shown in surveys {
+    falls = shown.falls()
+    rows = falls.chunks(25).map(band => plain_row(climb, band, all)).reversed().join("\n")
+    expect sections[i].contains("{shown.title}\n=") and sections[i].ends_with("(m)\n{rows}\n")
+    expect report.contains(plain_summary(shown.title, falls))
+  }
 }
