@@ -123,6 +123,7 @@ pub fn fall(start: Setup) -> Outcome? {
 
   var now = Fall.new(start)
   for taken in 0..max_steps {
+    // The fall runs out of range before it could run out of steps.
     invariant now.keeps_pace(taken)
     invariant every outcome: Outcome {
       leads_to(start, now, outcome) == leads_to(start, Fall.new(start), outcome)
