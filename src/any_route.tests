@@ -1,7 +1,7 @@
 // Routes from across every range that a route file allows. Generated values lean toward small
 // numbers, and so seldom put a screw near the climber.
 import random { Rng }
-import ./route { Meters, Route, Screw, Team }
+import ./route { Meters, PullOut, Route, Screw, Team }
 
 // Each end of the range comes up one time in six.
 pub fn between(edit rng: Rng, low: Meters, high: Meters) -> Meters {
@@ -52,4 +52,15 @@ pub fn choose(edit rng: Rng, highest: Meters) -> Route {
   }
 
   Route { top, screws, ledges, team }
+}
+
+// Returns the route with some of its screws chosen to pull out. They're often next to each other.
+pub fn pulling_out(edit rng: Rng, climb: Route) -> Route {
+  if rng.below(4) == 0 { return Route { ..climb, pull_out: :top } }
+
+  nearby = climb.screws[rng.below(climb.screws.size)..].first_items(4 + rng.below(2))
+  var chosen = nearby.map(screw => Meters(screw.height))
+  count = 1 + rng.below(4)
+  while chosen.size > count { _ = chosen.remove(rng.below(chosen.size)) }
+  Route { ..climb, pull_out: PullOut.at(chosen) }
 }

@@ -34,16 +34,33 @@ data Peaks {
   is_second_dip: Bool = false,  // Whether the lowest point came after that too.
 }
 
-// Returns what the fall would come to with nothing in the way, or none if no screw is clipped.
+fn distance(a: (F64, F64), b: (F64, F64)) -> F64 { (a.0 - b.0).hypot(a.1 - b.1) }
+
+// Returns what the fall would come to with nothing in the way, or none if no screw catches it.
 fn unobstructed_fall(climb: Route, feet: route.Height) -> Peaks? {
-  clips = climb.screws
-    .filter(screw => screw.height <= feet + 1)
-    .map(screw => (F64(screw.offset), F64(screw.height)))
+  start = F64(feet) + 1.0
+  var screws = climb.screws.filter(screw => screw.height <= feet + 1)
+  var loose: List<(F64, F64)> = [(0.0, start)]  // The harness, and then each screw that pulls out.
+  while screws.last() is some(screw) {
+    is_chosen = match climb.pull_out {
+      none => false
+      some(:top) => loose.size == 1
+      some(:at(heights)) => heights.has(screw.height)
+    }
+
+    if not is_chosen { break }
+    loose.push((F64(screw.offset), F64(screw.height)))
+    _ = screws.pop()
+  }
+
+  clips = screws.map(screw => (F64(screw.offset), F64(screw.height)))
   first = try clips.first()
   top = try clips.last()
+  loose.push(top)
+  direct = distance(top, loose[0])
+  extra_slack = List.filled_by(loose.size - 1, i => distance(loose[i], loose[i + 1])).sum() - direct
   team = climb.team
-  start = F64(feet) + 1.0
-  reach = top.0.hypot(start - top.1) + F64(team.slack)
+  reach = direct + F64(team.slack) + extra_slack
   elongation = F64(team.stretch) / 100.0
   modulus = 80.0 * 9.81 * (1.77 + elongation) / (0.5 * elongation.powi(2))
 
@@ -156,6 +173,29 @@ test "lengths, forces and strikes agree with a rope that's modeled strand by str
       most = max(1.005, 1.15 * peaks.second_jerk / peaks.climber_force)
       expect 0.995 <= F64(fall.outcome.climber_force) / peaks.climber_force <= most
       expect 0.995 <= F64(fall.outcome.screw_force) / peaks.screw_force <= most
+    }
+  }
+}
+
+test "the two models agree when screws pull out" {
+  pull_out: route.PullOut = each(:top, :at([23, 26, 27.5]), :at([24.5, 26, 27.5, 29]))
+  higher: List<Screw> = [
+    Screw { height: 23, offset: 0.3 },
+    Screw { height: 24.5, offset: -0.2 },
+    Screw { height: 26, offset: 0.6 },
+    Screw { height: 27.5, offset: -0.5 },
+    Screw { height: 29, offset: 0.4 },
+  ]
+  climb = Route { top: 30, screws: straight + higher, pull_out }
+  for centimeters in 2200..3000 by 61 {
+    feet = route.Meters.units(centimeters)
+    outcome = simulation.run([Setup.new(climb, feet)])[0]
+    peaks = unobstructed_fall(climb, feet) else panic("a screw is left")
+    expect F64(outcome.length).is_near(min(peaks.length, F64(feet)), 0.01)
+    expect (outcome.strike_speed is not none) == (peaks.length > F64(feet))
+    if outcome.strike_speed is none {
+      expect is_within(0.005, outcome.climber_force, peaks.climber_force)
+      expect is_within(0.005, outcome.screw_force, peaks.screw_force)
     }
   }
 }

@@ -126,10 +126,25 @@ fn Pitch.rig(self, feet: Height) -> Rigging? {
   clipped = @screws.partition_point(screw => screw.height <= feet + harness_height)
   if clipped == 0 { return none }
 
-  anchor = @screws[clipped - 1]
-  clip = @clips[clipped - 1]
+  // Follow the rope down from the harness, through each screw that pulls out.
+  var catching = clipped - 1
+  highest = @screws[catching]
+  var path = @clips[catching].start_x.hypot(route.to_f64(feet + harness_height - highest.height))
+  while @climb.chooses(@screws[catching], highest) {
+    invariant 0 <= catching < clipped
+    invariant every i in catching + 1..clipped { @climb.chooses(@screws[i], highest) }
+    invariant identical(path, setup.path_down_to(@screws, catching, clipped - 1, feet))
+
+    if catching == 0 { return none }
+    (pulled, next) = (@screws[catching], @screws[catching - 1])
+    path += F64(pulled.offset - next.offset).hypot(F64(pulled.height - next.height))
+    catching -= 1
+  }
+
+  anchor = @screws[catching]
+  clip = @clips[catching]
   start_y = route.to_f64(feet + harness_height - anchor.height)
-  reach = clip.start_x.hypot(start_y) + @slack
+  reach = path + @slack
   Rigging {
     anchor,
     start_x: F32(clip.start_x),
@@ -144,13 +159,11 @@ fn Pitch.rig(self, feet: Height) -> Rigging? {
 }
 
 pub fn Pitch.setup(self, feet: Height) -> Setup {
-  // Only a screw that the climber has reached can catch the fall, and it's the highest of those.
-  claim if result.rigging is some(rigging) {
-    @climb.screws.has(rigging.anchor) and rigging.anchor.height <= feet + 1
-  }
-
+  // Only a screw that the climber has reached, and that doesn't pull out, can catch the fall. It's
+  // the highest of those.
+  claim if result.rigging is some(rigging) { @climb.could_catch(rigging.anchor, feet) }
   claim every screw in @climb.screws {
-    if screw.height <= feet + 1 {
+    if @climb.could_catch(screw, feet) {
       result.rigging is some(rigging) and screw.height <= rigging.anchor.height
     }
   }
@@ -195,6 +208,7 @@ proof fn clipped_screws_come_first(climb: Route, feet: Height, count: Int) {
 // A fall starts just the same whatever screws are still ahead of the climber.
 pub proof fn unclipped_screws_change_nothing(a: Pitch, b: Pitch, feet: Height) {
   require a.climb.team == b.climb.team, a.climb.ledges == b.climb.ledges
+  require a.climb.pull_out == b.climb.pull_out
   require a.climb.screws.filter(screw => screw.height <= feet + 1)
     == b.climb.screws.filter(screw => screw.height <= feet + 1)
 

@@ -1,3 +1,6 @@
+import random
+import ./any_route
+
 test "a fall is set up just as the plain way does it" (climb: Route, feet: Height) {
   prepared = Pitch.new(climb)
 
@@ -10,5 +13,16 @@ test "a fall is set up just as the plain way does it" (climb: Route, feet: Heigh
       expect prepared.setup(height) == Setup.new(climb, height)
       expect prepared.surface_below(height) == climb.surface_below(height)
     }
+  }
+}
+
+test "so is a fall in which screws pull out" (seed: u32) {
+  var rng = random.new(seed)
+  described = any_route.choose(edit rng, highest: 12)
+  climb = any_route.pulling_out(edit rng, described)
+  prepared = Pitch.new(climb)
+  for centimeters in 1..=climb.top.units {
+    feet = route.Meters.units(centimeters)
+    expect prepared.setup(feet) == Setup.new(climb, feet)
   }
 }

@@ -40,11 +40,17 @@ pub data Team {
   friction: Friction = 0.2,  // The coefficient between the rope and a carabiner.
 }
 
+pub type ChosenHeights = List<Meters> where 1 <= it.size <= 4
+
+// Which screws are chosen to pull out: each fall's highest clipped one, or those at some heights.
+pub type PullOut = top | at(ChosenHeights)
+
 pub data Route {
   top: Height,
   screws: List<Screw> = [],
   ledges: List<Height> = [],
   team: Team = Team {},
+  pull_out: PullOut? = none,
 }
 
 pub type Surface = ground | ledge(Height)
@@ -67,6 +73,24 @@ pub fn Route.clipped_screws(self, feet: Height) -> List<Screw> {
   claim every i in 1..result.size { result[i - 1].height <= result[i].height }
 
   @screws.filter(screw => screw.height <= feet + harness_height).sorted()
+}
+
+// Whether the screw is chosen to pull out, in a fall whose highest clipped screw is `highest`.
+pub inline fn Route.chooses(self, screw: Screw, highest: Screw) -> Bool {
+  match @pull_out {
+    none => false
+    some(:top) => screw.height == highest.height
+    some(:at(heights)) => heights.has(screw.height)
+  }
+}
+
+// The screw is clipped, and wouldn't pull out if a fall from this height came onto it.
+pub spec fn Route.could_catch(self, screw: Screw, feet: Height) -> Bool {
+  @screws.has(screw) and screw.height <= feet + 1 and match @pull_out {
+    none => true
+    some(:top) => any other in @screws { screw.height < other.height <= feet + 1 }
+    some(:at(heights)) => not heights.has(screw.height)
+  }
 }
 
 // Returns the first thing that a falling climber would land on. Someone who is level with a ledge

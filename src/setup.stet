@@ -2,7 +2,7 @@
 // definition. pitch.stet gives the same numbers for a whole route without repeating the work.
 import math { pi }
 import ./rope { Rope }
-import ./route { Height, Route, Screw, Team, harness_height }
+import ./route { Height, Route, Screw, harness_height }
 
 // On each side, the knot, the harness and the body in it give as much as this many meters of rope.
 pub const body_give = 1.0
@@ -60,12 +60,12 @@ pub proof fn rope_ignores_higher_screws(a: [Screw], b: [Screw], top: Int, fricti
 
 // Each bend keeps some of the tension from the rope below it, by the capstan equation, so that part
 // stretches less.
-fn lower_rope(clipped: [Screw], friction: F64) -> LowerRope {
-  require clipped.size > 0
-  claim identical(result, rope_up_to(clipped, clipped.size - 1, friction))
+fn lower_rope(clipped: [Screw], catching: Size, friction: F64) -> LowerRope {
+  require catching < clipped.size
+  claim identical(result, rope_up_to(clipped, catching, friction))
 
   var length = F64(clipped[0].height - harness_height) + body_give, share = 1.0, lean = 0.0
-  for i in 1..clipped.size {
+  for i in 1..catching + 1 {
     invariant identical(LowerRope { length, share, lean }, rope_up_to(clipped, i - 1, friction))
 
     across = F64(clipped[i].offset - clipped[i - 1].offset)
@@ -80,13 +80,49 @@ fn lower_rope(clipped: [Screw], friction: F64) -> LowerRope {
   LowerRope { length, share, lean }
 }
 
-fn rig(clipped: [Screw], team: Team, feet: Height) -> Rigging? {
-  anchor = try clipped.last()
+// The length of the rope's path from the harness to `screws[top]`, and on down to `screws[bottom]`.
+pub spec fn path_down_to(screws: [Screw], bottom: Int, top: Int, feet: Height) -> F64 {
+  require 0 <= bottom <= top < screws.size
+  decreases top - bottom
+
+  screw = screws[bottom]
+  if bottom == top {
+    return F64(-screw.offset).hypot(F64(feet + harness_height - screw.height))
+  }
+
+  above = screws[bottom + 1]
+  path_down_to(screws, bottom + 1, top, feet)
+    + F64(above.offset - screw.offset).hypot(F64(above.height - screw.height))
+}
+
+// Nobody takes in rope, so all that ran through the screws that pull out is on the climber's side.
+fn upper_path(clipped: [Screw], catching: Size, feet: Height) -> F64 {
+  require catching < clipped.size
+  claim identical(result, path_down_to(clipped, catching, clipped.size - 1, feet))
+
+  top = clipped.size - 1
+  var path = F64(-clipped[top].offset).hypot(F64(feet + harness_height - clipped[top].height))
+  for i in reverse catching..top {
+    invariant identical(path, path_down_to(clipped, i, top, feet))
+
+    across = F64(clipped[i + 1].offset - clipped[i].offset)
+    path += across.hypot(F64(clipped[i + 1].height - clipped[i].height))
+  }
+
+  path
+}
+
+fn rig(climb: Route, feet: Height) -> Rigging? {
+  clipped = climb.clipped_screws(feet)
+  highest = try clipped.last()
+  catching = try clipped.find_last_where(screw => not climb.chooses(screw, highest))
+  anchor = clipped[catching]
+  team = climb.team
   friction = F64(team.friction)
-  lower = lower_rope(clipped, friction)
+  lower = lower_rope(clipped, catching, friction)
   start_x = F64(-anchor.offset)
   start_y = F64(feet + harness_height - anchor.height)
-  reach = start_x.hypot(start_y) + F64(team.slack)
+  reach = upper_path(clipped, catching, feet) + F64(team.slack)
   modulus = rope.modulus(F64(team.stretch) / 100.0)
 
   // The rope wraps this far around the top clip when the climber hangs right below it.
@@ -105,13 +141,11 @@ fn rig(clipped: [Screw], team: Team, feet: Height) -> Rigging? {
 }
 
 pub fn Setup.new(climb: Route, feet: Height) -> Setup {
-  // Only a screw that the climber has reached can catch the fall, and it's the highest of those.
-  claim if result.rigging is some(rigging) {
-    climb.screws.has(rigging.anchor) and rigging.anchor.height <= feet + 1
-  }
-
+  // Only a screw that the climber has reached, and that doesn't pull out, can catch the fall. It's
+  // the highest of those.
+  claim if result.rigging is some(rigging) { climb.could_catch(rigging.anchor, feet) }
   claim every screw in climb.screws {
-    if screw.height <= feet + 1 {
+    if climb.could_catch(screw, feet) {
       result.rigging is some(rigging) and screw.height <= rigging.anchor.height
     }
   }
@@ -120,13 +154,13 @@ pub fn Setup.new(climb: Route, feet: Height) -> Setup {
     drop: route.to_f32(feet - climb.surface_below(feet).height()),
     climber_mass: F32(climb.team.climber),
     belayer_mass: F32(climb.team.belayer),
-    rigging: rig(climb.clipped_screws(feet), climb.team, feet),
+    rigging: rig(climb, feet),
   }
 }
 
 // A fall starts just the same whatever screws are still ahead of the climber.
 pub proof fn unclipped_screws_change_nothing(a: Route, b: Route, feet: Height) {
-  require a.team == b.team, a.ledges == b.ledges
+  require a.team == b.team, a.ledges == b.ledges, a.pull_out == b.pull_out
   require a.screws.filter(screw => screw.height <= feet + 1)
     == b.screws.filter(screw => screw.height <= feet + 1)
 

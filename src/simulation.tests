@@ -179,6 +179,25 @@ test "so do falls on any crowded screws" (seed: u32) {
   expect run(starts) == plain_outcomes(starts)
 }
 
+test "so do falls in which screws pull out" (seed: u32) {
+  var rng = random.new(seed)
+  starts = List.filled_by(50, i => {
+    described = if i % 2 == 0 {
+      any_route.crowded(edit rng)
+    } else {
+      any_route.choose(edit rng, highest: 100)
+    }
+
+    climb = any_route.pulling_out(edit rng, described)
+    last = climb.screws.last_where(screw => climb.chooses(screw, screw)) else panic("one is chosen")
+    screws = climb.screws.filter(screw => screw.height <= last.height)
+    feet = any_route.between(edit rng, last.height - 0.99, climb.top)
+    Setup.new(Route { ..climb, screws }, feet)
+  })
+
+  expect run(starts) == plain_outcomes(starts)
+}
+
 test "the proofs cover a climber who's lowered for more than a quarter of an hour" {
   // Friction all but balances these two, so they coast.
   team = Team { climber: 24.22, belayer: 20.06, stretch: 5, slack: 0, friction: 0.06 }
