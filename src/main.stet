@@ -21,11 +21,17 @@ import ./what_if { Change }
 //   stretch 32           the rope's dynamic elongation, in percent
 //   slack 0.5            in meters
 //   friction 0.2         between the rope and a carabiner
+//
+// For --pull, WHICH is one to four screws' heights, such as 6.5 or 3,9. Or it's top, for each
+// fall's highest clipped screw alone. Chosen screws pull out from the highest clipped one down,
+// until an unchosen one catches the fall. Here they pull out at once, but a real screw slows a
+// fall somewhat as it fails.
 data Options {
   route: cli.FileOrDash,                // the route file, or - for standard input
   spacing: List<what_if.Spacing>,       // also chart it with a screw every M meters, from 1 to 100
   slack: List<route.Slack>,             // also chart it with M meters of slack, from 0 to 10
   stretch: List<route.StretchPercent>,  // also chart it with this rope stretch, from 5 to 50
+  pull: List<Text>,                     // also chart it with these screws pulling out
   svg: cli.File?,                       // save the chart as a picture too
 }
 
@@ -34,12 +40,14 @@ Options is cli.Cli {
   spacing as "--spacing M",
   slack as "--slack M",
   stretch as "--stretch PERCENT",
+  pull as "--pull WHICH",
   svg as "--svg FILE"
 }
 
 data Failure { exit_code: u8, message: Text }
 
 const invalid_route_code = 1
+const invalid_option_code = 2
 const unreadable_code = 2
 const unwritable_code = 3
 
@@ -59,10 +67,17 @@ fn parse_route(input: [u8]) -> Route {
   }
 }
 
-fn Options.changes(self) -> List<Change> {
+fn parse_pull(which: Str, climb: Route) -> route.PullOut {
+  what_if.parse_pull(which, climb) catch e {
+    fail Failure { exit_code: invalid_option_code, message: "--pull: {e.message}" }
+  }
+}
+
+fn Options.changes(self, climb: Route) -> List<Change> {
   @spacing.map(gap => Change.spacing(gap))
     + @slack.map(slack => Change.slack(slack))
     + @stretch.map(stretch => Change.stretch(stretch))
+    + @pull.map(which => Change.pull(parse_pull(which, climb)))
 }
 
 fn has_contents(path: Path, contents: [u8]) -> Bool {
@@ -87,7 +102,7 @@ fn run(options: Options) {
   input = read_input(options.route)
   climb = parse_route(input)
   var versions: List<Version> = [Version { title: "As described", climb }]
-  for change in options.changes() {
+  for change in options.changes(climb) {
     versions.push(Version { title: change.title(), climb: change.apply(climb) })
   }
 

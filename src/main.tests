@@ -55,6 +55,52 @@ test "an option that's out of range is refused" with scenarios {
   })
 }
 
+test "each --pull adds a chart after all the others, in the order given" with scenarios {
+  titles: List<Text> = [
+    "With a screw every 2 m",
+    "With 10% rope stretch",
+    "With the screws at 3 and 9 m pulling out",
+    "With the top screw pulling out",
+    "With the screw at 6.5 m pulling out",
+    "With the screws at 3, 6.5, 9 and 16.5 m pulling out",
+  ]
+  with_tool(() => {
+    pulls = "--pull 9,3 --pull top --pull 6.50 --pull 16.5,3,9,6.5"
+    report = run_command("pillar {pulls} --stretch 10 --spacing 2 --svg chart.svg").stdout
+    expect report.lines().filter(line => line.starts_with("With")).join("\n")
+      == (titles + titles).join("\n")
+    expect report.split_text("ground ===").map(chart => chart.count("  x  "))
+      == [0, 0, 0, 2, 5, 1, 4, 0]
+    expect report.contains("any impact.\nx is a screw that pulls out")
+
+    picture = read_file("chart.svg") else panic("the picture was saved")
+    sections = picture.split_text("</g>").list()
+    for i, title in titles { expect sections[i + 1].contains(">{title}<") }
+  })
+}
+
+test "a wrong --pull is refused, with no chart or picture" with scenarios {
+  with_tool(() => {
+    var cases: List<(Text, Text)> = [
+      ("3,5.25 --spacing 1.75", "the route has no screw at 5.25 m"),
+      ("top --pull 200", "the route has no screw at 200.00 m"),
+      ("-3", "the route has no screw at -3.00 m"),
+      ("9,3,9.00", "9.00 m is given twice"),
+    ]
+    for which in ["all", "Top", "top,3", "3,", ",", "3,,9", "6.501", "3m", "3,6.5,9,13.5,16.5"] {
+      expected = "expected top, or one to four screws' heights separated by commas"
+      cases.push((which, "{expected}, but got \"{which}\""))
+    }
+
+    for (which, message) in cases {
+      expect run_command("pillar --svg chart.svg --pull {which}")
+        == CommandResult { exit_code: 2, stderr: "falls: --pull: {message}\n" }
+    }
+
+    expect read_file("chart.svg") is none
+  })
+}
+
 test "--svg saves a picture too, but never over the route" with scenarios {
   with_tool(() => {
     expect run_command("pillar --svg chart.svg") == run_command("pillar")

@@ -189,7 +189,7 @@ test "so do falls in which screws pull out" (seed: u32) {
     }
 
     climb = any_route.pulling_out(edit rng, described)
-    last = climb.screws.last_where(screw => climb.chooses(screw, screw)) else panic("one is chosen")
+    last = climb.screws.last_where(screw => climb.is_chosen(screw)) else panic("one is chosen")
     screws = climb.screws.filter(screw => screw.height <= last.height)
     feet = any_route.between(edit rng, last.height - 0.99, climb.top)
     Setup.new(Route { ..climb, screws }, feet)

@@ -22,7 +22,9 @@ table mark(ending: Ending) -> Str {
 
 // Draws the part of the route from `low` to `high`.
 fn wall(climb: Route, low: Meters, high: Meters) -> Text {
-  middle = if climb.screws.any(screw => low <= screw.height <= high) { "o" } else { "|" }
+  screws = climb.screws.filter(screw => low <= screw.height <= high)
+  has_chosen = screws.any(screw => climb.is_chosen(screw))
+  middle = if has_chosen { "x" } else if screws.is_empty() { "|" } else { "o" }
   side = if climb.ledges.any(ledge => low <= ledge <= high) { "=" } else { " " }
   "{side}{middle}{side}"
 }
@@ -79,12 +81,19 @@ fn summary(surveys: [Survey]) -> List<Text> {
   lines
 }
 
-const legend: List<Text> = [
-  "Each row has the worst of the falls from every centimeter since the row below.",
-  "o is a screw, clipped once the feet are 1 m below it. = is a ledge. Lift is how",
-  "far the belayer is pulled up. Forces are the rope's, and leave out any impact.",
-  "",
-]
+fn legend(surveys: [Survey]) -> List<Text> {
+  var lines: List<Text> = [
+    "Each row has the worst of the falls from every centimeter since the row below.",
+    "o is a screw, clipped once the feet are 1 m below it. = is a ledge. Lift is how",
+    "far the belayer is pulled up. Forces are the rope's, and leave out any impact.",
+  ]
+  if surveys.any(shown => shown.climb.pull_out is not none) {
+    lines.push("x is a screw that pulls out, at once and without slowing the fall.")
+  }
+
+  lines.push("")
+  lines
+}
 
 // The surveys' bars share one scale, so that they can be compared.
 pub fn render(surveys: [Survey]) -> List<Text> {
@@ -97,5 +106,8 @@ pub fn render(surveys: [Survey]) -> List<Text> {
   }
 
   scale = survey.peaks(surveys)
-  surveys.flat_map(shown => section(shown, scale)) + summary(surveys) + legend + wording.caution
+  surveys.flat_map(shown => section(shown, scale))
+    + summary(surveys)
+    + legend(surveys)
+    + wording.caution
 }

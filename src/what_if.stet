@@ -1,16 +1,21 @@
 // Versions of a route with one thing changed, for students to compare.
-import ./route { Meters, Route, Screw, Team }
+import ./route { Meters, PullOut, Route, Screw, Team }
 import ./wording
 
 pub type Spacing = Meters where 1 <= it <= 100
 
-pub type Change = spacing(Spacing) | slack(route.Slack) | stretch(route.StretchPercent)
+pub type Change =
+  | spacing(Spacing)
+  | slack(route.Slack)
+  | stretch(route.StretchPercent)
+  | pull(PullOut)
 
 pub fn Change.title(self) -> Text {
   match self {
     :spacing(gap) => "With a screw every {wording.meters(gap)}"
     :slack(slack) => "With {wording.meters(slack)} of slack"
     :stretch(stretch) => "With {wording.short(stretch)}% rope stretch"
+    :pull(pull_out) => "With {wording.chosen_screws(pull_out)} pulling out"
   }
 }
 
@@ -23,5 +28,30 @@ pub fn Change.apply(self, climb: Route) -> Route {
     :spacing(gap) => Route { ..climb, screws: even_screws(climb.top, gap) }
     :slack(slack) => Route { ..climb, team: Team { ..climb.team, slack } }
     :stretch(stretch) => Route { ..climb, team: Team { ..climb.team, stretch } }
+    :pull(pull_out) => Route { ..climb, pull_out }
   }
+}
+
+pub data InvalidPull { message: Text }
+
+// Reads "top", or the heights of some of the route's screws, such as "9,6.5".
+pub fn parse_pull(text: Str, climb: Route) -> PullOut {
+  if text == "top" { return :top }
+
+  malformed = InvalidPull {
+    message: "expected top, or one to four screws' heights separated by commas, but got \"{text}\"",
+  }
+
+  var given = List<Meters>()
+  for word in text.split(',') {
+    height = Meters.read(word) else fail malformed
+    if given.has(height) { fail InvalidPull { message: "{height} m is given twice" } }
+    if not climb.screws.any(screw => screw.height == height) {
+      fail InvalidPull { message: "the route has no screw at {height} m" }
+    }
+
+    given.push(height)
+  }
+
+  :at(route.ChosenHeights.of(given) else fail malformed)
 }

@@ -1,6 +1,6 @@
 // The sentences in the charts. No text from the route file ever reaches them, so an instructor's
 // remark can't end up vouching for a screw.
-import ./route { Meters, Route, Surface }
+import ./route { Meters, PullOut, Route, Surface }
 import ./survey { StrikeZone, Survey }
 
 pub const caution: List<Text> = [
@@ -25,6 +25,14 @@ pub fn conditions(climb: Route) -> List<Text> {
     "{meters(climb.top)} with {screws} and {ledges}, {people}",
     "Rope stretch {short(team.stretch)}%, slack {meters(team.slack)}, friction {short(team.friction)}",
   ]
+}
+
+pub fn chosen_screws(pull_out: PullOut) -> Text {
+  :at(heights) = pull_out else return "the top screw"
+  var lower = heights.sorted().map(height => short(height))
+  highest = lower.pop() else panic("at least one is chosen")
+  if lower.is_empty() { return "the screw at {highest} m" }
+  "the screws at {lower.join(", ")} and {highest} m"
 }
 
 fn surface_name(surface: Surface) -> Text {
