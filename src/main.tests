@@ -79,6 +79,21 @@ test "each --pull adds a chart after all the others, in the order given" with sc
   })
 }
 
+// Each file has a route, a command and all that it prints.
+const golden = embed "golden/"
+
+test "the sample reports are printed exactly" with scenarios {
+  with_tool(() => {
+    for (_, contents) in golden {
+      sample = contents.utf8_lossy()
+      (climb, some(session)) = sample.cut_text("$ falls ") else panic("there's a command")
+      (command, some(stdout)) = session.cut('\n') else panic("there's a report")
+      write_file("route.txt", climb)
+      expect run_command(command) == CommandResult { exit_code: 0, stdout }
+    }
+  })
+}
+
 test "a wrong --pull is refused, with no chart or picture" with scenarios {
   with_tool(() => {
     var cases: List<(Text, Text)> = [
@@ -180,15 +195,17 @@ test "however a route arrives, --svg leaves its file alone and replaces any othe
 
 data PlainFall { feet: route.Meters, floor: route.Meters, speed: F32? }
 
-// The list of strikes as it should be printed, worked out a centimeter at a time.
-fn plain_list(climb: Route) -> List<Text> {
-  falls = List.filled_by(climb.top.units, i => {
+fn plain_falls(climb: Route) -> List<PlainFall> {
+  List.filled_by(climb.top.units, i => {
     feet = route.Meters.units(i + 1)
     outcome = plain.fall(Setup.new(climb, feet)) else panic("every real fall stays in range")
     floor = climb.ledges.filter(ledge => ledge < feet).max() else route.Meters(0)
     PlainFall { feet, floor, speed: outcome.strike_speed }
   })
+}
 
+// The list of strikes as it should be printed, worked out a centimeter at a time.
+fn plain_list(falls: [PlainFall]) -> List<Text> {
   falls.chunks_by(fall => (fall.floor, fall.speed is none)).filter_map(run => {
     speed = try run.filter_map(fall => fall.speed).max()
     surface = if run[0].floor == 0 { "the ground" } else { "the ledge at {F64(run[0].floor)} m" }
@@ -200,8 +217,8 @@ test "any route file's strikes are printed and drawn as the plain simulation has
     with scenarios {
   var rng = random.new(seed)
   climb = any_route.choose(edit rng, highest: 15)
-  expected =
-    plain_list(climb) + plain_list(Route { ..climb, team: route.Team { ..climb.team, slack: 1 } })
+  looser = Route { ..climb, team: route.Team { ..climb.team, slack: 1 } }
+  expected = plain_list(plain_falls(climb)) + plain_list(plain_falls(looser))
   with_tool(() => {
     report = run_command("- --slack 1 --svg chart.svg", input: as_file(climb)).stdout
     expect report.lines().filter(line => line.contains(", at up to ")).join("\n")
@@ -220,15 +237,42 @@ test "any route file's strikes are printed and drawn as the plain simulation has
   })
 }
 
+test "so are the strikes when screws pull out, and those that are new" (seed: u32) with scenarios {
+  var rng = random.new(seed)
+  climb = any_route.choose(edit rng, highest: 15)
+  pulled = any_route.pulling_out(edit rng, climb)
+  which = if pulled.pull_out is some(:at(heights)) {
+    heights.map(height => "{height}").join(",")
+  } else {
+    "top"
+  }
+
+  (before, after) = (plain_falls(climb), plain_falls(pulled))
+  added = plain_list(List.filled_by(after.size, i => {
+    if before[i].speed is none { after[i] } else { PlainFall { ..after[i], speed: none } }
+  }))
+
+  with_tool(() => {
+    report =
+      run_command("- --pull {which} --slack 10 --svg chart.svg", input: as_file(climb)).stdout
+    new_list = if added.is_empty() { "  none in this model" } else { added.join("\n") }
+    expect report.contains(
+      "feet:\n{plain_list(after).join("\n")}\n\n"
+        + "Falls that strike only because a screw pulls out:\n{new_list}\n\nSummary"
+    )
+    expect_only_known_words(report)
+  })
+}
+
 // A list of approvals can't be complete, so this is every word that a chart may use. Before you add
 // one, see that its sentence doesn't vouch for a placement or the ice.
 const known_words = """
-  a about and any are as at be belayer below by can centimeter classroom climber clipped described
-  don each ending ends every fall falls far feet force forces friction from ground has height how
-  ice impact injure is it judge kg kn knows leave ledge ledges length lift longer longest m misses
-  model nothing o of on once out peak peaks placement pull pulled real room rope row s screw
-  screws since slack something stretch strike strikes summary t that the this to top under up use
-  with worst x xx
+  a about and any are as at be because belayer below by can centimeter classroom climber clipped
+  described don each ending ends every fall falls far feet force forces friction from ground has
+  height how ice impact in injure is it judge kg kn knows leave ledge ledges length lift longer
+  longest m misses model none nothing o of on once only out peak peaks placement pull pulled
+  pulling pulls real room rope row s screw screws since slack slowing something stretch strike
+  strikes summary t that the this to top under up use with without worst x xx
   """
 
 fn expect_only_known_words(text: Str) {

@@ -75,7 +75,7 @@ pub fn worst(falls: [Fall]) -> Worst {
 // An unbroken stretch of the climb from which every fall strikes the same thing.
 pub data StrikeZone { from: Height, to: Height, surface: Surface, top_speed: F32 } where from <= to
 
-fn add_strikes(edit zones: List<StrikeZone>, falls: [Fall]) {
+pub fn add_strikes(edit zones: List<StrikeZone>, falls: [Fall]) {
   // The list gains these falls' strikes and nothing else, and loses nothing.
   claim every feet: Height {
     every surface: Surface {

@@ -1,4 +1,5 @@
 // The chart as text, 80 columns wide, with the top of the climb at the top.
+import ./comparison
 import ./route { Meters, Route }
 import ./survey { Band, Ending, Peaks, Survey }
 import ./wording
@@ -54,7 +55,15 @@ fn underlined(title: Str) -> List<Text> { [title, "=".repeat(title.size)] }
 
 fn strike_line(zone: survey.StrikeZone) -> Text { "  {wording.strike(zone)}" }
 
-fn section(shown: Survey, scale: Peaks) -> List<Text> {
+fn new_strike_list(zones: [survey.StrikeZone]) -> List<Text> {
+  var lines: List<Text> = ["Falls that strike only because a screw pulls out:"]
+  for zone in zones { lines.push(strike_line(zone)) }
+  if zones.is_empty() { lines.push("  none in this model") }
+  lines.push("")
+  lines
+}
+
+fn section(shown: Survey, described: Survey, scale: Peaks) -> List<Text> {
   claim every zone in shown.zones { result.has(strike_line(zone)) }
 
   var lines = underlined(shown.title)
@@ -67,6 +76,10 @@ fn section(shown: Survey, scale: Peaks) -> List<Text> {
   lines.push("Falls that strike something, by the height of the climber's feet:")
   for zone in shown.zones { lines.push(strike_line(zone)) }
   lines.push("")
+  if shown.climb.pull_out is not none {
+    lines += new_strike_list(comparison.new_strikes(shown, described))
+  }
+
   lines
 }
 
@@ -95,7 +108,8 @@ fn legend(surveys: [Survey]) -> List<Text> {
   lines
 }
 
-// The surveys' bars share one scale, so that they can be compared.
+// The surveys' bars share one scale, so that they can be compared. The first is the route as
+// described.
 pub fn render(surveys: [Survey]) -> List<Text> {
   // Every report ends with the caution.
   claim result.last_items(wording.caution.size) == wording.caution
@@ -106,7 +120,7 @@ pub fn render(surveys: [Survey]) -> List<Text> {
   }
 
   scale = survey.peaks(surveys)
-  surveys.flat_map(shown => section(shown, scale))
+  surveys.flat_map(shown => section(shown, surveys[0], scale))
     + summary(surveys)
     + legend(surveys)
     + wording.caution
