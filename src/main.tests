@@ -231,9 +231,7 @@ test "any route file's strikes are printed and drawn as the plain simulation has
     }
 
     expect_only_known_words(report)
-    for part in picture.split_text("</text>") {
-      expect_only_known_words(part.cut_last('>').1 else "")
-    }
+    expect_only_known_labels(picture)
   })
 }
 
@@ -260,7 +258,11 @@ test "so are the strikes when screws pull out, and those that are new" (seed: u3
       "feet:\n{plain_list(after).join("\n")}\n\n"
         + "Falls that strike only because a screw pulls out:\n{new_list}\n\nSummary"
     )
+
+    picture = read_file("chart.svg") else panic("the picture was saved")
+    expect picture.count("<rect class='new_strike' x='210.0'") == added.size
     expect_only_known_words(report)
+    expect_only_known_labels(picture)
   })
 }
 
@@ -269,15 +271,21 @@ test "so are the strikes when screws pull out, and those that are new" (seed: u3
 const known_words = """
   a about and any are as at be because belayer below by can centimeter classroom climber clipped
   described don each ending ends every fall falls far feet force forces friction from ground has
-  height how ice impact in injure is it judge kg kn knows leave ledge ledges length lift longer
-  longest m misses model none nothing o of on once only out peak peaks placement pull pulled
-  pulling pulls real room rope row s screw screws since slack slowing something stretch strike
-  strikes summary t that the this to top under up use with without worst x xx
+  hatching height how ice impact in injure is it judge kg kn knows leave ledge ledges length lift
+  longer longest m misses model no none nothing o of on once only out peak peaks placement pull
+  pulled pulling pulls real room rope row s screw screws since slack slowing something stretch
+  strike strikes summary t that the this to too top under up use with without worst x xx
   """
 
 fn expect_only_known_words(text: Str) {
   lower = text.lower_ascii()
   for word in lower.split_in(not_letters) {
     expect word.is_empty() or known_words.words().has(word)
+  }
+}
+
+fn expect_only_known_labels(picture: Str) {
+  for part in picture.split_text("</text>") {
+    expect_only_known_words(part.cut_last('>').1 else "")
   }
 }

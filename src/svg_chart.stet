@@ -1,12 +1,14 @@
 // The chart as a picture for a projector. Each survey gets the wall, the fall lengths and the peak
 // forces side by side, on one scale of height. Nothing is green, which would read as "safe".
 import markup
+import ./comparison
 import ./curve
 import ./route
 import ./survey { Ending, StrikeZone, Survey }
 import ./wording
 
 const style: Html = embed "svg_style.html"
+const pull_style: Html = embed "svg_pull_style.html"  // Only for pictures where a screw pulls out.
 
 // The layout, in pixels. Each y counts from the top of its section.
 const page_width = 1160
@@ -24,6 +26,7 @@ const lengths_left: F32 = 240.0
 const forces_left: F32 = 670.0
 const plot_right = forces_left + plot_width
 const legend_y: F32 = 685.0
+const pull_legend_y = legend_y + line_height
 const thinnest_band: F32 = 2.0  // So that a strike from one centimeter still shows.
 
 type Point = (F32, F32)
@@ -77,6 +80,17 @@ fn grid(across: Axis, up: Axis, heading: Str) -> Html {
   out
 }
 
+fn screw_mark(x: F32, y: F32) -> Html {
+  "<circle class='screw' cx='{px(x)}' cy='{px(y)}' r='5'></circle>\n"
+}
+
+fn cross(x: F32, y: F32) -> Html {
+  Html.join([
+    polyline("cross", [(x - 8.0, y - 8.0), (x + 8.0, y + 8.0)]),
+    polyline("cross", [(x - 8.0, y + 8.0), (x + 8.0, y - 8.0)]),
+  ])
+}
+
 fn wall(climb: route.Route, up: Axis) -> Html {
   var out = label("heading", margin, plot_top - 12.0, "Height of the feet")
   out.add(rectangle("ice", wall_left, plot_top, wall_width, plot_bottom - plot_top))
@@ -90,7 +104,8 @@ fn wall(climb: route.Route, up: Axis) -> Html {
   }
 
   middle = wall_left + wall_width / 2.0
-  clips = climb.clipped_screws(climb.top).map(screw => {
+  screws = climb.clipped_screws(climb.top)
+  clips = screws.map(screw => {
     (middle + F32(screw.offset) * wall_pixels_per_meter, up.at(F32(screw.height)))
   })
 
@@ -99,11 +114,20 @@ fn wall(climb: route.Route, up: Axis) -> Html {
     out.add(polyline("rope", belayer + clips + [(middle, plot_top)]))
   }
 
-  for (x, y) in clips {
-    out.add("<circle class='screw' cx='{px(x)}' cy='{px(y)}' r='5'></circle>\n")
+  for (x, y) in clips { out.add(screw_mark(x, y)) }
+
+  // These come last, so that a neighboring screw can't cover one.
+  for i, (x, y) in clips {
+    if climb.is_chosen(screws[i]) { out.add(cross(x, y)) }
   }
 
   out
+}
+
+// Returns the top and the height of a stretch's band.
+fn band_extent(zone: StrikeZone, up: Axis) -> (F32, F32) {
+  top = up.at(F32(zone.to))
+  (top, max(up.at(F32(zone.from)) - top, thinnest_band))
 }
 
 // Shades each stretch that ends in a strike, and gives its top speed if there's room.
@@ -112,13 +136,30 @@ fn strike_bands(zones: [StrikeZone], up: Axis) -> Html {
   left = wall_left + wall_width
   for zone in zones {
     ending: Ending = if zone.surface is :ground { :ground_strike } else { :ledge_strike }
-    top = up.at(F32(zone.to))
-    height = max(up.at(F32(zone.from)) - top, thinnest_band)
+    (top, height) = band_extent(zone, up)
     out.add(rectangle("{ending.name} faint", left, top, plot_right - left, height))
     out.add(rectangle(ending.name, left, top, 10.0, height))
     if height >= 14.0 {
       out.add(label("", plot_right + 8.0, top + height / 2.0 + 5.0, wording.speed(zone.top_speed)))
     }
+  }
+
+  out
+}
+
+// A triangle that points left, with its tip at this place.
+fn pointer(x: F32, y: F32) -> Html {
+  polyline("pointer", [(x, y), (x + 12.0, y - 6.0), (x + 12.0, y + 6.0)])
+}
+
+// Hatches each new stretch, and points to it, since a thin band has no room for hatching.
+fn new_strike_bands(zones: [StrikeZone], up: Axis) -> Html {
+  var out: Html = ""
+  left = wall_left + wall_width
+  for zone in zones {
+    (top, height) = band_extent(zone, up)
+    out.add(rectangle("new_strike", left, top, plot_right - left, height))
+    out.add(pointer(left + 12.0, top + height / 2.0))
   }
 
   out
@@ -230,11 +271,30 @@ fn legend_label(edit x: F32, text: Str) -> Html {
   out
 }
 
-fn add_section(edit out: List<u8>, shown: Survey, scales: Scales) {
+fn pull_legend() -> Html {
+  (y, middle, top) = (pull_legend_y, pull_legend_y - 5.0, pull_legend_y - 12.0)
+  Html.join([
+    screw_mark(margin + 9.0, middle),
+    cross(margin + 9.0, middle),
+    label("", margin + 24.0, y, "a screw that pulls out"),
+    pointer(240.0, middle),
+    rectangle("new_strike", 255.0, top, 30.0, 14.0),
+    label("", 291.0, y, "strikes only because a screw pulls out"),
+    rectangle("ground_strike faint", 595.0, top, 30.0, 14.0),
+    label("", 631.0, y, "no hatching: strikes as described too"),
+  ])
+}
+
+fn add_section(edit out: List<u8>, shown: Survey, described: Survey, scales: Scales) {
   add_html(edit out, label("title", margin, 42.0, shown.title))
   add_html(edit out, paragraph("", margin, 68.0, wording.conditions(shown.climb)))
   add_html(edit out, paragraph("end", F32(page_width) - margin, 68.0, wording.summary(shown)))
   add_html(edit out, strike_bands(shown.zones, scales.up))
+  if shown.climb.pull_out is not none {
+    add_html(edit out, new_strike_bands(comparison.new_strikes(shown, described), scales.up))
+    add_html(edit out, pull_legend())
+  }
+
   add_html(edit out, wall(shown.climb, scales.up))
   add_length_plot(edit out, shown, scales)
   add_force_plot(edit out, shown, scales)
@@ -251,7 +311,8 @@ fn caution_line(section_count: Size, index: Size) -> Text {
 // Every part of the picture goes through here, so that a claim can name the last.
 fn send<E>(part: [u8], write: fn([u8]) fails E) { write(part) }
 
-// Passes the picture to `write`, a section at a time. The surveys have to have the same top.
+// Passes the picture to `write`, a section at a time. The surveys have to have the same top, and
+// the first is the route as described.
 pub fn render<E>(surveys: [Survey], write: fn([u8]) fails E) {
   // Every picture ends with the whole caution.
   claim if succeeds {
@@ -266,10 +327,11 @@ pub fn render<E>(surveys: [Survey], write: fn([u8]) fails E) {
   var out = List<u8>()
   out.extend("<svg xmlns='http://www.w3.org/2000/svg' viewBox='0 0 {page_width} {height}'>")
   add_html(edit out, style)
+  if surveys.any(shown => shown.climb.pull_out is not none) { add_html(edit out, pull_style) }
   add_html(edit out, rectangle("paper", 0.0, 0.0, F32(page_width), F32(height)))
   for index, shown in surveys {
     out.extend("<g transform='translate(0 {index * section_height})'>")
-    add_section(edit out, shown, scales)
+    add_section(edit out, shown, surveys[0], scales)
     out.extend("</g>")
     send(out, write)
     out.clear()

@@ -34,6 +34,35 @@ test "a band spans its stretch, and the wall has each screw and ledge in its pla
   }
 }
 
+test "chosen screws are crossed out, new stretches are hatched, and the key explains both" {
+  climb = Route { top: 5, screws: [Screw { height: 3 }, Screw { height: 4.5, offset: 0.5 }] }
+  described = Survey.new("Before", climb)
+  picture = picture_of([described, Survey.new("After", Route { ..climb, pull_out: :at([3]) })])
+  [before, after, _] = picture.split_text("</g>").list() else panic("there are two sections")
+  for shape in [
+    "'cross' points='137.0,327.0 153.0,343.0'",
+    "'cross' points='137.0,343.0 153.0,327.0'",
+    "'new_strike' x='210.0' y='376.0' width='860.0' height='59.0'",  // From 2 to 2.59 m.
+    "'pointer' points='222.0,405.5 ",
+    ">a screw that pulls out<",
+    ">strikes only because a screw pulls out<",
+  ] {
+    expect after.contains(shape) and not before.contains(shape)
+  }
+
+  // The key has one more of each.
+  expect after.count("'cross'") == 4 and after.count("'new_strike'") == 2
+  expect before.contains("<pattern id='hatching'")
+  expect not picture_of([described]).contains("hatching")
+}
+
+test "a new strike from a single centimeter is thick enough to see, and is pointed to" {
+  zone = StrikeZone { from: 100, to: 100, surface: :ground, top_speed: 1.0 }
+  bands = new_strike_bands([zone], Axis { start: plot_bottom, end: plot_top, most: 100.0 }).text()
+  expect bands.contains("y='135.0' width='860.0' height='2.0'")
+  expect bands.contains("'222.0,136.0 234.0,130.0 234.0,142.0'")
+}
+
 test "an axis has round ticks, and room for its greatest value" {
   axis = horizontal_axis(100.0, 23.7)
   expect axis.ticks() == [0.0, 5.0, 10.0, 15.0, 20.0]
@@ -59,8 +88,9 @@ test "the caution is on the page, in full, below any number of sections" {
 }
 
 test "no color in the style is green" {
-  colors = style.text().split('#').list()
-  expect colors.size > 1 and not style.text().contains("green")
+  sheet = each(style, pull_style).text()
+  colors = sheet.split('#').list()
+  expect colors.size > 1 and not sheet.contains("green")
   for color in colors[1..] {
     width = color.skip(0, hex_digits) / 3
     [red, green, blue] =
