@@ -3,6 +3,7 @@ import cli
 import cores
 import io
 import system
+import ./comparison
 import ./route { Route }
 import ./route_file
 import ./survey { Survey, Version }
@@ -26,12 +27,16 @@ import ./what_if { Change }
 // fall's highest clipped screw alone. Chosen screws pull out from the highest clipped one down,
 // until an unchosen one catches the fall. Here they pull out at once, but a real screw slows a
 // fall somewhat as it fails.
+//
+// --screws has a line for each screw, about the falls for which it's the highest clipped: the
+// longest if it pulls out, the longest as described, and how much of the climb has new strikes.
 data Options {
   route: cli.FileOrDash,                // the route file, or - for standard input
   spacing: List<what_if.Spacing>,       // also chart it with a screw every M meters, from 1 to 100
   slack: List<route.Slack>,             // also chart it with M meters of slack, from 0 to 10
   stretch: List<route.StretchPercent>,  // also chart it with this rope stretch, from 5 to 50
   pull: List<Text>,                     // also chart it with these screws pulling out
+  screws: Bool,                         // list what comes of each screw pulling out alone
   svg: cli.File?,                       // save the chart as a picture too
 }
 
@@ -106,10 +111,21 @@ fn run(options: Options) {
     versions.push(Version { title: change.title(), climb: change.apply(climb) })
   }
 
+  // This one is only for --screws, and isn't charted.
+  if options.screws {
+    versions.push(Version { title: "", climb: Change.pull(:top).apply(climb) })
+  }
+
   useful_cores = (versions.size * climb.top.units).ceil_div(least_falls_per_core)
-  surveys = survey.compare(versions, min(useful_cores, cores.count()))
+  var surveys = survey.compare(versions, min(useful_cores, cores.count()))
+  var effects: List<comparison.ScrewEffect>? = none
+  if options.screws {
+    without_top = surveys.pop() else panic("it was added last")
+    effects = comparison.screw_effects(without_top, surveys[0])
+  }
+
   if options.svg is some(file) { save_picture(surveys, file.path(), input) }
-  for line in text_chart.render(surveys) { Console.print(line) }
+  for line in text_chart.render(surveys, effects) { Console.print(line) }
 }
 
 fn main() -> u8 {

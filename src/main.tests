@@ -193,15 +193,16 @@ test "however a route arrives, --svg leaves its file alone and replaces any othe
   })
 }
 
-data PlainFall { feet: route.Meters, floor: route.Meters, speed: F32? }
+data PlainFall { feet: route.Meters, floor: route.Meters, length: F32, speed: F32? }
+
+fn plain_fall(climb: Route, feet: route.Height) -> PlainFall {
+  outcome = plain.fall(Setup.new(climb, feet)) else panic("every real fall stays in range")
+  floor = climb.ledges.filter(ledge => ledge < feet).max() else route.Meters(0)
+  PlainFall { feet, floor, length: outcome.length, speed: outcome.strike_speed }
+}
 
 fn plain_falls(climb: Route) -> List<PlainFall> {
-  List.filled_by(climb.top.units, i => {
-    feet = route.Meters.units(i + 1)
-    outcome = plain.fall(Setup.new(climb, feet)) else panic("every real fall stays in range")
-    floor = climb.ledges.filter(ledge => ledge < feet).max() else route.Meters(0)
-    PlainFall { feet, floor, speed: outcome.strike_speed }
-  })
+  List.filled_by(climb.top.units, i => plain_fall(climb, route.Meters.units(i + 1)))
 }
 
 // The list of strikes as it should be printed, worked out a centimeter at a time.
@@ -266,15 +267,49 @@ test "so are the strikes when screws pull out, and those that are new" (seed: u3
   })
 }
 
+// A screw's line as it should be printed, worked out by pulling that screw alone.
+fn plain_screw_line(climb: Route, height: route.Meters) -> Text {
+  alone = Route { ..climb, pull_out: :at([height]) }
+  var longest = F32(0), was = F32(0), added = 0
+  for centimeters in 1..=climb.top.units {
+    feet = route.Meters.units(centimeters)
+    if climb.clipped_screws(feet).last() is some(highest) and highest.height == height {
+      (before, after) = (plain_fall(climb, feet), plain_fall(alone, feet))
+      (was, longest) = (max(was, before.length), max(longest, after.length))
+      if before.speed is none and after.speed is not none { added += 1 }
+    }
+  }
+
+  "  {F64(height)} m: longest fall {longest.to_fixed(1)} m (was {was.to_fixed(1)} m), "
+    + "new strikes on {F64(added) / 100.0} m of the climb\n"
+}
+
+test "--screws adds each screw's line, as if it were pulled alone, and changes nothing else" (
+  seed: u32,
+) with scenarios {
+  var rng = random.new(seed)
+  climb = any_route.choose(edit rng, highest: 15)
+  lines = climb.screws.map(screw => plain_screw_line(climb, screw.height)).join("")
+  section = "If one screw pulls out\n======================\n{lines}\n"
+  with_tool(() => {
+    usual = run_command("- --spacing 2 --svg usual.svg", input: as_file(climb)).stdout
+    report = run_command("- --spacing 2 --screws --svg chart.svg", input: as_file(climb)).stdout
+    expect report == usual.replace("Summary\n", "{section}Summary\n")
+    expect read_file("chart.svg") == read_file("usual.svg")
+    expect_only_known_words(report)
+  })
+}
+
 // A list of approvals can't be complete, so this is every word that a chart may use. Before you add
 // one, see that its sentence doesn't vouch for a placement or the ice.
 const known_words = """
-  a about and any are as at be because belayer below by can centimeter classroom climber clipped
-  described don each ending ends every fall falls far feet force forces friction from ground has
-  hatching height how ice impact in injure is it judge kg kn knows leave ledge ledges length lift
-  longer longest m misses model no none nothing o of on once only out peak peaks placement pull
-  pulled pulling pulls real room rope row s screw screws since slack slowing something stretch
-  strike strikes summary t that the this to too top under up use with without worst x xx
+  a about and any are as at be because belayer below by can centimeter classroom climb climber
+  clipped described don each ending ends every fall falls far feet force forces friction from
+  ground has hatching height how ice if impact in injure is it judge kg kn knows leave ledge
+  ledges length lift longer longest m misses model new no none nothing o of on once one only out
+  peak peaks placement pull pulled pulling pulls real room rope row s screw screws since slack
+  slowing something stretch strike strikes summary t that the this to too top under up use was
+  with without worst x xx
   """
 
 fn expect_only_known_words(text: Str) {

@@ -1,5 +1,5 @@
 // The chart as text, 80 columns wide, with the top of the climb at the top.
-import ./comparison
+import ./comparison { ScrewEffect }
 import ./route { Meters, Route }
 import ./survey { Band, Ending, Peaks, Survey }
 import ./wording
@@ -83,6 +83,14 @@ fn section(shown: Survey, described: Survey, scale: Peaks) -> List<Text> {
   lines
 }
 
+fn screw_section(effects: [ScrewEffect]) -> List<Text> {
+  var lines = underlined("If one screw pulls out")
+  for effect in effects { lines.push("  {wording.screw_effect(effect)}") }
+  if effects.is_empty() { lines.push("  no screws") }
+  lines.push("")
+  lines
+}
+
 fn summary(surveys: [Survey]) -> List<Text> {
   var lines = underlined("Summary")
   for shown in surveys {
@@ -110,7 +118,7 @@ fn legend(surveys: [Survey]) -> List<Text> {
 
 // The surveys' bars share one scale, so that they can be compared. The first is the route as
 // described.
-pub fn render(surveys: [Survey]) -> List<Text> {
+pub fn render(surveys: [Survey], effects: List<ScrewEffect>? = none) -> List<Text> {
   // Every report ends with the caution.
   claim result.last_items(wording.caution.size) == wording.caution
 
@@ -121,6 +129,7 @@ pub fn render(surveys: [Survey]) -> List<Text> {
 
   scale = survey.peaks(surveys)
   surveys.flat_map(shown => section(shown, surveys[0], scale))
+    + (effects.map(each_screw => screw_section(each_screw)) else [])
     + summary(surveys)
     + legend(surveys)
     + wording.caution

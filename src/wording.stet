@@ -1,5 +1,6 @@
 // The sentences in the charts. No text from the route file ever reaches them, so an instructor's
 // remark can't end up vouching for a screw.
+import ./comparison { ScrewEffect }
 import ./route { Meters, PullOut, Route, Surface }
 import ./survey { StrikeZone, Survey }
 
@@ -44,6 +45,12 @@ fn surface_name(surface: Surface) -> Text {
 
 pub fn strike(zone: StrikeZone) -> Text {
   "{zone.from} to {zone.to} m: {surface_name(zone.surface)}, at up to {speed(zone.top_speed)}"
+}
+
+pub fn screw_effect(effect: ScrewEffect) -> Text {
+  ScrewEffect { screw, longest, longest_described, new_strike_length } = effect
+  fall = "longest fall {longest.to_fixed(1)} m (was {longest_described.to_fixed(1)} m)"
+  "{meters(screw.height)}: {fall}, new strikes on {meters(new_strike_length)} of the climb"
 }
 
 pub fn summary(shown: Survey) -> List<Text> {

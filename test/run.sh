@@ -57,6 +57,13 @@ awk 'BEGIN {
 }' > largest
 expect_exit 0 "$PROGRAM" largest
 expect_text out 'ends on the rope'
+
+# This takes well under a second, where a survey for each screw would take minutes.
+expect_exit 0 timeout 3 "$PROGRAM" largest --screws
+[ "$(grep -c 'new strikes on' out)" = 9901 ]
+expect_exit 0 "$PROGRAM" largest --pull top --pull 99.97,99.98,99.99,100 --svg largest.svg
+expect_text largest.svg 'With the screws at 99.97, 99.98, 99.99 and 100 m pulling out'
+
 awk 'BEGIN { for (cm = 1; cm <= 10000; cm++) print "ledge", cm / 100 }' >> largest
 expect_exit 0 "$PROGRAM" largest --svg largest.svg
 expect_text out '100.00 to 100.00 m: the ledge at 99.99 m'
