@@ -174,8 +174,16 @@ pub fn Pitch.setup(self, feet: Height) -> Setup {
     clipped = @climb.clipped_screws(feet)
     count = @screws.partition_point(screw => screw.height <= feet + harness_height)
     prove clipped == @screws[..count] by { clipped_screws_come_first(@climb, feet, count) }
-    if count > 0 {
-      setup.rope_ignores_higher_screws(clipped, @screws, count - 1, F64(@climb.team.friction))
+    friction = F64(@climb.team.friction)
+    prove every i in 0..count {
+      identical(setup.rope_up_to(clipped, i, friction), setup.rope_up_to(@screws, i, friction))
+        and identical(
+          setup.path_down_to(clipped, i, count - 1, feet),
+          setup.path_down_to(@screws, i, count - 1, feet),
+        )
+    } by {
+      setup.rope_ignores_higher_screws(clipped, @screws, i, friction)
+      setup.path_ignores_higher_screws(clipped, @screws, i, count - 1, feet)
     }
   }
 

@@ -87,6 +87,12 @@ pub inline fn Route.chooses(self, screw: Screw, highest: Screw) -> Bool {
 // Whether the charts show it as a screw that pulls out.
 pub fn Route.is_chosen(self, screw: Screw) -> Bool { @chooses(screw, highest: screw) }
 
+pub spec fn Route.is_highest_clipped(self, screw: Screw, feet: Height) -> Bool {
+  @screws.has(screw)
+    and screw.height <= feet + 1
+    and every other in @screws { not (screw.height < other.height <= feet + 1) }
+}
+
 // The screw is clipped, and wouldn't pull out if a fall from this height came onto it.
 pub spec fn Route.could_catch(self, screw: Screw, feet: Height) -> Bool {
   @screws.has(screw) and screw.height <= feet + 1 and match @pull_out {

@@ -95,6 +95,17 @@ pub spec fn path_down_to(screws: [Screw], bottom: Int, top: Int, feet: Height) -
     + F64(above.offset - screw.offset).hypot(F64(above.height - screw.height))
 }
 
+pub proof fn path_ignores_higher_screws(
+  a: [Screw],
+  b: [Screw],
+  bottom: Int,
+  top: Int,
+  feet: Height,
+) {
+  require 0 <= bottom <= top < a.size, top < b.size, every i in 0..=top { a[i] == b[i] }
+  claim identical(path_down_to(a, bottom, top, feet), path_down_to(b, bottom, top, feet))
+}
+
 // Nobody takes in rope, so all that ran through the screws that pull out is on the climber's side.
 fn upper_path(clipped: [Screw], catching: Size, feet: Height) -> F64 {
   require catching < clipped.size
@@ -165,4 +176,25 @@ pub proof fn unclipped_screws_change_nothing(a: Route, b: Route, feet: Height) {
     == b.screws.filter(screw => screw.height <= feet + 1)
 
   claim identical(Setup.new(a, feet), Setup.new(b, feet))
+}
+
+// A fall whose highest clipped screw isn't chosen starts exactly as described. So does one that has
+// no screw clipped.
+pub proof fn unchosen_top_changes_nothing(climb: Route, feet: Height) {
+  require every screw in climb.screws {
+    if climb.is_highest_clipped(screw, feet) {
+      climb.pull_out is some(:at(heights)) and not heights.has(screw.height)
+    }
+  }
+
+  claim identical(Setup.new(climb, feet), Setup.new(Route { ..climb, pull_out: none }, feet))
+}
+
+// Pulling out a fall's top screw is the same as choosing that screw alone.
+pub proof fn top_is_one_screw_alone(climb: Route, screw: Screw, feet: Height) {
+  require climb.is_highest_clipped(screw, feet)
+  claim identical(
+    Setup.new(Route { ..climb, pull_out: :top }, feet),
+    Setup.new(Route { ..climb, pull_out: :at([screw.height]) }, feet),
+  )
 }
