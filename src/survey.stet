@@ -190,7 +190,18 @@ simd fn Survey.sum_up(edit self, prepared: Pitch) {
   }
 }
 
-fn plain_outcome(climb: Route, feet: Height) -> Outcome? { plain.fall(Setup.new(climb, feet)) }
+pub fn plain_outcome(climb: Route, feet: Height) -> Outcome? { plain.fall(Setup.new(climb, feet)) }
+
+// These are the plain simulation's falls from the lowest up, apart from any that left its range.
+pub spec fn are_plain(falls: [Fall], climb: Route) -> Bool {
+  falls.size == climb.top.units
+    and every i, fall in falls { fall.feet.units == i + 1 and fall.is_plain(climb) }
+}
+
+pub spec fn Fall.is_plain(self, climb: Route) -> Bool {
+  @below == climb.surface_below(@feet)
+    and if plain_outcome(climb, @feet) is some(outcome) { identical(@outcome, outcome) }
+}
 
 // The row for this height says that a fall strikes something.
 spec fn is_marked(feet: Height, bands: [Band]) -> Bool {
@@ -222,6 +233,8 @@ pub fn compare(versions: [Version], core_count: Size) -> List<Survey> {
   claim every i, shown in result {
     shown.climb == versions[i].climb and every feet: Height { shown.matches_plain_at(feet) }
   }
+
+  claim every shown in result { shown.has_plain_falls() }
 
   pitches = versions.map(version => Pitch.new(version.climb))
   sweeps = sweep.run(pitches, share_count: core_count)
@@ -257,6 +270,10 @@ pub fn compare(versions: [Version], core_count: Size) -> List<Survey> {
     summed_up_matches_plain(surveys[i], pitches[i], feet)
   }
 
+  prove every i in 0..surveys.size { surveys[i].has_plain_falls() } by {
+    swept_falls_are_plain(surveys[i], pitches[i])
+  }
+
   surveys
 }
 
@@ -266,6 +283,8 @@ pub fn Survey.new(title: Str, climb: Route) -> Survey {
 
 // Returns the falls from the lowest up.
 pub fn Survey.falls(self) -> List<Fall> {
+  claim if @has_plain_falls() { are_plain(result, @climb) }
+
   prepared = Pitch.new(@climb)
   List.filled_by(@climb.top.units, index => fall_at(prepared, @sweep, index))
 }

@@ -119,3 +119,24 @@ proof fn sweep_has_plain_strike(swept: Sweep, prepared: Pitch, feet: Height, out
   claim struck_from(feet, prepared, swept)
     == Fall { feet, below: prepared.climb.surface_below(feet), outcome }.struck()
 }
+
+// The sweep has the plain simulation's outcome for every fall that stays in range.
+pub spec fn Survey.has_plain_falls(self) -> Bool {
+  every feet: Height { @has_plain_fall(feet) }
+}
+
+spec fn Survey.has_plain_fall(self, feet: Height) -> Bool {
+  if feet <= @climb.top and plain_outcome(@climb, feet) is some(outcome) {
+    drop = route.to_f32(feet - @climb.surface_below(feet).height())
+    @sweep.has(feet.units - 1) and identical(@sweep.at(feet.units - 1).outcome(drop), outcome)
+  }
+}
+
+proof fn swept_falls_are_plain(shown: Survey, prepared: Pitch) {
+  require shown.is_swept(prepared)
+  claim shown.has_plain_falls()
+
+  prove every feet: Height { shown.has_plain_fall(feet) } by {
+    if feet <= shown.climb.top { prove shown.sweep.is_right_at(feet.units - 1, prepared) }
+  }
+}
