@@ -1,5 +1,8 @@
 // What changes when screws pull out, compared with the route as described.
+part proofs/screw_by_screw
+
 import ./route { Height, Meters, Route, Screw, Surface, harness_height }
+import ./setup
 import ./survey { Fall, StrikeZone, Survey }
 
 // Both falls are from the same height.
@@ -43,9 +46,12 @@ pub data ScrewEffect {
 
 fn effect(screw: Screw, falls: [Fall], described: [Fall]) -> ScrewEffect {
   require falls.size == described.size
+  claim result.screw == screw, result.sums_up(falls, described)
 
   var centimeters = 0
   for i, fall in falls {
+    invariant centimeters == count_new_strikes(falls, described, i)
+
     if is_new_strike(fall, described[i]) { centimeters += 1 }
   }
 
@@ -57,18 +63,44 @@ fn effect(screw: Screw, falls: [Fall], described: [Fall]) -> ScrewEffect {
   }
 }
 
-fn count_before_clipping(screw: Screw, falls: [Fall]) -> Size {
-  falls.partition_point(fall => fall.feet + harness_height < screw.height)
+// How many of a climb's falls come before the screw is clipped. The first is from 1 cm, so there
+// are none for a screw at 1 or 1.01 m.
+fn falls_before(screw: Screw, top: Height) -> Size {
+  ((screw.height - harness_height).units - 1).clamp(0, top.units)
 }
 
 // Returns each screw's effect, from the lowest up. `without_top` has the top screw pulling out,
 // which gives the falls of all the screws in one survey.
 pub fn screw_effects(without_top: Survey, described: Survey) -> List<ScrewEffect> {
+  spec climb = described.climb
+  spec are_comparable = without_top.climb == Route { ..climb, pull_out: :top }
+    and without_top.has_plain_falls()
+    and described.has_plain_falls()
+    and has_distinct_heights(climb.screws.sorted())
+
+  // Each screw's effect is what the plain simulation gives with that screw alone pulling out.
+  claim result.map(found => found.screw) == climb.screws.sorted()
+  claim if are_comparable {
+    every found in result { found.is_plain(climb) }
+  }
+
   (falls, before) = (without_top.falls(), described.falls())
-  screws = described.climb.screws.sorted()
-  List.filled_by(screws.size, i => {
-    start = count_before_clipping(screws[i], falls)
-    end = if i + 1 < screws.size { count_before_clipping(screws[i + 1], falls) } else { falls.size }
-    effect(screws[i], falls[start..end], before[start..end])
-  })
+  (screws, top) = (described.climb.screws.sorted(), described.climb.top)
+  var effects = List<ScrewEffect>()
+  for i, screw in screws {
+    invariant effects.map(found => found.screw) == screws[..i]
+    invariant if are_comparable {
+      every found in effects { found.is_plain(climb) }
+    }
+
+    start = falls_before(screw, top)
+    end = if i + 1 < screws.size { falls_before(screws[i + 1], top) } else { top.units }
+    effects.push(effect(screw, falls[start..end], before[start..end]))
+    prove if are_comparable { effects[i].is_plain(climb) } by {
+      covers_up_to_the_next(climb, i, start, end)
+      effect_is_plain(effects[i], start, end, falls, before, climb)
+    }
+  }
+
+  effects
 }

@@ -47,6 +47,9 @@ pub data Worst {
 }
 
 fn greatest<T>(items: [T], measure: fn(T) -> F32) -> F32 {
+  claim every item in items { not measure(item) > result }
+  claim result == 0.0 or any item in items { measure(item) == result }
+
   var most = F32(0)
   for item in items { most = flight.larger(measure(item), most) }
   most
@@ -58,10 +61,16 @@ fn worst_ending(falls: [Fall]) -> Ending {
   if falls.any(fall => fall.ending() == :near_miss) { :near_miss } else { :on_rope }
 }
 
+pub spec fn is_longest_of(length: F32, falls: [Fall]) -> Bool {
+  (every fall in falls { not fall.outcome.length > length })
+    and (length == 0.0 or any fall in falls { fall.outcome.length == length })
+}
+
 pub fn worst(falls: [Fall]) -> Worst {
   // Summing up never hides a strike, or makes one up.
   claim (result.ending is :ground_strike | :ledge_strike)
     == falls.any(fall => fall.outcome.strike_speed is not none)
+  claim is_longest_of(result.length, falls)
 
   Worst {
     ending: worst_ending(falls),
