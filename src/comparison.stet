@@ -50,8 +50,6 @@ fn effect(screw: Screw, falls: [Fall], described: [Fall]) -> ScrewEffect {
 
   var centimeters = 0
   for i, fall in falls {
-    invariant centimeters == count_new_strikes(falls, described, i)
-
     if is_new_strike(fall, described[i]) { centimeters += 1 }
   }
 
@@ -89,15 +87,11 @@ pub fn screw_effects(without_top: Survey, described: Survey) -> List<ScrewEffect
   var effects = List<ScrewEffect>()
   for i, screw in screws {
     invariant effects.map(found => found.screw) == screws[..i]
-    invariant if are_comparable {
-      every found in effects { found.is_plain(climb) }
-    }
 
     start = falls_before(screw, top)
     end = if i + 1 < screws.size { falls_before(screws[i + 1], top) } else { top.units }
     effects.push(effect(screw, falls[start..end], before[start..end]))
     prove if are_comparable { effects[i].is_plain(climb) } by {
-      covers_up_to_the_next(climb, i, start, end)
       effect_is_plain(effects[i], start, end, falls, before, climb)
     }
   }

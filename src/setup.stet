@@ -114,8 +114,6 @@ fn upper_path(clipped: [Screw], catching: Size, feet: Height) -> F64 {
   top = clipped.size - 1
   var path = F64(-clipped[top].offset).hypot(F64(feet + harness_height - clipped[top].height))
   for i in reverse catching..top {
-    invariant identical(path, path_down_to(clipped, i, top, feet))
-
     across = F64(clipped[i + 1].offset - clipped[i].offset)
     path += across.hypot(F64(clipped[i + 1].height - clipped[i].height))
   }

@@ -102,11 +102,6 @@ proof fn count_is_plain(
   if count > 0 {
     count_is_plain(screw, start, falls, described, pulled, climb, count - 1)
   }
-
-  if start < count <= start + falls.size {
-    prove falls[count - start - 1].feet == Meters.units(count)
-    prove described[count - start - 1].feet == Meters.units(count)
-  }
 }
 
 proof fn effect_is_plain(
@@ -129,35 +124,16 @@ proof fn effect_is_plain(
   screw = found.screw
   alone = pulling_alone(climb, screw)
   prove every i in start..end { falls[i].is_plain(alone) } by {
-    prove covers(climb, screw, falls[i].feet)
     setup.top_is_one_screw_alone(climb, screw, falls[i].feet)
   }
 
   (now, was) = (falls[start..end], described[start..end])
   longest_is_plain(found.longest, screw, start, now, alone)
-  longest_is_plain(found.longest_described, screw, start, was, climb)
+  longest_is_plain(found.longest_described, screw, start, was, climb)  // The line's "was".
   count_is_plain(screw, start, now, was, alone, climb, climb.top.units)
 }
 
 // A route file can't have two screws at one height.
 spec fn has_distinct_heights(sorted: [Screw]) -> Bool {
   every i in 1..sorted.size { sorted[i - 1].height != sorted[i].height }
-}
-
-proof fn covers_up_to_the_next(climb: Route, i: Int, start: Int, end: Int) {
-  spec screws = climb.screws.sorted()
-
-  require 0 <= i < screws.size, has_distinct_heights(screws)
-  require start == falls_before(screws[i], climb.top)
-  require end
-    == if i + 1 < screws.size { falls_before(screws[i + 1], climb.top) } else { climb.top.units }
-
-  claim every feet: Height {
-    covers(climb, screws[i], feet) == (start < feet.units <= end)
-  }
-
-  prove climb.screws.has(screws[i])
-  if i + 1 < screws.size {
-    prove climb.screws.has(screws[i + 1]) and screws[i].height < screws[i + 1].height
-  }
 }
