@@ -35,3 +35,4 @@ None.
 - `--pull` compares heights as numbers, so `9,9.00` gives one twice.
 - A row that has several screws shows `x` if any of them is chosen.
 - `--screws` changes no chart's scale, and nothing in the picture.
+- The text fits in 80 columns, except that a screw's line can take 82 if its fall is a full 100 m.

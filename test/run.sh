@@ -74,3 +74,6 @@ expect_text err 'no such file or folder'
 
 expect_exit 0 "$PROGRAM" --help
 expect_text out usage
+expect_text out '--pull WHICH'
+expect_text out --screws
+expect_text out 'a real screw slows'
