@@ -1,7 +1,10 @@
 # Notes
 
 ## Open questions
-None.
+- **Should `--zoom` leave out the strikes above M?** Its ticket says that a chart shows only the falls
+  from the first M meters, but doesn't name rules 3, 5 and 9, and none of its cases has a strike above
+  M. We keep those rules. So the text's lists of strikes cover the whole route, and a picture with
+  strikes above M has a line that says so. All else is about the first M meters.
 
 ## Rules that must always hold
 1. A slack rope never pulls.
@@ -14,6 +17,7 @@ None.
 8. A fall whose highest clipped screw isn't chosen is exactly as described.
 9. The lists of falls that strike only because a screw pulls out match the plain simulation, and
    each screw's line agrees with pulling that screw alone.
+10. Zooming changes no fall: each has the ending, length, forces and lift that it has without it.
 
 ## Other rules that a user would notice
 - A climber whose feet are level with a ledge falls off it, and not onto it.
@@ -35,4 +39,7 @@ None.
 - `--pull` compares heights as numbers, so `9,9.00` gives one twice.
 - A row that has several screws shows `x` if any of them is chosen.
 - `--screws` changes no chart's scale, and nothing in the picture.
+- A stretch of strikes that crosses `--zoom`'s M is listed whole. Its band in the picture ends at M,
+  and has the top speed of the falls shown.
+- A zoomed picture's rope follows its usual line as far as M, even if every screw is above that.
 - The text fits in 80 columns, except that a screw's line can take 82 if its fall is a full 100 m.
