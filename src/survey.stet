@@ -4,6 +4,7 @@ part proofs/summing_up
 import ./plain
 import ./setup { Setup }
 import ./route { Height, Meters, Route, Surface }
+import ./packing { Packed }
 import ./pitch { Pitch }
 import ./flight { Outcome }
 import ./sweep { Sweep }
@@ -155,11 +156,17 @@ pub data Survey {
   title: Text,
   climb: Route,
   sweep: Sweep,
+  zones: List<StrikeZone>,  // These cover the whole route, so that zooming in hides no strike.
+
+  // The rest is about the falls from this height and below.
+  shown_top: Height,
+  shown_zones: List<StrikeZone>,
   bands: List<Band>,
-  zones: List<StrikeZone>,
   endings: List<Run<Ending>>,
   surfaces: List<Run<Surface>>,
 }
+
+pub fn Survey.is_zoomed(self) -> Bool { @shown_top < @climb.top }
 
 inline fn fall_at(prepared: Pitch, swept: Sweep, index: Size) -> Fall {
   feet: Height = Meters.units(index + 1)
@@ -170,12 +177,17 @@ inline fn fall_at(prepared: Pitch, swept: Sweep, index: Size) -> Fall {
 // A Fall is three times the size of a packed one, so only one band is unpacked at a time.
 simd fn Survey.sum_up(edit self, prepared: Pitch) {
   spec was_blank = (old @zones).is_empty()
-  claim @climb == old @climb, identical(@sweep, old @sweep)
+  require @shown_top <= @climb.top
+  claim @climb == old @climb, @shown_top == old @shown_top, identical(@sweep, old @sweep)
   claim if was_blank { lists_first(@climb.top.units, @zones, prepared, @sweep) }
-  claim marks_first(@climb.top.units, @bands, prepared, @sweep)
+  claim if was_blank {
+    lists_first(@shown_top.units, @shown_zones, prepared, @sweep)
+  }
 
-  count = @climb.top.units
-  band_size = band_height(@climb.top).units
+  claim marks_first(@shown_top.units, @bands, prepared, @sweep)
+
+  count = @shown_top.units
+  band_size = band_height(@shown_top).units
   var start: Size = 0
   while start < count {
     // The list and the rows cover every centimeter below this band.
@@ -197,6 +209,11 @@ simd fn Survey.sum_up(edit self, prepared: Pitch) {
 
     start += size
   }
+
+  @shown_zones = @zones
+  higher = List.filled_by(@climb.top.units - count, i => fall_at(prepared, @sweep, count + i))
+  add_strikes(edit @zones, higher)
+  proof zones_gain_its_strikes(count, higher, @shown_zones, @zones, prepared, @sweep)
 }
 
 pub fn plain_outcome(climb: Route, feet: Height) -> Outcome? { plain.fall(Setup.new(climb, feet)) }
@@ -220,7 +237,7 @@ spec fn is_marked(feet: Height, bands: [Band]) -> Bool {
 }
 
 // This height is on the list just if the plain simulation's fall from it strikes, and then it's
-// with the nearest surface below, and its row shows a strike too.
+// with the nearest surface below, and its row shows a strike too, unless it's above the zoom.
 spec fn Survey.matches_plain_at(self, feet: Height) -> Bool {
   if feet > @climb.top {
     return every surface: Surface { not is_listed(feet, surface, @zones) }
@@ -228,15 +245,18 @@ spec fn Survey.matches_plain_at(self, feet: Height) -> Bool {
 
   outcome = plain_outcome(@climb, feet) else return true  // It left the range that proofs cover.
   strikes = outcome.strike_speed is not none
-  (if strikes { is_marked(feet, @bands) }) and every surface: Surface {
+  (if strikes and feet <= @shown_top { is_marked(feet, @bands) }) and every surface: Surface {
     is_listed(feet, surface, @zones) == (strikes and surface == @climb.surface_below(feet))
   }
 }
 
 pub data Version { title: Text, climb: Route }
 
+// The height of the highest fall to show.
+pub type Zoom = Meters where 1 <= it <= 100
+
 // Surveys versions of a route that all have the same top.
-pub fn compare(versions: [Version], core_count: Size) -> List<Survey> {
+pub fn compare(versions: [Version], core_count: Size, zoom: Zoom? = none) -> List<Survey> {
   // The list of falls that strike a ledge or the ground matches a plain simulation.
   claim result.size == versions.size
   claim every i, shown in result {
@@ -244,6 +264,15 @@ pub fn compare(versions: [Version], core_count: Size) -> List<Survey> {
   }
 
   claim every shown in result { shown.has_plain_falls() }
+
+  // The whole climb is shown, unless the zoom is below its top.
+  claim every shown in result {
+    if zoom is some(height) and height < shown.climb.top {
+      shown.shown_top == height
+    } else {
+      shown.shown_top == shown.climb.top
+    }
+  }
 
   pitches = versions.map(version => Pitch.new(version.climb))
   sweeps = sweep.run(pitches, share_count: core_count)
@@ -256,8 +285,10 @@ pub fn compare(versions: [Version], core_count: Size) -> List<Survey> {
       title,
       climb,
       sweep: swept,
-      bands: [],
       zones: [],
+      shown_top: if zoom is some(height) { min(height, climb.top) } else { climb.top },
+      shown_zones: [],
+      bands: [],
       endings: [],
       surfaces: [],
     })
@@ -286,11 +317,11 @@ pub fn compare(versions: [Version], core_count: Size) -> List<Survey> {
   surveys
 }
 
-pub fn Survey.new(title: Str, climb: Route) -> Survey {
-  compare([Version { title, climb }], core_count: 1)[0]
+pub fn Survey.new(title: Str, climb: Route, zoom: Zoom? = none) -> Survey {
+  compare([Version { title, climb }], core_count: 1, zoom)[0]
 }
 
-// Returns the falls from the lowest up.
+// Returns the whole route's falls, from the lowest up.
 pub fn Survey.falls(self) -> List<Fall> {
   claim if @has_plain_falls() { are_plain(result, @climb) }
 
@@ -298,10 +329,17 @@ pub fn Survey.falls(self) -> List<Fall> {
   List.filled_by(@climb.top.units, index => fall_at(prepared, @sweep, index))
 }
 
-// Returns each fall's length, from the lowest up.
+// Returns one number for each fall that's shown, from the lowest up.
+pub inline fn Survey.column(self, measure: fn(Packed) -> F32) -> List<F32> {
+  var values = @sweep.column(measure)
+  values.truncate(@shown_top.units)
+  values
+}
+
+// Returns the length of each fall that's shown, from the lowest up.
 pub fn Survey.lengths(self) -> List<F32> {
-  var lengths = @sweep.column(fall => fall.end)
-  for zone in @zones {
+  var lengths = @column(fall => fall.end)
+  for zone in @shown_zones {
     for centimeters in zone.from.units..=zone.to.units {
       lengths[centimeters - 1] = route.to_f32(Meters.units(centimeters) - zone.surface.height())
     }
@@ -310,9 +348,9 @@ pub fn Survey.lengths(self) -> List<F32> {
   lengths
 }
 
-// How much of the climb a fall strikes something from.
+// How much of the part that's shown a fall strikes something from.
 pub fn Survey.strike_length(self) -> Meters {
-  Meters.units(@zones.sum(zone => zone.to.units - zone.from.units + 1))
+  Meters.units(@shown_zones.sum(zone => zone.to.units - zone.from.units + 1))
 }
 
 // The greatest of the measures that set a chart's scales.

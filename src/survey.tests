@@ -1,3 +1,5 @@
+import random
+import ./any_route
 import ./plain
 import ./route { Screw, Team }
 import ./setup { Setup }
@@ -51,6 +53,23 @@ test "summing up band by band gives what the whole list of falls does" {
   expect peaks([Survey.new("Step", Route { top: 1 }), shown])
     == Peaks { length, climber_force, screw_force }
   expect shown.strike_length().units == falls.count(fall => fall.struck() is not none)
+}
+
+test "zooming changes no fall and loses no strike, and sums up as for a climb that high" (
+  seed: u32,
+) {
+  var rng = random.new(seed)
+  climb = any_route.choose(edit rng, highest: 15)
+  zoom: Zoom = any_route.between(edit rng, 1, climb.top)
+  zoomed = compare([Version { title: "Any", climb }], core_count: 1 + rng.below(3), zoom)[0]
+  whole = Survey.new("Any", climb)
+  expect (zoomed.falls(), zoomed.zones) == (whole.falls(), whole.zones)
+  expect zoomed.is_zoomed() == (zoom != climb.top)
+
+  short = Survey.new("Any", Route { ..climb, top: zoom })
+  expect (zoomed.bands, zoomed.shown_zones) == (short.bands, short.zones)
+  expect (zoomed.endings, zoomed.surfaces) == (short.endings, short.surfaces)
+  expect (zoomed.lengths(), zoomed.strike_length()) == (short.lengths(), short.strike_length())
 }
 
 test "the ground is in reach again before the second screw" {
