@@ -287,7 +287,7 @@ fn pull_legend() -> Html {
 
 fn add_section(edit out: List<u8>, shown: Survey, described: Survey, scales: Scales) {
   add_html(edit out, label("title", margin, 42.0, shown.title))
-  add_html(edit out, paragraph("", margin, 68.0, wording.conditions(shown.climb)))
+  add_html(edit out, paragraph("", margin, 68.0, wording.subtitle(shown)))
   add_html(edit out, paragraph("end", F32(page_width) - margin, 68.0, wording.summary(shown)))
   add_html(edit out, strike_bands(shown.zones, scales.up))
   if shown.climb.pull_out is not none {

@@ -67,7 +67,7 @@ fn section(shown: Survey, described: Survey, scale: Peaks) -> List<Text> {
   claim every zone in shown.zones { result.has(strike_line(zone)) }
 
   var lines = underlined(shown.title)
-  lines += wording.conditions(shown.climb)
+  lines += wording.subtitle(shown)
   lines.push("")
   lines += heading
   for band in reverse shown.bands { lines.push(row(shown.climb, band, scale)) }

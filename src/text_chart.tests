@@ -90,3 +90,18 @@ test "each version's rows and summary say what its falls did, on one scale" (see
     expect report.contains(plain_summary(shown.title, falls))
   }
 }
+
+test "a zoomed chart's rows, scale and summary come from the falls shown" (seed: u32) {
+  var rng = random.new(seed)
+  climb = Route { ..any_route.choose(edit rng, highest: 11), top: 11 }
+  zoom: survey.Zoom = any_route.between(edit rng, 1, 10)
+  falls = Survey.new("Whole", climb).falls().filter(fall => fall.feet <= zoom)
+  lines = render([Survey.new("Close", climb, zoom)]).map(line => unpadded(line))
+  expect lines[2].starts_with("11 m with {climb.screws.size} screw")
+  expect lines[4] == "Zoomed in on the first {F64(zoom)} m"
+
+  report = lines.join("\n")
+  rows = falls.chunks(25).map(band => plain_row(climb, band, falls)).reversed().join("\n")
+  expect report.contains("(m)\n{rows}\nground ===")
+  expect report.contains(plain_summary("Close", falls).replace("of the", "of the first"))
+}

@@ -17,7 +17,7 @@ pub fn speed(meters_per_second: F32) -> Text { "{meters_per_second.to_fixed(1)} 
 
 fn kilonewtons(newtons: F32) -> Text { "{(newtons / 1000.0).to_fixed(1)} kN" }
 
-pub fn conditions(climb: Route) -> List<Text> {
+fn conditions(climb: Route) -> List<Text> {
   team = climb.team
   screws = climb.screws.size.with_noun("screw", "screws")
   ledges = climb.ledges.size.with_noun("ledge", "ledges")
@@ -26,6 +26,16 @@ pub fn conditions(climb: Route) -> List<Text> {
     "{meters(climb.top)} with {screws} and {ledges}, {people}",
     "Rope stretch {short(team.stretch)}%, slack {meters(team.slack)}, friction {short(team.friction)}",
   ]
+}
+
+// The lines under a chart's title.
+pub fn subtitle(shown: Survey) -> List<Text> {
+  var lines = conditions(shown.climb)
+  if shown.is_zoomed() {
+    lines.push("Zoomed in on the first {meters(shown.shown_top)}")
+  }
+
+  lines
 }
 
 pub fn chosen_screws(pull_out: PullOut) -> Text {
@@ -56,10 +66,11 @@ pub fn screw_effect(effect: ScrewEffect) -> Text {
 pub fn summary(shown: Survey) -> List<Text> {
   worst = shown.peaks()
   struck = meters(shown.strike_length())
+  part = if shown.is_zoomed() { "the first" } else { "the" }
   forces =
     "{kilonewtons(worst.screw_force)} on a screw, {kilonewtons(worst.climber_force)} on the climber"
   [
-    "A fall strikes something from {struck} of the {meters(shown.climb.top)}.",
+    "A fall strikes something from {struck} of {part} {meters(shown.shown_top)}.",
     "Longest fall {worst.length.to_fixed(1)} m. Peaks: {forces}.",
   ]
 }
