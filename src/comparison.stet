@@ -10,17 +10,17 @@ fn is_new_strike(fall: Fall, described: Fall) -> Bool {
   fall.struck() is not none and described.struck() is none
 }
 
-// Returns the stretches from which a fall strikes something in `shown`, but not in `described`.
-pub fn new_strikes(shown: Survey, described: Survey) -> List<StrikeZone> {
-  require shown.climb.top == described.climb.top
+// Returns the stretches from which a fall strikes something in `shown`, but not in `described`, as
+// far up as `top`.
+pub fn new_strikes(shown: Survey, described: Survey, top: Height) -> List<StrikeZone> {
+  require top <= shown.climb.top, shown.climb.top == described.climb.top
 
   // A height is listed just if that's so in the plain simulation, and with the surface below it.
   claim if shown.has_plain_falls() and described.has_plain_falls() {
     every feet: Height {
       if survey.plain_outcome(shown.climb, feet) is some(now)
           and survey.plain_outcome(described.climb, feet) is some(was) {
-        is_new =
-          feet <= shown.climb.top and now.strike_speed is not none and was.strike_speed is none
+        is_new = feet <= top and now.strike_speed is not none and was.strike_speed is none
         every surface: Surface {
           survey.is_listed(feet, surface, result)
             == (is_new and surface == shown.climb.surface_below(feet))
@@ -30,7 +30,8 @@ pub fn new_strikes(shown: Survey, described: Survey) -> List<StrikeZone> {
   }
 
   before = described.falls()
-  falls = shown.falls().filter(fall => is_new_strike(fall, before[fall.feet.units - 1]))
+  falls =
+    shown.falls()[..top.units].filter(fall => is_new_strike(fall, before[fall.feet.units - 1]))
   var zones = List<StrikeZone>()
   survey.add_strikes(edit zones, falls)
   zones

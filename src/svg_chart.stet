@@ -3,7 +3,7 @@
 import markup
 import ./comparison
 import ./curve
-import ./route
+import ./route { Height, Meters }
 import ./survey { Ending, StrikeZone, Survey }
 import ./wording
 
@@ -91,7 +91,33 @@ fn cross(x: F32, y: F32) -> Html {
   ])
 }
 
-fn wall(climb: route.Route, up: Axis) -> Html {
+fn wall_x(offset: Meters) -> F32 {
+  wall_left + wall_width / 2.0 + F32(offset) * wall_pixels_per_meter
+}
+
+// The rope runs from below the first screw to the top of the climb, and is cut off at `shown_top`.
+fn rope(climb: route.Route, shown_top: Height, up: Axis) -> Html {
+  screws = climb.clipped_screws(climb.top)
+  first = screws.first() else return ""
+  var bends: List<(F32, Meters)> = screws.map(screw => (wall_x(screw.offset), screw.height))
+  bends.push((wall_x(0), climb.top))
+
+  var points: List<Point> = [(wall_x(first.offset), plot_bottom)]
+  for (x, height) in bends {
+    y = up.at(F32(height))
+    if height > shown_top {
+      (last_x, last_y) = points[points.size - 1]
+      points.push((last_x + (x - last_x) * (plot_top - last_y) / (y - last_y), plot_top))
+      break
+    }
+
+    points.push((x, y))
+  }
+
+  polyline("rope", points)
+}
+
+fn wall(climb: route.Route, shown_top: Height, up: Axis) -> Html {
   var out = label("heading", margin, plot_top - 12.0, "Height of the feet")
   out.add(rectangle("ice", wall_left, plot_top, wall_width, plot_bottom - plot_top))
   for tick in up.ticks() {
@@ -99,21 +125,13 @@ fn wall(climb: route.Route, up: Axis) -> Html {
   }
 
   out.add(rectangle("rock", wall_left, plot_bottom, wall_width, 12.0))
-  for ledge in climb.ledges {
+  for ledge in climb.ledges.filter(height => height <= shown_top) {
     out.add(rectangle("rock", wall_left, up.at(F32(ledge)), wall_width, 6.0))
   }
 
-  middle = wall_left + wall_width / 2.0
-  screws = climb.clipped_screws(climb.top)
-  clips = screws.map(screw => {
-    (middle + F32(screw.offset) * wall_pixels_per_meter, up.at(F32(screw.height)))
-  })
-
-  if clips.first() is some(first) {
-    belayer: List<Point> = [(first.0, plot_bottom)]
-    out.add(polyline("rope", belayer + clips + [(middle, plot_top)]))
-  }
-
+  out.add(rope(climb, shown_top, up))
+  screws = climb.screws.filter(screw => screw.height <= shown_top).sorted()
+  clips = screws.map(screw => (wall_x(screw.offset), up.at(F32(screw.height))))
   for (x, y) in clips { out.add(screw_mark(x, y)) }
 
   // These come last, so that a neighboring screw can't cover one.
@@ -198,7 +216,7 @@ data Scales {
 }
 
 fn Scales.new(surveys: [Survey]) -> Scales {
-  top = surveys[0].climb.top
+  top = surveys[0].shown_top
   peaks = survey.peaks(surveys)
   up = Axis { start: plot_bottom, end: plot_top, most: F32(top) }
   lengths = horizontal_axis(lengths_left, peaks.length)
@@ -241,8 +259,8 @@ simd fn add_force_curve(edit out: List<u8>, class: Str, take newtons: List<F32>,
 
 fn add_force_plot(edit out: List<u8>, shown: Survey, scales: Scales) {
   add_html(edit out, grid(scales.forces, scales.up, "Peak force from the rope (kN)"))
-  add_force_curve(edit out, "screw_force", shown.sweep.column(fall => fall.screw_force), scales)
-  add_force_curve(edit out, "climber_force", shown.sweep.column(fall => fall.climber_force), scales)
+  add_force_curve(edit out, "screw_force", shown.column(fall => fall.screw_force), scales)
+  add_force_curve(edit out, "climber_force", shown.column(fall => fall.climber_force), scales)
 }
 
 fn legend() -> Html {
@@ -285,17 +303,25 @@ fn pull_legend() -> Html {
   ])
 }
 
+fn header(shown: Survey) -> Html {
+  y: F32 = if shown.is_zoomed() { 58.0 } else { 68.0 }  // A third line needs room above the plots.
+  Html.join([
+    label("title", margin, y - 26.0, shown.title),
+    paragraph("", margin, y, wording.subtitle(shown)),
+    paragraph("end", F32(page_width) - margin, y, wording.summary(shown)),
+  ])
+}
+
 fn add_section(edit out: List<u8>, shown: Survey, described: Survey, scales: Scales) {
-  add_html(edit out, label("title", margin, 42.0, shown.title))
-  add_html(edit out, paragraph("", margin, 68.0, wording.subtitle(shown)))
-  add_html(edit out, paragraph("end", F32(page_width) - margin, 68.0, wording.summary(shown)))
-  add_html(edit out, strike_bands(shown.zones, scales.up))
+  add_html(edit out, header(shown))
+  add_html(edit out, strike_bands(shown.shown_zones, scales.up))
   if shown.climb.pull_out is not none {
-    add_html(edit out, new_strike_bands(comparison.new_strikes(shown, described), scales.up))
+    added = comparison.new_strikes(shown, described, shown.shown_top)
+    add_html(edit out, new_strike_bands(added, scales.up))
     add_html(edit out, pull_legend())
   }
 
-  add_html(edit out, wall(shown.climb, scales.up))
+  add_html(edit out, wall(shown.climb, shown.shown_top, scales.up))
   add_length_plot(edit out, shown, scales)
   add_force_plot(edit out, shown, scales)
   add_html(edit out, label("heading", plot_right + 8.0, plot_top - 12.0, "Impact"))
@@ -311,8 +337,8 @@ fn caution_line(section_count: Size, index: Size) -> Text {
 // Every part of the picture goes through here, so that a claim can name the last.
 fn send<E>(part: [u8], write: fn([u8]) fails E) { write(part) }
 
-// Passes the picture to `write`, a section at a time. The surveys have to have the same top, and
-// the first is the route as described.
+// Passes the picture to `write`, a section at a time. The surveys have to have the same top and
+// zoom, and the first is the route as described.
 pub fn render<E>(surveys: [Survey], write: fn([u8]) fails E) {
   // Every picture ends with the whole caution.
   claim if succeeds {

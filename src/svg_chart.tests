@@ -1,3 +1,5 @@
+import random
+import ./any_route
 import ./route { Meters, Route, Screw, Team }
 import ./survey { Fall }
 
@@ -137,14 +139,15 @@ fn plain_force_plot(falls: [Fall], across: Axis, up: Axis) -> Html {
   ])
 }
 
-fn expect_plain_plots(climb: Route) {
-  shown = Survey.new("Any", climb)
-  falls = shown.falls()
+fn expect_plain_plots(climb: Route, zoom: survey.Zoom? = none) {
+  shown = Survey.new("Any", climb, zoom)
+  top: Height = zoom else climb.top
+  falls = shown.falls().filter(fall => fall.feet <= top)
   worst = survey.worst(falls)
-  up = Axis { start: plot_bottom, end: plot_top, most: F32(climb.top) }
+  up = Axis { start: plot_bottom, end: plot_top, most: F32(top) }
   forces = horizontal_axis(forces_left, max(worst.screw_force, worst.climber_force) / 1000.0)
   plots = Html.join([
-    wall(climb, up),
+    wall(climb, top, up),
     plain_length_plot(falls, horizontal_axis(lengths_left, worst.length), up),
     plain_force_plot(falls, forces, up),
   ])
@@ -168,4 +171,42 @@ test "any small route's plots are the plain ones" (
     ledges: ledges.map(height => route.Height(Meters.units(1 + Int(height)))),
     team,
   })
+}
+
+test "a zoomed route's plots are the plain ones for the falls shown, at full size" (seed: u32) {
+  var rng = random.new(seed)
+  climb = any_route.choose(edit rng, highest: 8)
+  expect_plain_plots(climb, zoom: any_route.between(edit rng, 1, climb.top))
+}
+
+test "a zoomed wall has the screws and ledges at the zoom's height, and none above" {
+  screws: List<Screw> = [Screw { height: 5.01 }, Screw { height: 5 }, Screw { height: 3 }]
+  climb = Route { top: 9, screws, ledges: [5, 5.01], pull_out: :at([5, 5.01]) }
+  drawn = wall(climb, 5, Axis { start: plot_bottom, end: plot_top, most: 5.0 }).text()
+  expect drawn.contains("'screw' cx='145.0' cy='135.0'") and drawn.count("'screw'") == 2
+  expect drawn.contains("'rock' x='80.0' y='135.0'") and drawn.count("'rock'") == 2
+  expect drawn.count("'cross'") == 2
+}
+
+fn zoomed_rope(screws: List<Screw>) -> Text? {
+  picture = picture_of([Survey.new("Close", Route { top: 7, screws }, zoom: 5)])
+  (try picture.cut_text("'rope' points='").1).cut_text("'").0
+}
+
+test "a zoomed rope keeps its line, and ends at the top of the wall" {
+  (left, right) = (Screw { height: 3, offset: -1 }, Screw { height: 5.5, offset: 1.5 })
+  expect zoomed_rope([left, right]) == "117.0,635.0 117.0,335.0 173.0,135.0"
+  expect zoomed_rope([left]) == "117.0,635.0 117.0,335.0 131.0,135.0"
+  expect zoomed_rope([right]) == "187.0,635.0 187.0,135.0"
+  expect zoomed_rope([]) is none
+}
+
+test "a zoomed band and its hatching end at the zoom, with the top speed of the falls shown" {
+  climb = Route { top: 5, screws: [Screw { height: 3 }], ledges: [4] }
+  pulled = Route { ..climb, pull_out: :at([3]) }
+  picture = picture_of([Survey.new("Before", climb, 2.5), Survey.new("After", pulled, 2.5)])
+  [_, after, _] = picture.split_text("</g>").list() else panic("there are two sections")
+  expect after.contains("'ground_strike faint' x='210.0' y='135.0' width='860.0' height='498.0'")
+  expect after.contains("'new_strike' x='210.0' y='135.0' width='860.0' height='100.0'")
+  expect after.contains(">7.0 m/s<") and not picture.contains("ledge_strike faint")
 }

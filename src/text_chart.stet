@@ -77,7 +77,7 @@ fn section(shown: Survey, described: Survey, scale: Peaks) -> List<Text> {
   for zone in shown.zones { lines.push(strike_line(zone)) }
   lines.push("")
   if shown.climb.pull_out is not none {
-    lines += new_strike_list(comparison.new_strikes(shown, described))
+    lines += new_strike_list(comparison.new_strikes(shown, described, shown.climb.top))
   }
 
   lines
