@@ -348,10 +348,12 @@ pub fn Survey.lengths(self) -> List<F32> {
   lengths
 }
 
-// How much of the part that's shown a fall strikes something from.
-pub fn Survey.strike_length(self) -> Meters {
-  Meters.units(@shown_zones.sum(zone => zone.to.units - zone.from.units + 1))
+pub fn total_length(zones: [StrikeZone]) -> Meters {
+  Meters.units(zones.sum(zone => zone.to.units - zone.from.units + 1))
 }
+
+// How much of the part that's shown a fall strikes something from.
+pub fn Survey.strike_length(self) -> Meters { total_length(@shown_zones) }
 
 // The greatest of the measures that set a chart's scales.
 pub data Peaks { length: F32, climber_force: F32, screw_force: F32 }

@@ -305,11 +305,17 @@ fn pull_legend() -> Html {
 
 fn header(shown: Survey) -> Html {
   y: F32 = if shown.is_zoomed() { 58.0 } else { 68.0 }  // A third line needs room above the plots.
-  Html.join([
+  right = F32(page_width) - margin
+  var out = Html.join([
     label("title", margin, y - 26.0, shown.title),
     paragraph("", margin, y, wording.subtitle(shown)),
-    paragraph("end", F32(page_width) - margin, y, wording.summary(shown)),
+    paragraph("end", right, y, wording.summary(shown)),
   ])
+  if wording.higher_strikes(shown) is some(warning) {
+    out.add(label("heading end", right, y + 2.0 * line_height, warning))
+  }
+
+  out
 }
 
 fn add_section(edit out: List<u8>, shown: Survey, described: Survey, scales: Scales) {

@@ -210,3 +210,14 @@ test "a zoomed band and its hatching end at the zoom, with the top speed of the 
   expect after.contains("'new_strike' x='210.0' y='135.0' width='860.0' height='100.0'")
   expect after.contains(">7.0 m/s<") and not picture.contains("ledge_strike faint")
 }
+
+test "a zoomed picture tells of a strike from a single centimeter above it" {
+  screws: List<Screw> = [Screw { height: 3 }, Screw { height: 7 }]
+  lip = picture_of([Survey.new("Lip", Route { top: 7, screws, ledges: [6.99] }, zoom: 6.99)])
+  expect lip.contains(">Not shown: a fall strikes something from another 0.01 m, as high as 7 m.<")
+
+  // The highest strike is from 5.49 m.
+  zoom: survey.Zoom = each(5.48, 5.49)
+  climb = Route { top: 7, screws: [Screw { height: 3 }, Screw { height: 6.5 }] }
+  expect picture_of([Survey.new("Runout", climb, zoom)]).contains("Not shown") == (zoom == 5.48)
+}

@@ -74,3 +74,12 @@ pub fn summary(shown: Survey) -> List<Text> {
     "Longest fall {worst.length.to_fixed(1)} m. Peaks: {forces}.",
   ]
 }
+
+// A picture has no list of strikes, so this keeps a zoomed one from hiding those above it.
+pub fn higher_strikes(shown: Survey) -> Text? {
+  claim (result is not none) == any zone in shown.zones { zone.to > shown.shown_top }
+
+  highest = try shown.zones.last_where(zone => zone.to > shown.shown_top)
+  more = meters(survey.total_length(shown.zones) - shown.strike_length())
+  "Not shown: a fall strikes something from another {more}, as high as {meters(highest.to)}."
+}
