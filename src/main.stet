@@ -30,6 +30,10 @@ import ./what_if { Change }
 //
 // --screws has a line for each screw, about the falls for which it's the highest clipped: the
 // longest if it pulls out, the longest as described, and how much of the climb has new strikes.
+//
+// --zoom gives every chart a closer look at the falls from the first M meters, by the height of
+// the feet. It changes no fall. The rows, scales, picture and summaries are about those falls, but
+// the lists of strikes and --screws still cover the whole route.
 data Options {
   route: cli.FileOrDash,                // the route file, or - for standard input
   spacing: List<what_if.Spacing>,       // also chart it with a screw every M meters, from 1 to 100
@@ -37,6 +41,7 @@ data Options {
   stretch: List<route.StretchPercent>,  // also chart it with this rope stretch, from 5 to 50
   pull: List<Text>,                     // also chart it with these screws pulling out
   screws: Bool,                         // list what comes of each screw pulling out alone
+  zoom: survey.Zoom?,                   // zoom in on the first M meters
   svg: cli.File?,                       // save the chart as a picture too
 }
 
@@ -46,6 +51,7 @@ Options is cli.Cli {
   slack as "--slack M",
   stretch as "--stretch PERCENT",
   pull as "--pull WHICH",
+  zoom as "--zoom M",
   svg as "--svg FILE"
 }
 
@@ -117,7 +123,7 @@ fn run(options: Options) {
   }
 
   useful_cores = (versions.size * climb.top.units).ceil_div(least_falls_per_core)
-  var surveys = survey.compare(versions, min(useful_cores, cores.count()))
+  var surveys = survey.compare(versions, min(useful_cores, cores.count()), options.zoom)
   var effects: List<comparison.ScrewEffect>? = none
   if options.screws {
     without_top = surveys.pop() else panic("it was added last")

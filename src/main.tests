@@ -300,16 +300,86 @@ test "--screws adds each screw's line, as if it were pulled alone, and changes n
   })
 }
 
+test "a wrong --zoom is refused, with no chart or picture" with scenarios {
+  with_tool(() => {
+    for zoom in ["0.99", "8.125", "100.01", "0", "-8", "8m", "top", ""] {
+      refused = run_command("pillar --svg chart.svg --zoom {zoom}")
+      expect refused.exit_code == 2 and refused.stdout.is_empty()
+      expect refused.stderr.contains("--zoom")
+    }
+
+    expect read_file("chart.svg") is none
+  })
+}
+
+// Returns the text and the picture.
+fn charts(climb: Route, options: Str) -> (Text, Text) {
+  report = run_command("- --svg chart.svg {options}", input: as_file(climb))
+  expect report.exit_code == 0
+  (report.stdout, read_file("chart.svg") else panic("the picture was saved"))
+}
+
+test "the last --zoom counts, and one at or above the top changes nothing" with scenarios {
+  climb = Route { top: 4, screws: [route.Screw { height: 2.5 }] }
+  with_tool(() => {
+    whole = charts(climb, "--pull top")
+    for zoom in ["4", "4.01", "100", "1 --zoom 4"] {
+      expect charts(climb, "--pull top --zoom {zoom}") == whole
+    }
+
+    expect charts(climb, "--zoom 4 --zoom 1") == charts(climb, "--zoom 1")
+  })
+}
+
+// Each chart's lists of strikes, and the lines of --screws.
+fn lists(report: Str) -> Text {
+  marks: List<Text> = ["Falls that strike", ", at up to ", "none in this model", "new strikes on"]
+  report.lines().filter(line => marks.any(mark => line.contains(mark))).join("\n")
+}
+
+test "--zoom applies to every chart, but hides no strike and leaves --screws alone" (seed: u32)
+    with scenarios {
+  var rng = random.new(seed)
+  climb = Route { ..any_route.choose(edit rng, highest: 7), top: 7 }
+  zoom = any_route.between(edit rng, 1, 6.99)
+  versions = [climb, Change.spacing(2).apply(climb), Change.pull(:top).apply(climb)]
+  options = "--spacing 2 --pull top --screws"
+  with_tool(() => {
+    (report, picture) = charts(climb, "{options} --zoom {zoom}")
+    expect lists(report) == lists(charts(climb, options).0)
+    for chart in [report, picture] {
+      expect chart.count("Zoomed in on the first {F64(zoom)} m") == 3
+      expect chart.count("7 m with ") == 3 and chart.contains("7 m with 3 screws")
+    }
+
+    sections = picture.split_text("</g>").list()
+    for i, version in versions {
+      struck = plain_falls(version).filter(fall => fall.speed is not none).map(fall => fall.feet)
+      higher = struck.filter(feet => feet > zoom)
+      summary = "from {F64(struck.size - higher.size) / 100.0} m of the first {F64(zoom)} m."
+      expect report.contains(summary) and sections[i].contains(summary)
+      expect sections[i].contains("Not shown") == (higher.size > 0)
+      if higher.last() is some(highest) {
+        more = F64(higher.size) / 100.0
+        expect sections[i].contains("from another {more} m, as high as {F64(highest)} m.")
+      }
+    }
+
+    expect_only_known_words(report)
+    expect_only_known_labels(picture)
+  })
+}
+
 // A list of approvals can't be complete, so this is every word that a chart may use. Before you add
 // one, see that its sentence doesn't vouch for a placement or the ice.
 const known_words = """
-  a about and any are as at be because belayer below by can centimeter classroom climb climber
-  clipped described don each ending ends every fall falls far feet force forces friction from
-  ground has hatching height how ice if impact in injure is it judge kg kn knows leave ledge
-  ledges length lift longer longest m misses model new no none nothing o of on once one only out
-  peak peaks placement pull pulled pulling pulls real room rope row s screw screws since slack
-  slowing something stretch strike strikes summary t that the this to too top under up use was
-  with without worst x xx
+  a about and another any are as at be because belayer below by can centimeter classroom climb
+  climber clipped described don each ending ends every fall falls far feet first force forces
+  friction from ground has hatching height high how ice if impact in injure is it judge kg kn
+  knows leave ledge ledges length lift longer longest m misses model new no none not nothing o
+  of on once one only out peak peaks placement pull pulled pulling pulls real room rope row s
+  screw screws shown since slack slowing something stretch strike strikes summary t that the
+  this to too top under up use was with without worst x xx zoomed
   """
 
 fn expect_only_known_words(text: Str) {

@@ -46,9 +46,11 @@ done
 # The charts are the same however many cores share the work.
 for count in 1 3; do
   STET_CORES=$count "$PROGRAM" in --spacing 2 --slack 0 --svg "$count.svg" > "$count.txt"
+  STET_CORES=$count "$PROGRAM" in --spacing 2 --slack 0 --zoom 5 --svg "zoomed$count.svg" > out
 done
 cmp 1.txt 3.txt
 cmp 1.svg 3.svg
+cmp zoomed1.svg zoomed3.svg
 
 # The largest route: a screw at every centimeter, in the widest zigzag, and then a ledge at each too.
 awk 'BEGIN {
@@ -68,6 +70,12 @@ awk 'BEGIN { for (cm = 1; cm <= 10000; cm++) print "ledge", cm / 100 }' >> large
 expect_exit 0 "$PROGRAM" largest --svg largest.svg
 expect_text out '100.00 to 100.00 m: the ledge at 99.99 m'
 expect_text largest.svg '</svg>'
+for zoom in 1 99.99; do
+  expect_exit 0 "$PROGRAM" largest --zoom $zoom --pull top --screws --svg largest.svg
+  expect_text out "Zoomed in on the first $zoom m"
+  expect_text out '100.00 to 100.00 m: the ledge at 99.99 m'
+  expect_text largest.svg 'as high as 100 m.'
+done
 
 expect_exit 2 "$PROGRAM" missing
 expect_text err 'no such file or folder'
@@ -76,4 +84,5 @@ expect_exit 0 "$PROGRAM" --help
 expect_text out usage
 expect_text out '--pull WHICH'
 expect_text out --screws
+expect_text out '--zoom M'
 expect_text out 'a real screw slows'
