@@ -83,6 +83,7 @@ test "each --pull adds a chart after all the others, in the order given" with sc
 const golden = embed "golden/"
 
 test "the sample reports are printed exactly" with scenarios {
+  set_time_limit(120s)
   with_tool(() => {
     for (_, contents) in golden {
       sample = contents.utf8_lossy()
