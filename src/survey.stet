@@ -274,6 +274,16 @@ pub fn compare(versions: [Version], core_count: Size, zoom: Zoom? = none) -> Lis
     }
   }
 
+  // The stretches that are drawn and summed up are the listed ones, as far up as is shown.
+  claim every shown in result {
+    every feet: Height {
+      every surface: Surface {
+        is_listed(feet, surface, shown.shown_zones)
+          == (feet <= shown.shown_top and is_listed(feet, surface, shown.zones))
+      }
+    }
+  }
+
   pitches = versions.map(version => Pitch.new(version.climb))
   sweeps = sweep.run(pitches, share_count: core_count)
   var surveys = List<Survey>()
@@ -318,6 +328,8 @@ pub fn compare(versions: [Version], core_count: Size, zoom: Zoom? = none) -> Lis
 }
 
 pub fn Survey.new(title: Str, climb: Route, zoom: Zoom? = none) -> Survey {
+  claim result.climb == climb, result.has_plain_falls()
+
   compare([Version { title, climb }], core_count: 1, zoom)[0]
 }
 
@@ -327,6 +339,17 @@ pub fn Survey.falls(self) -> List<Fall> {
 
   prepared = Pitch.new(@climb)
   List.filled_by(@climb.top.units, index => fall_at(prepared, @sweep, index))
+}
+
+// Each fall is the same as without the zoom, to the last bit, unless it leaves the range that
+// proofs cover.
+pub proof fn zooming_changes_no_fall(climb: Route, zoom: Zoom, feet: Height) {
+  require feet <= climb.top, plain_outcome(climb, feet) is not none
+  claim if Survey.new("", climb, zoom) returns zoomed and Survey.new("", climb) returns whole {
+    if zoomed.falls() returns now and whole.falls() returns was {
+      identical(now[feet.units - 1], was[feet.units - 1])
+    }
+  }
 }
 
 // Returns one number for each fall that's shown, from the lowest up.

@@ -100,8 +100,9 @@ spec fn Survey.is_swept(self, prepared: Pitch) -> Bool {
 }
 
 spec fn Survey.is_summed_up(self, prepared: Pitch) -> Bool {
-  count = @climb.top.units
-  lists_first(count, @zones, prepared, @sweep) and marks_first(count, @bands, prepared, @sweep)
+  lists_first(@climb.top.units, @zones, prepared, @sweep)
+    and lists_first(@shown_top.units, @shown_zones, prepared, @sweep)
+    and marks_first(@shown_top.units, @bands, prepared, @sweep)
 }
 
 proof fn summed_up_matches_plain(shown: Survey, prepared: Pitch, feet: Height) {
