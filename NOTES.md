@@ -39,6 +39,7 @@
 - `--pull` compares heights as numbers, so `9,9.00` gives one twice.
 - A row that has several screws shows `x` if any of them is chosen.
 - `--screws` changes no chart's scale, and nothing in the picture.
+- If `--zoom` is given twice, only the last is checked.
 - A stretch of strikes that crosses `--zoom`'s M is listed whole. Its band in the picture ends at M,
   and has the top speed of the falls shown.
 - A zoomed picture's rope follows its usual line as far as M, even if every screw is above that.
