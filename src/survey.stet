@@ -190,8 +190,10 @@ simd fn Survey.sum_up(edit self, prepared: Pitch) {
   band_size = band_height(@shown_top).units
   var start: Size = 0
   while start < count {
-    // The list and the rows cover every centimeter below this band.
+    // The list covers every centimeter below this band.
     invariant if was_blank { lists_first(start, @zones, prepared, @sweep) }
+
+    // So do the rows.
     invariant marks_first(start, @bands, prepared, @sweep)
 
     size = min(band_size, count - start)
