@@ -41,3 +41,44 @@ Each is deliberate or already in README.md or NOTES.md. In these routes, `;` sta
    The ticket asks for only the falls up to 8 m.
 6. **`--svg` replaces a different route's file without asking.** `falls a.txt --svg b.txt` exits 0,
    and b.txt is lost. So is a.txt in `(cat a.txt; echo screw 4.5) | falls - --svg a.txt`.
+
+## 2027-01-08, at 30389de: no bug found
+
+### What I tried, where the review above didn't look
+- **The time step.** 600 random routes against a throwaway copy of the model in double precision,
+  with a step 16 times shorter. No end of a stretch of strikes moved by more than 1 cm. In about 1,200
+  rows, lengths and lifts were within 1 cm and forces within 2%, beyond the rounding.
+- **One change at a time,** on 2,400 routes. Swapping left and right never changed the text. More
+  slack or `--pull top` never took a strike away, and no `--screws` line had a shorter fall than its
+  "was". On a few routes, more stretch, a heavier climber, a lighter belayer or less friction took
+  away up to 6 cm of strikes. On the one such route that I checked, my copy does the same.
+- **The picture's coordinates,** in 2,106 charts from 600 routes, with mixes of the chart options.
+  The curves and bands agree with the text, and the screws and the room to fall with the route. By the
+  widths in DejaVu Sans, no two labels overlap and none runs off the side. I rendered no picture.
+- **"Text and picture stay identical."** On those routes, they match the builds from before `--zoom`
+  (388a296) and before `--pull` (d8f08b9), byte for byte. The 16 given cases pass too.
+- **Files and the system.** Twelve runs saving one picture at once, a save that fails partway (the old
+  file is kept), dangling and looping links, odd file names, closed streams, decimal commas, huge
+  numbers and a route with two million comments. Under valgrind, which has no AVX-512, the sample's
+  text and picture are the same.
+- **Slow falls.** 2,000 routes of 100 m, with weights that nearly balance, each took under 0.2 s.
+
+### More known gaps that could mislead, for the owner to decide
+The six above still stand. Again, `;` stands for a new line.
+
+7. **`--spacing` also moves every screw into the climber's line,** though README.md says that one
+   thing is changed. Take `top 15; screw 3 left 1; screw 6 right 1; screw 9 left 1; screw 12 right 1;
+   screw 15 left 1` with `--spacing 3`, which is the spacing that it already has. The two charts have
+   the same lines under their titles, but the second has strikes from 5.17 m of the climb, and not
+   5.92 m. A student would credit the spacing. A given case expects the screws in line, but neither
+   the text, the help, README.md nor NOTES.md says so. Only the picture's wall shows it.
+8. **A belayer who slams into the first screw gets no warning.** Take `top 12; screw 2.5; screw 4.5;
+   screw 6; screw 8; screw 10; climber 90; belayer 55`. The rows from 9.50 to 12.00 m all say "ends on
+   the rope", with a lift of 1.5 m. In my copy, the fall from 12 m pulls the belayer into that screw
+   at 6.5 m/s, which is faster than the landing from a 2 m drop. NOTES.md says that only the climber's
+   strikes are listed, but the charts don't say that, or why the lift stops growing.
+9. **The worst version can have the gentlest forces in its summary.** `top 8; screw 4` with `--pull 4`
+   says `Longest fall 8.0 m. Peaks: 0.0 kN on a screw, 0.0 kN on the climber.` That's an 8 m fall to
+   the ground, and as described it's 5.6 kN. The text's legend says that forces leave out any impact.
+   The picture has the same summary without that sentence, and only a plot's heading says "from the
+   rope".
