@@ -135,6 +135,18 @@ test "--svg doesn't replace a route that came by standard input" with scenarios 
   })
 }
 
+test "--svg doesn't replace another route, or one that was added to on its way in" with scenarios {
+  short = "top 8\nscrew 4\n"
+  (command, input) = each(("a.txt --svg pillar", ""), ("- --svg a.txt", "{short}screw 4.5\n"))
+  with_tool(() => {
+    write_file("a.txt", short)
+    refused = run_command(command, input: input)
+    expect read_file("pillar") == pillar and read_file("a.txt") == short
+    expect refused.exit_code == 3 and refused.stdout.is_empty()
+    expect refused.stderr.contains("--svg would overwrite")
+  })
+}
+
 const not_letters = ascii_set_where(c => c is not 'a'..='z')
 
 const approvals: List<Text> = [
