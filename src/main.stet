@@ -11,6 +11,24 @@ import ./svg_chart
 import ./text_chart
 import ./what_if { Change }
 
+// Saving a picture never destroys a file that has something else in it. Nothing else writes a file.
+claim never uses files except [files.read, io.save_or_print]
+
+claim before io.save_or_print(out, _) {
+  out is some(path) and (is_standard_stream(path) or was_seen_to_be_replaceable(path))
+}
+
+spec fn was_seen_to_be_replaceable(path: Path) -> Bool {
+  any io.stat(looked_at) returned found {
+    looked_at == path
+      and if found is some(stat) and stat.kind is :file and stat.size != 0 {
+        any io.File.read_exact(file, at, _) returned start {
+          file.name == path.display() and at == 0 and start is some(bytes) and bytes == "<svg".bytes
+        }
+      }
+  }
+}
+
 // Charts a fall from every centimeter of a practice ice climb, for teaching.
 //
 // The route file has one fact on each line. Only top is required.
@@ -89,6 +107,11 @@ fn Options.changes(self, climb: Route) -> List<Change> {
     + @slack.map(slack => Change.slack(slack))
     + @stretch.map(stretch => Change.stretch(stretch))
     + @pull.map(which => Change.pull(parse_pull(which, climb)))
+}
+
+// A picture that's sent to one of these is added to what's there, even if that's a file.
+fn is_standard_stream(path: Path) -> Bool {
+  path.display() is "/dev/stdout" | "/dev/stderr" | "/dev/fd/1" | "/dev/fd/2"
 }
 
 fn has_contents(path: Path, contents: [u8]) -> Bool {

@@ -1,6 +1,6 @@
 // These tests run the real main on a simulated machine.
 import random
-import server/scenarios { CommandResult, read_file, run_command, write_file }
+import server/scenarios { CommandResult, read_file, read_file_bytes, run_command, write_file }
 import ./any_route
 import ./plain
 import ./setup { Setup }
@@ -117,13 +117,17 @@ test "a wrong --pull is refused, with no chart or picture" with scenarios {
   })
 }
 
+fn refusal_to_overwrite(name: Str) -> CommandResult {
+  stderr = "falls: --svg would overwrite \"{name}\", which doesn't begin with <svg\n"
+  CommandResult { exit_code: 3, stderr }
+}
+
 test "--svg saves a picture too, but never over the route" with scenarios {
   with_tool(() => {
     expect run_command("pillar --svg chart.svg") == run_command("pillar")
     expect read_file("chart.svg") is some(picture) and picture.contains(">10.4 m/s<")
     expect run_command("pillar --svg missing/chart.svg").exit_code == 3
-    expect run_command("pillar --svg ./pillar")
-      == CommandResult { exit_code: 3, stderr: "falls: --svg would overwrite the route\n" }
+    expect run_command("pillar --svg ./pillar") == refusal_to_overwrite("./pillar")
     expect read_file("pillar") == pillar
   })
 }
@@ -187,22 +191,35 @@ fn as_file(climb: Route) -> Text {
   text + "friction {friction}\ntop {climb.top}\n"
 }
 
-test "however a route arrives, --svg leaves its file alone and replaces any other" (seed: u32)
-    with scenarios {
+test "however a route arrives, --svg leaves its file alone" (seed: u32) with scenarios {
   var rng = random.new(seed)
   input = as_file(any_route.choose(edit rng, highest: 1))
   source = each("climb", "./climb", "-")
   with_tool(() => {
     write_file("climb", input)
     for target in ["climb", "./climb"] {
-      expect run_command("{source} --svg {target}", input: input)
-        == CommandResult { exit_code: 3, stderr: "falls: --svg would overwrite the route\n" }
+      expect run_command("{source} --svg {target}", input: input) == refusal_to_overwrite(target)
     }
 
-    write_file("other", "x".repeat(input.size + rng.below(3) - 1))
-    expect run_command("{source} --svg other", input: input).exit_code == 0
-    expect read_file("other") is some(picture) and picture.ends_with("</svg>\n")
     expect read_file("climb") == input
+  })
+}
+
+test "--svg replaces a file only if it's empty or begins as a picture does" (rest: List<u8>)
+    with scenarios {
+  start = each("", "<", "<sv", "<svg", "<SVG", " <svg", "\u{feff}<svg", "<?xml?><svg", "top 1\n")
+  with_tool(() => {
+    for contents in [concat([start]), concat([start, rest])] {
+      write_file("other", contents)
+      report = run_command("- --svg other", input: "top 0.01")
+      if contents.is_empty() or contents.starts_with("<svg") {
+        expect report.exit_code == 0
+        expect read_file("other") is some(picture) and picture.ends_with("</svg>\n")
+      } else {
+        expect read_file_bytes("other") == contents
+        expect report == refusal_to_overwrite("other")
+      }
+    }
   })
 }
 

@@ -43,6 +43,38 @@ for name in in soft hard; do
   cmp "$name" original
 done
 
+# Nor does a link let it replace any other file, unless that's empty or a picture.
+ln -s other link
+echo 'top 12' > other
+expect_exit 3 "$PROGRAM" in --svg link
+expect_text err '--svg would overwrite'
+[ ! -s out ]
+[ "$(cat other)" = 'top 12' ]
+for contents in '' '<svg/>'; do
+  printf %s "$contents" > other
+  expect_exit 0 "$PROGRAM" in --svg link
+  cmp other piped.svg
+done
+
+# A standard stream that goes to a file is added to, but that file's own name is refused.
+for stream in /dev/stdout /dev/stderr /dev/fd/1 /dev/fd/2; do
+  echo '<html>' > page
+  "$PROGRAM" in --svg $stream >> page 2>&1
+  expect_text page '<html>'
+  expect_text page '</svg>'
+done
+expect_exit 3 sh -c '"$PROGRAM" in --svg page >> page'
+expect_text page '<html>'
+
+# Several runs can save one picture at once, since none of them sees a part of another's.
+runs=
+for run in 1 2 3 4 5 6; do
+  "$PROGRAM" in --svg shared.svg > /dev/null &
+  runs="$runs $!"
+done
+for run in $runs; do wait "$run"; done
+cmp shared.svg piped.svg
+
 # The charts are the same however many cores share the work.
 for count in 1 3; do
   STET_CORES=$count "$PROGRAM" in --spacing 2 --slack 0 --svg "$count.svg" > "$count.txt"
