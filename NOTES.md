@@ -18,6 +18,7 @@
 9. The lists of falls that strike only because a screw pulls out match the plain simulation, and
    each screw's line agrees with pulling that screw alone.
 10. Zooming changes no fall: each has the ending, length, forces and lift that it has without it.
+11. Saving a picture never destroys a file that has something else in it.
 
 ## Other rules that a user would notice
 - A climber whose feet are level with a ledge falls off it, and not onto it.
@@ -35,7 +36,10 @@
   ledges at one height, and any above the top.
 - A line, and its comment, end at any of Unicode's line breaks, such as a lone carriage return.
 - No text from the route file appears in a chart, and nothing in the picture is green.
-- `--svg` replaces an existing file, unless it holds just the route that was read.
+- `--svg` looks at a file just before it draws the picture, so it misses what another program puts
+  there after that. A file that it can't read is left alone, unless it's empty.
+- `--svg /dev/stdout` adds to that stream, even if it goes to a file with something in it. So do
+  /dev/stderr, /dev/fd/1 and /dev/fd/2. Any other name for that file is refused.
 - `--pull` compares heights as numbers, so `9,9.00` gives one twice.
 - A row that has several screws shows `x` if any of them is chosen.
 - `--screws` changes no chart's scale, and nothing in the picture.

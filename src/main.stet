@@ -52,6 +52,9 @@ spec fn was_seen_to_be_replaceable(path: Path) -> Bool {
 // --zoom gives every chart a closer look at the falls from the first M meters, by the height of
 // the feet. It changes no fall. The rows, scales, picture and summaries are about those falls, but
 // the lists of strikes and --screws still cover the whole route.
+//
+// --svg replaces a file only if it's empty or begins with <svg, as these pictures do. Any other
+// file is left as it is, and no chart is printed.
 data Options {
   route: cli.FileOrDash,                // the route file, or - for standard input
   spacing: List<what_if.Spacing>,       // also chart it with a screw every M meters, from 1 to 100
@@ -114,16 +117,19 @@ fn is_standard_stream(path: Path) -> Bool {
   path.display() is "/dev/stdout" | "/dev/stderr" | "/dev/fd/1" | "/dev/fd/2"
 }
 
-fn has_contents(path: Path, contents: [u8]) -> Bool {
-  stat = io.stat(path) else return false
-  stat.kind is :file and stat.size == contents.size and io.read(path) == contents
+fn may_save_to(path: Path) -> Bool {
+  if is_standard_stream(path) { return true }
+  stat = io.stat(path) else return true
+  if stat.kind is not :file or stat.size == 0 { return true }
+
+  io.open(path).read_exact(0, 4) is some(start) and start == "<svg".bytes
 }
 
-fn save_picture(surveys: [Survey], path: Path, input: [u8]) {
+fn save_picture(surveys: [Survey], path: Path) {
   {
-    // A route that's piped in has no path, so its file is known by what's in it.
-    if has_contents(path, input) {
-      fail Failure { exit_code: unwritable_code, message: "--svg would overwrite the route" }
+    if not may_save_to(path) {
+      message = "--svg would overwrite \"{path.display()}\", which doesn't begin with <svg"
+      fail Failure { exit_code: unwritable_code, message }
     }
 
     io.save_or_print(path, add => svg_chart.render(surveys, add))
@@ -133,8 +139,7 @@ fn save_picture(surveys: [Survey], path: Path, input: [u8]) {
 }
 
 fn run(options: Options) {
-  input = read_input(options.route)
-  climb = parse_route(input)
+  climb = parse_route(read_input(options.route))
   var versions: List<Version> = [Version { title: "As described", climb }]
   for change in options.changes(climb) {
     versions.push(Version { title: change.title(), climb: change.apply(climb) })
@@ -153,7 +158,7 @@ fn run(options: Options) {
     effects = comparison.screw_effects(without_top, surveys[0])
   }
 
-  if options.svg is some(file) { save_picture(surveys, file.path(), input) }
+  if options.svg is some(file) { save_picture(surveys, file.path()) }
   for line in text_chart.render(surveys, effects) { Console.print(line) }
 }
 
