@@ -21,3 +21,14 @@ test "a stiffer rope pulls harder on the climber and the screw" {
   soft = survey_with(:stretch(40)).peaks()
   expect stiff.climber_force > soft.climber_force and stiff.screw_force > soft.screw_force
 }
+
+test "a zigzag has the same strikes with the spacing that it has already" {
+  screws = List.filled_by(5, i => Screw {
+    height: Meters(3) * (i + 1),
+    offset: if i % 2 == 0 { -1 } else { 1 },
+  })
+
+  zigzag = Route { top: 15, screws }
+  expect Survey.new("Described", zigzag).strike_length() == 5.92
+  expect Survey.new("Spaced", Change.spacing(3).apply(zigzag)).strike_length() == 5.92
+}
