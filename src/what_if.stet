@@ -24,6 +24,12 @@ fn even_screws(top: route.Height, gap: Spacing) -> List<Screw> {
 }
 
 pub fn Change.apply(self, climb: Route) -> Route {
+  // A new spacing changes only the screws. One at a described screw's height is that very screw.
+  claim if self is :spacing(_) { result == Route { ..climb, screws: result.screws } }
+  claim every screw in result.screws {
+    if climb.screws.any(described => described.height == screw.height) { climb.screws.has(screw) }
+  }
+
   match self {
     :spacing(gap) => Route { ..climb, screws: even_screws(climb.top, gap) }
     :slack(slack) => Route { ..climb, team: Team { ..climb.team, slack } }

@@ -1,13 +1,18 @@
+import random
+import ./any_route
 import ./survey { Survey }
 
-const wall = Route { top: 12, screws: even_screws(12, 3) }
+fn spaced(climb: Route, gap: Spacing) -> Route { Change.spacing(gap).apply(climb) }
+
+const wall = spaced(Route { top: 12 }, 3)
 
 fn survey_with(change: Change) -> Survey { Survey.new(change.title(), change.apply(wall)) }
 
 test "even spacing counts from the ground, and stops at the top" {
-  expect even_screws(7.5, 2.5).map(screw => "{screw.height}") == ["2.50", "5.00", "7.50"]
-  expect even_screws(7.49, 2.5).size == 2
-  expect even_screws(2, 2.5).is_empty()
+  expect spaced(Route { top: 7.5 }, 2.5).screws.map(screw => "{screw.height}")
+    == ["2.50", "5.00", "7.50"]
+  expect spaced(Route { top: 7.49 }, 2.5).screws.size == 2
+  expect spaced(Route { top: 2 }, 2.5).screws.is_empty()
 }
 
 test "wider spacing, more slack and more stretch each put the ground in reach for longer" {
@@ -30,5 +35,60 @@ test "a zigzag has the same strikes with the spacing that it has already" {
 
   zigzag = Route { top: 15, screws }
   expect Survey.new("Described", zigzag).strike_length() == 5.92
-  expect Survey.new("Spaced", Change.spacing(3).apply(zigzag)).strike_length() == 5.92
+  expect Survey.new("Spaced", spaced(zigzag, 3)).strike_length() == 5.92
+}
+
+test "asking for what a route has already gives the same falls" (seed: u32) {
+  var rng = random.new(seed)
+  drawn = any_route.choose(edit rng, highest: 8)
+  gap: Spacing = any_route.between(edit rng, 1, drawn.top)
+  var screws = spaced(drawn, gap).screws
+  for edit screw in screws { screw.offset = any_route.between(edit rng, -2, 2) }
+  rng.shuffle(edit screws)
+
+  climb = Route { ..drawn, screws }
+  falls = Survey.new("Described", climb).falls()
+  changes: List<Change> = [:spacing(gap), :slack(climb.team.slack), :stretch(climb.team.stretch)]
+  for change in changes {
+    expect Survey.new("Changed", change.apply(climb)).falls() == falls
+  }
+}
+
+// Tries every centimeter aside, and takes the nearest to the line. Of two, it takes the outer one.
+fn nearest_to_line(low: Screw, high: Screw, height: Meters) -> Meters {
+  (across, up) = ((high.offset - low.offset).units, (high.height - low.height).units)
+  List.filled_by(401, i => Meters.units(i - 200)).min_by(offset => {
+    miss = (offset - low.offset).units * up - (height - low.height).units * across
+    (miss.abs(), -offset.abs())
+  }) else panic("there are choices")
+}
+
+test "each new screw is on the line through the described ones" (seed: u32) {
+  var rng = random.new(seed), climb = any_route.choose(edit rng, highest: 30)
+  rng.shuffle(edit climb.screws)
+  for screw in spaced(climb, any_route.between(edit rng, 1, 3)).screws {
+    below = climb.screws.filter(other => other.height <= screw.height).max()
+    above = climb.screws.filter(other => other.height > screw.height).min()
+    expect screw.offset == match (below, above) {
+      (some(low), some(high)) => nearest_to_line(low, high, screw.height)
+      (some(end), none) | (none, some(end)) => end.offset
+      (none, none) => panic("a screw is described")
+    }
+  }
+}
+
+test "half a centimeter is rounded away from the climber, whichever way the line leans" {
+  (low, high, middle): (route.Offset, route.Offset, route.Offset) =
+    each((0, 0.01, 0.01), (0.01, 0, 0.01), (0.6, -0.35, 0.13), (-0.35, 0.6, 0.13), (-2, 2, 0))
+  side = each(-1, 1)
+  screws: List<Screw> = [
+    Screw { height: 2, offset: low * side },
+    Screw { height: 4, offset: high * side },
+  ]
+  expect spaced(Route { top: 5, screws }, 1).screws.map(screw => screw.offset * side)
+    == [low, low, middle, high, high]
+}
+
+test "if no screw is described, the new ones are in the climber's line" {
+  expect wall.screws.map(screw => screw.offset) == [0, 0, 0, 0]
 }
