@@ -19,6 +19,7 @@
    each screw's line agrees with pulling that screw alone.
 10. Zooming changes no fall: each has the ending, length, forces and lift that it has without it.
 11. Saving a picture never destroys a file that has something else in it.
+12. Asking for the very screw heights that a route has, by `--spacing`, gives the same falls.
 
 ## Other rules that a user would notice
 - A climber whose feet are level with a ledge falls off it, and not onto it.

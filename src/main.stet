@@ -41,6 +41,9 @@ spec fn was_seen_to_be_replaceable(path: Path) -> Bool {
 //   slack 0.5            in meters
 //   friction 0.2         between the rope and a carabiner
 //
+// --spacing puts each new screw on the straight line between the described screws below and above
+// it. At or beyond the lowest or highest, it's as far aside as that one. With none, it's in line.
+//
 // For --pull, WHICH is one to four screws' heights, such as 6.5 or 3,9. Or it's top, for each
 // fall's highest clipped screw alone. Chosen screws pull out from the highest clipped one down,
 // until an unchosen one catches the fall. Here they pull out at once, but a real screw slows a

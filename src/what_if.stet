@@ -19,8 +19,28 @@ pub fn Change.title(self) -> Text {
   }
 }
 
-fn even_screws(top: route.Height, gap: Spacing) -> List<Screw> {
-  List.filled_by(top.units / gap.units, index => Screw { height: gap * (index + 1) })
+// How far aside the line through these screws is at this height. They go from the lowest up.
+fn offset_at(screws: [Screw], height: Meters) -> Meters {
+  below = screws.partition_point(screw => screw.height < height)
+  if screws.is_empty() { return 0 }
+  if below == screws.size { return screws[below - 1].offset }
+
+  high = screws[below]
+  if below == 0 or high.height == height { return high.offset }
+
+  // The whole offset is rounded, and not the step from `low`, so that a half goes outward.
+  low = screws[below - 1]
+  weighted = Meters(low.offset) * (high.height - height).units
+    + Meters(high.offset) * (height - low.height).units
+  weighted.div((high.height - low.height).units, :half_up)
+}
+
+fn even_screws(climb: Route, gap: Spacing) -> List<Screw> {
+  described = climb.screws.sorted()
+  List.filled_by(climb.top.units / gap.units, index => {
+    height = gap * (index + 1)
+    Screw { height, offset: offset_at(described, height) }
+  })
 }
 
 pub fn Change.apply(self, climb: Route) -> Route {
@@ -31,7 +51,7 @@ pub fn Change.apply(self, climb: Route) -> Route {
   }
 
   match self {
-    :spacing(gap) => Route { ..climb, screws: even_screws(climb.top, gap) }
+    :spacing(gap) => Route { ..climb, screws: even_screws(climb, gap) }
     :slack(slack) => Route { ..climb, team: Team { ..climb.team, slack } }
     :stretch(stretch) => Route { ..climb, team: Team { ..climb.team, stretch } }
     :pull(pull_out) => Route { ..climb, pull_out }
