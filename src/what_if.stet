@@ -1,5 +1,6 @@
 // Versions of a route with one thing changed, for students to compare.
 import ./route { Meters, PullOut, Route, Screw, Team }
+import ./setup { Setup }
 import ./wording
 
 pub type Spacing = Meters where 1 <= it <= 100
@@ -44,8 +45,12 @@ fn even_screws(climb: Route, gap: Spacing) -> List<Screw> {
 }
 
 pub fn Change.apply(self, climb: Route) -> Route {
-  // A new spacing changes only the screws. One at a described screw's height is that very screw.
-  claim if self is :spacing(_) { result == Route { ..climb, screws: result.screws } }
+  // A new spacing changes only the screws.
+  claim if self is :spacing(gap) {
+    result == Route { ..climb, screws: result.screws } and are_spaced(result.screws, gap, climb.top)
+  }
+
+  // One at a described screw's height is that very screw.
   claim every screw in result.screws {
     if climb.screws.any(described => described.height == screw.height) { climb.screws.has(screw) }
   }
@@ -56,6 +61,29 @@ pub fn Change.apply(self, climb: Route) -> Route {
     :stretch(stretch) => Route { ..climb, team: Team { ..climb.team, stretch } }
     :pull(pull_out) => Route { ..climb, pull_out }
   }
+}
+
+// There's a screw at each multiple of the gap, from the lowest up to the top, and no other.
+spec fn are_spaced(screws: [Screw], gap: Spacing, top: route.Height) -> Bool {
+  screws.size == top.units / gap.units
+    and every i, screw in screws { screw.height.units == gap.units * (i + 1) }
+}
+
+// With the spacing that a route has already, every fall starts just as described.
+pub proof fn own_spacing_changes_no_fall(climb: Route, gap: Spacing, feet: route.Height) {
+  require are_spaced(climb.screws.sorted(), gap, climb.top)
+  claim identical(Setup.new(Change.spacing(gap).apply(climb), feet), Setup.new(climb, feet))
+
+  spaced = Change.spacing(gap).apply(climb)
+  described = climb.screws.sorted()
+  prove every i in 0..described.size { spaced.screws[i] == described[i] } by {
+    prove climb.screws.has(described[i])
+    prove described.has(spaced.screws[i])
+  }
+
+  prove spaced.screws == described
+  permutation_filter(described, climb.screws, screw => screw.height <= feet + route.harness_height)
+  prove spaced.clipped_screws(feet) == climb.clipped_screws(feet)
 }
 
 pub data InvalidPull { message: Text }
