@@ -12,12 +12,13 @@ const pull_style: Html = embed "svg_pull_style.html"  // Only for pictures where
 
 // The layout, in pixels. Each y counts from the top of its section.
 const page_width = 1160
-const section_height = 720
+const section_height = 760
 const footer_height = 70
 const margin: F32 = 30.0
 const line_height: F32 = 20.0
-const plot_top: F32 = 135.0
-const plot_bottom: F32 = 635.0
+const header_y: F32 = 58.0  // From here, five lines fit above the plots' headings.
+const plot_top: F32 = 175.0
+const plot_bottom: F32 = 675.0
 const plot_width: F32 = 400.0
 const wall_left: F32 = 80.0
 const wall_width: F32 = 130.0
@@ -25,7 +26,7 @@ const wall_pixels_per_meter: F32 = 28.0
 const lengths_left: F32 = 240.0
 const forces_left: F32 = 670.0
 const plot_right = forces_left + plot_width
-const legend_y: F32 = 685.0
+const legend_y: F32 = 725.0
 const pull_legend_y = legend_y + line_height
 const thinnest_band: F32 = 2.0  // So that a strike from one centimeter still shows.
 
@@ -304,15 +305,15 @@ fn pull_legend() -> Html {
 }
 
 fn header(shown: Survey) -> Html {
-  y: F32 = if shown.is_zoomed() { 58.0 } else { 68.0 }  // A third line needs room above the plots.
   right = F32(page_width) - margin
+  summary = wording.summary(shown)
   var out = Html.join([
-    label("title", margin, y - 26.0, shown.title),
-    paragraph("", margin, y, wording.subtitle(shown)),
-    paragraph("end", right, y, wording.summary(shown)),
+    label("title", margin, header_y - 26.0, shown.title),
+    paragraph("", margin, header_y, wording.subtitle(shown)),
+    paragraph("end", right, header_y, summary),
   ])
   if wording.higher_strikes(shown) is some(warning) {
-    out.add(label("heading end", right, y + 2.0 * line_height, warning))
+    out.add(label("heading end", right, header_y + F32(summary.size) * line_height, warning))
   }
 
   out

@@ -20,17 +20,17 @@ test "a band spans its stretch, and the wall has each screw and ledge in its pla
   climb = Route { top: 5, screws, ledges: [2], team: Team { slack: 10 } }
   picture = picture_of([Survey.new("Loose", climb)])
 
-  // A meter is 100 pixels up from 635, or 28 across from 145.
+  // A meter is 100 pixels up from 675, or 28 across from 145.
   for shape in [
-    "'ground_strike faint' x='210.0' y='435.0' width='860.0' height='199.0'",
-    "'ground_strike' x='210.0' y='435.0' width='10.0' height='199.0'",
-    "'ledge_strike faint' x='210.0' y='135.0' width='860.0' height='299.0'",
-    "'ledge_strike' x='210.0' y='135.0' width='10.0' height='299.0'",
-    "y='539.5'>6.3 m/s<",
-    "y='289.5'>7.7 m/s<",
-    "'rock' x='80.0' y='435.0'",
-    "'screw' cx='117.0' cy='335.0'",
-    "'screw' cx='159.0' cy='185.0'",
+    "'ground_strike faint' x='210.0' y='475.0' width='860.0' height='199.0'",
+    "'ground_strike' x='210.0' y='475.0' width='10.0' height='199.0'",
+    "'ledge_strike faint' x='210.0' y='175.0' width='860.0' height='299.0'",
+    "'ledge_strike' x='210.0' y='175.0' width='10.0' height='299.0'",
+    "y='579.5'>6.3 m/s<",
+    "y='329.5'>7.7 m/s<",
+    "'rock' x='80.0' y='475.0'",
+    "'screw' cx='117.0' cy='375.0'",
+    "'screw' cx='159.0' cy='225.0'",
   ] {
     expect picture.contains(shape)
   }
@@ -42,10 +42,10 @@ test "chosen screws are crossed out, new stretches are hatched, and the key expl
   picture = picture_of([described, Survey.new("After", Route { ..climb, pull_out: :at([3]) })])
   [before, after, _] = picture.split_text("</g>").list() else panic("there are two sections")
   for shape in [
-    "'cross' points='137.0,327.0 153.0,343.0'",
-    "'cross' points='137.0,343.0 153.0,327.0'",
-    "'new_strike' x='210.0' y='376.0' width='860.0' height='59.0'",  // From 2 to 2.59 m.
-    "'pointer' points='222.0,405.5 ",
+    "'cross' points='137.0,367.0 153.0,383.0'",
+    "'cross' points='137.0,383.0 153.0,367.0'",
+    "'new_strike' x='210.0' y='416.0' width='860.0' height='59.0'",  // From 2 to 2.59 m.
+    "'pointer' points='222.0,445.5 ",
     ">a screw that pulls out<",
     ">strikes only because a screw pulls out<",
   ] {
@@ -61,8 +61,8 @@ test "chosen screws are crossed out, new stretches are hatched, and the key expl
 test "a new strike from a single centimeter is thick enough to see, and is pointed to" {
   zone = StrikeZone { from: 100, to: 100, surface: :ground, top_speed: 1.0 }
   bands = new_strike_bands([zone], Axis { start: plot_bottom, end: plot_top, most: 100.0 }).text()
-  expect bands.contains("y='135.0' width='860.0' height='2.0'")
-  expect bands.contains("'222.0,136.0 234.0,130.0 234.0,142.0'")
+  expect bands.contains("y='175.0' width='860.0' height='2.0'")
+  expect bands.contains("'222.0,176.0 234.0,170.0 234.0,182.0'")
 }
 
 test "an axis has round ticks, and room for its greatest value" {
@@ -79,11 +79,11 @@ test "the smallest route can be drawn, though its rope never pulls" {
 test "the caution is on the page, in full, below any number of sections" {
   count = each(1, 2, 11)
   picture = picture_of(List.filled(count, Survey.new("Step", Route { top: 0.01 })))
-  expect picture.contains("viewBox='0 0 1160 {720 * count + 70}'")
+  expect picture.contains("viewBox='0 0 1160 {760 * count + 70}'")
   expect picture.ends_with(
-    "</g><text class='heading' x='30.0' y='{720 * count + 20}.0'>"
+    "</g><text class='heading' x='30.0' y='{760 * count + 20}.0'>"
       + "This classroom model knows nothing about the ice. Any screw can pull out, real</text>\n"
-      + "<text class='heading' x='30.0' y='{720 * count + 40}.0'>"
+      + "<text class='heading' x='30.0' y='{760 * count + 40}.0'>"
       + "falls can be longer, and any fall can injure. Don&#39;t use it to judge a placement."
       + "</text>\n</svg>\n"
   )
@@ -183,8 +183,8 @@ test "a zoomed wall has the screws and ledges at the zoom's height, and none abo
   screws: List<Screw> = [Screw { height: 5.01 }, Screw { height: 5 }, Screw { height: 3 }]
   climb = Route { top: 9, screws, ledges: [5, 5.01], pull_out: :at([5, 5.01]) }
   drawn = wall(climb, 5, Axis { start: plot_bottom, end: plot_top, most: 5.0 }).text()
-  expect drawn.contains("'screw' cx='145.0' cy='135.0'") and drawn.count("'screw'") == 2
-  expect drawn.contains("'rock' x='80.0' y='135.0'") and drawn.count("'rock'") == 2
+  expect drawn.contains("'screw' cx='145.0' cy='175.0'") and drawn.count("'screw'") == 2
+  expect drawn.contains("'rock' x='80.0' y='175.0'") and drawn.count("'rock'") == 2
   expect drawn.count("'cross'") == 2
 }
 
@@ -195,9 +195,9 @@ fn zoomed_rope(screws: List<Screw>) -> Text? {
 
 test "a zoomed rope keeps its line, and ends at the top of the wall" {
   (left, right) = (Screw { height: 3, offset: -1 }, Screw { height: 5.5, offset: 1.5 })
-  expect zoomed_rope([left, right]) == "117.0,635.0 117.0,335.0 173.0,135.0"
-  expect zoomed_rope([left]) == "117.0,635.0 117.0,335.0 131.0,135.0"
-  expect zoomed_rope([right]) == "187.0,635.0 187.0,135.0"
+  expect zoomed_rope([left, right]) == "117.0,675.0 117.0,375.0 173.0,175.0"
+  expect zoomed_rope([left]) == "117.0,675.0 117.0,375.0 131.0,175.0"
+  expect zoomed_rope([right]) == "187.0,675.0 187.0,175.0"
   expect zoomed_rope([]) is none
 }
 
@@ -206,8 +206,8 @@ test "a zoomed band and its hatching end at the zoom, with the top speed of the 
   pulled = Route { ..climb, pull_out: :at([3]) }
   picture = picture_of([Survey.new("Before", climb, 2.5), Survey.new("After", pulled, 2.5)])
   [_, after, _] = picture.split_text("</g>").list() else panic("there are two sections")
-  expect after.contains("'ground_strike faint' x='210.0' y='135.0' width='860.0' height='498.0'")
-  expect after.contains("'new_strike' x='210.0' y='135.0' width='860.0' height='100.0'")
+  expect after.contains("'ground_strike faint' x='210.0' y='175.0' width='860.0' height='498.0'")
+  expect after.contains("'new_strike' x='210.0' y='175.0' width='860.0' height='100.0'")
   expect after.contains(">7.0 m/s<") and not picture.contains("ledge_strike faint")
 }
 
@@ -220,4 +220,55 @@ test "a zoomed picture tells of a strike from a single centimeter above it" {
   zoom: survey.Zoom = each(5.48, 5.49)
   climb = Route { top: 7, screws: [Screw { height: 3 }, Screw { height: 6.5 }] }
   expect picture_of([Survey.new("Runout", climb, zoom)]).contains("Not shown") == (zoom == 5.48)
+}
+
+// The room that a label takes, a little more than it does in DejaVu Sans.
+data Label { text: Text, left: F64, right: F64, top: F64, bottom: F64 }
+
+fn attribute(element: Str, name: Str) -> Str {
+  (_, some(rest)) = element.cut_text("{name}='") else panic("it has that attribute")
+  rest.cut('\'').0
+}
+
+fn Label.new(element: Str) -> Label {
+  text = element.cut('>').1?.cut('<').0 else panic("it has text")
+  class = attribute(element, "class")
+  x = attribute(element, " x").to_float() else panic("it's a number")
+  y = attribute(element, " y").to_float() else panic("it's a number")
+  size = if class == "title" { 24.0 } else { 14.0 }
+  is_bold = class == "title" or class.contains("heading")
+  width = F64(text.size) * size * if is_bold { 0.63 } else { 0.56 }
+  left = x
+    - if class.contains("end") { width } else if class == "middle" { width / 2.0 } else { 0.0 }
+  Label { text, left, right: left + width, top: y - 0.8 * size, bottom: y + 0.25 * size }
+}
+
+fn Label.overlaps(self, other: Label) -> Bool {
+  @left < other.right and other.left < @right and @top < other.bottom and other.top < @bottom
+}
+
+test "the longest title, summary and warning overlap nothing, with or without a zoom" {
+  heights: List<Meters> = [19.96, 19.97, 19.98, 19.99]
+  climb = Route {
+    top: 29.99,
+    screws: (heights + [2, 10]).map(height => Screw { height }),
+    ledges: List.filled_by(100, i => route.Height(Meters.units(2890 + i))),
+    team: Team { climber: 199.99, belayer: 100.01, stretch: 10.01, slack: 1.01, friction: 0.11 },
+    pull_out: :at(heights),
+  }
+
+  zoom: survey.Zoom = each(28.81, 100)
+  shown = Survey.new("With the screws at 19.96, 19.97, 19.98 and 19.99 m pulling out", climb, zoom)
+  section = picture_of([shown]).cut_text("</g>").0
+  labels = section.split_text("<text ").list()[1..].map(element => Label(element))
+  sentences = wording.summary(shown) + (wording.higher_strikes(shown).map(line => [line]) else [])
+  expect section.contains("Not shown") == shown.is_zoomed()
+  for text in [shown.title] + wording.subtitle(shown) + sentences {
+    drawn = labels.first_where(other => other.text == text) else panic("it's in the picture")
+    expect labels.filter(other => other.overlaps(drawn)) == [drawn]
+
+    // A cross on a screw at the very top is the highest shape.
+    expect 0.0 < drawn.top and drawn.bottom < F64(plot_top) - 10.0
+    expect 0.0 < drawn.left and drawn.right < F64(page_width)
+  }
 }
