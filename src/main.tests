@@ -400,6 +400,21 @@ test "--zoom applies to every chart, but hides no strike and leaves --screws alo
   })
 }
 
+const belayer_sentence = "Some falls pull the belayer into the first screw."
+const belayer_legend = "* by a lift means that the belayer is pulled into the first screw."
+
+test "a light belayer who's pulled into the first screw is reported" with scenarios {
+  input = "top 12\nscrew 2.5\nscrew 4.5\nscrew 6\nscrew 8\nscrew 10\nclimber 90\nbelayer 55\n"
+  with_tool(() => {
+    report = run_command("- --svg chart.svg", input: input).stdout
+    expect report.lines()
+      .has(" 12.00  |     ends on the rope      9.4 ##########   8.4 ##########    5.5  *1.5")
+    expect report.contains("\n  {belayer_sentence}\n\n")
+    expect report.contains("any impact.\n{belayer_legend}\n\n")
+    expect read_file("chart.svg") is some(picture) and picture.contains(">{belayer_sentence}<")
+  })
+}
+
 // A list of approvals can't be complete, so this is every word that a chart may use. Before you add
 // one, see that its sentence doesn't vouch for a placement or the ice.
 const known_words = """
