@@ -415,6 +415,37 @@ test "a light belayer who's pulled into the first screw is reported" with scenar
   })
 }
 
+// Whether the first screw stops a belayer who has left the ground, in the plain simulation.
+fn stops_belayer(climb: Route, centimeters: Int) -> Bool {
+  start = Setup.new(climb, route.Meters.units(centimeters))
+  outcome = plain.fall(start) else panic("every real fall stays in range")
+  outcome.belayer_lift > 0.0 and start.rigging?.max_lift == outcome.belayer_lift
+}
+
+test "every chart reports just the belayer's collisions among the falls it shows" (seed: u32)
+    with scenarios {
+  var rng = random.new(seed)
+  climb = any_route.choose(edit rng, highest: 7)
+  zoom = any_route.between(edit rng, 1, climb.top)
+  gap: what_if.Spacing = any_route.between(edit rng, 1, 2)
+  versions = [climb, Change.spacing(gap).apply(climb), Change.pull(:top).apply(climb)]
+  with_tool(() => {
+    (report, picture) = charts(climb, "--spacing {gap} --pull top --zoom {zoom}")
+    tables = report.split_text("   (m)\n").list()[1..].map(rest => rest.cut_text("ground ===").0)
+    summaries = report.split_text("A fall strikes something from").list()[1..]
+    sections = picture.split_text("</g>").list()
+    for i, version in versions {
+      stops = List.filled_by(zoom.units, index => stops_belayer(version, index + 1))
+      expect tables[i].lines().map(row => row.contains("*")).reversed()
+        == stops.chunks(25).map(band => band.has(true))
+      expect summaries[i].contains(belayer_sentence) == stops.has(true)
+      expect sections[i].contains(belayer_sentence) == stops.has(true)
+    }
+
+    expect report.contains("fall.\n{belayer_legend}\n\n") == tables.any(rows => rows.contains("*"))
+  })
+}
+
 // A list of approvals can't be complete, so this is every word that a chart may use. Before you add
 // one, see that its sentence doesn't vouch for a placement or the ice.
 const known_words = """

@@ -26,6 +26,28 @@ test "a row has each measure in its own column" {
     == "  2.50  |  !  misses by under 1 m   2.0 #####        5.0 ##########    3.0   0.7"
 }
 
+test "a lift is marked only if it goes all the way to the first screw, in the same columns" {
+  (first, lift, cell): (route.ScrewHeight, F32, Str) = each(
+    (2.5, 1.5, "  *1.5"),
+    (2.5, 1.4999, "   1.5"),
+    (1, 0.0, "   0.0"),
+    (1.01, 0.01, "  *0.0"),
+    (100, 99.0, " *99.0"),
+  )
+  climb = Route { top: 100, screws: [Screw { height: 100 }, Screw { height: first }] }
+  worst = survey.Worst {
+    ending: :on_rope,
+    length: 1.0,
+    climber_force: 1.0,
+    screw_force: 1.0,
+    belayer_lift: lift,
+  }
+
+  scale = Peaks { length: 1.0, climber_force: 1.0, screw_force: 1.0 }
+  line = row(climb, Band { low: 99, high: 99, worst }, scale)
+  expect line.size == 80 and line.ends_with(cell)
+}
+
 test "any route's chart fits in 80 columns" (top: route.Height, screws: List<Screw>, team: Team) {
   expect render([Survey.new("Any", Route { top, screws, team })]).all(line => line.size <= 80)
 }
@@ -45,6 +67,14 @@ fn plain_ending(falls: [survey.Fall]) -> Str {
   if is_near { "! misses by under 1 m" } else { "ends on the rope" }
 }
 
+// Whether any of the falls lifts the belayer's harness to a screw.
+fn has_collision(climb: Route, falls: [survey.Fall]) -> Bool {
+  falls.any(fall => {
+    lift = fall.outcome.belayer_lift
+    lift > 0.0 and climb.screws.any(screw => lift == F32(screw.height - 1))
+  })
+}
+
 // A row without its padding. `all` has the falls of every version, which set the bars' scale.
 fn plain_row(climb: Route, falls: [survey.Fall], all: [survey.Fall]) -> Text {
   heights = falls.map(fall => fall.feet.units)
@@ -56,7 +86,7 @@ fn plain_row(climb: Route, falls: [survey.Fall], all: [survey.Fall]) -> Text {
     "{length.to_fixed(1)} {bar(length, most(all, end => end.length))}",
     "{kilonewtons(load)} {bar(load, most(all, end => end.screw_force))}",
     kilonewtons(most(falls, end => end.climber_force)),
-    most(falls, end => end.belayer_lift).to_fixed(1),
+    "{if has_collision(climb, falls) { "*" } else { "" }}{most(falls, end => end.belayer_lift).to_fixed(1)}",
   ]
   unpadded(cells.join(" "))
 }
