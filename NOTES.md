@@ -26,6 +26,8 @@
 - Reaching a ledge or the ground is a strike at any speed, and ends the fall. So a strike shows 0 kN
   if the rope never came taut. Its speed is the downward one, and leaves out any swing.
 - Only the climber's strikes are listed. The belayer is stopped by the first screw, and by no ledge.
+- A lift's `*` goes by the exact lift, so `1.5` can be just short of `*1.5`, and a first screw at
+  1.01 m can give `*0.0`. A belayer who would get there only after the climber's strike isn't marked.
 - A fall is over once three seconds pass with the climber no lower and the belayer no higher, by
   1 mm between them, or by 0.05% of the stretch on the belayer's side if that's more. That can miss a
   late strike. After a wide swing with almost no friction, the climber can get 0.6 m lower, and the

@@ -41,6 +41,9 @@ spec fn was_seen_to_be_replaceable(path: Path) -> Bool {
 //   slack 0.5            in meters
 //   friction 0.2         between the rope and a carabiner
 //
+// A * by a lift means that a fall pulls the belayer all the way into the first screw. That isn't a
+// strike, and changes no ending.
+//
 // --spacing puts each new screw on the straight line between the described screws below and above
 // it. At or beyond the lowest or highest, it's as far aside as that one. With none, it's in line.
 //

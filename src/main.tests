@@ -451,10 +451,10 @@ test "every chart reports just the belayer's collisions among the falls it shows
 const known_words = """
   a about and another any are as at be because belayer below by can centimeter classroom climb
   climber clipped described don each ending ends every fall falls far feet first force forces
-  friction from ground has hatching height high how ice if impact in injure is it judge kg kn
-  knows leave ledge ledges length lift longer longest m misses model new no none not nothing o
+  friction from ground has hatching height high how ice if impact in injure into is it judge kg kn
+  knows leave ledge ledges length lift longer longest m means misses model new no none not nothing o
   of on once one only out peak peaks placement pull pulled pulling pulls real room rope row s
-  screw screws shown since slack slowing something stretch strike strikes summary t that the
+  screw screws shown since slack slowing some something stretch strike strikes summary t that the
   this to too top under up use was with without worst x xx zoomed
   """
 

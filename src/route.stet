@@ -75,6 +75,13 @@ pub fn Route.clipped_screws(self, feet: Height) -> List<Screw> {
   @screws.filter(screw => screw.height <= feet + harness_height).sorted()
 }
 
+// Whether a belayer who's lifted this far is pulled into the first screw. One at 1 m allows no
+// lift.
+pub fn Route.reaches_first_screw(self, lift: F32) -> Bool {
+  first = @screws.min() else return false
+  lift > 0.0 and lift >= F32(first.height - harness_height)
+}
+
 // Whether the screw is chosen to pull out, in a fall whose highest clipped screw is `highest`.
 pub inline fn Route.chooses(self, screw: Screw, highest: Screw) -> Bool {
   match @pull_out {

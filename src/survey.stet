@@ -380,6 +380,11 @@ pub fn total_length(zones: [StrikeZone]) -> Meters {
 // How much of the part that's shown a fall strikes something from.
 pub fn Survey.strike_length(self) -> Meters { total_length(@shown_zones) }
 
+// Whether any fall that's shown pulls the belayer into the first screw.
+pub fn Survey.has_belayer_collision(self) -> Bool {
+  @climb.reaches_first_screw(greatest(@bands, band => band.worst.belayer_lift))
+}
+
 // The greatest of the measures that set a chart's scales.
 pub data Peaks { length: F32, climber_force: F32, screw_force: F32 }
 

@@ -37,6 +37,7 @@ const heading: List<Text> = [
 
 fn row(climb: Route, band: Band, scale: Peaks) -> Text {
   Band { low, high, worst } = band
+  collision_mark = if climb.reaches_first_screw(worst.belayer_lift) { "*" } else { "" }
   cells: List<Text> = [
     "{high}".pad_start(6),
     wall(climb, low, high),
@@ -46,7 +47,7 @@ fn row(climb: Route, band: Band, scale: Peaks) -> Text {
     (worst.screw_force / 1000.0).to_fixed(1).pad_start(5),
     bar(worst.screw_force, scale.screw_force),
     (worst.climber_force / 1000.0).to_fixed(1).pad_start(6),
-    worst.belayer_lift.to_fixed(1).pad_start(5),
+    "{collision_mark}{worst.belayer_lift.to_fixed(1)}".pad_start(5),
   ]
   cells.join(" ")
 }
@@ -110,6 +111,10 @@ fn legend(surveys: [Survey]) -> List<Text> {
   ]
   if surveys.any(shown => shown.climb.pull_out is not none) {
     lines.push("x is a screw that pulls out, at once and without slowing the fall.")
+  }
+
+  if surveys.any(shown => shown.has_belayer_collision()) {
+    lines.push("* by a lift means that the belayer is pulled into the first screw.")
   }
 
   lines.push("")

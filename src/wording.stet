@@ -69,10 +69,15 @@ pub fn summary(shown: Survey) -> List<Text> {
   part = if shown.is_zoomed() { "the first" } else { "the" }
   forces =
     "{kilonewtons(worst.screw_force)} on a screw, {kilonewtons(worst.climber_force)} on the climber"
-  [
+  var lines: List<Text> = [
     "A fall strikes something from {struck} of {part} {meters(shown.shown_top)}.",
     "Longest fall {worst.length.to_fixed(1)} m. Peaks: {forces}.",
   ]
+  if shown.has_belayer_collision() {
+    lines.push("Some falls pull the belayer into the first screw.")
+  }
+
+  lines
 }
 
 // A picture has no list of strikes, so this keeps a zoomed one from hiding those above it.

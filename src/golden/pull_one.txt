@@ -15,7 +15,7 @@ Rope stretch 32%, slack 0.5 m, friction 0.2
 
 Height                              Fall length      Top screw     Climber  Lift
    (m)        Worst ending          (m)              peak (kN)        (kN)   (m)
- 18.00  |  !  misses by under 1 m   7.8 ##########   7.6 #########     4.9   2.0
+ 18.00  |  !  misses by under 1 m   7.8 ##########   7.6 #########     4.9  *2.0
  17.50  |  !  misses by under 1 m   6.5 #########    7.2 #########     4.6   1.7
  17.00  |     ends on the rope      5.3 #######      6.6 ########      4.3   1.4
  16.50  o     ends on the rope      4.0 #####        6.0 #######       3.9   1.0
@@ -31,13 +31,13 @@ Height                              Fall length      Top screw     Climber  Lift
  11.50  |  X  strikes a ledge       1.5 ##           0.0               0.0   0.0
  11.00  |  X  strikes a ledge       1.0 ##           0.0               0.0   0.0
  10.50  |  X  strikes a ledge       0.5 #            0.0               0.0   0.0
- 10.00 =|=    ends on the rope      6.9 #########    8.0 #########     5.2   2.0
+ 10.00 =|=    ends on the rope      6.9 #########    8.0 #########     5.2  *2.0
   9.50  |     ends on the rope      5.7 ########     7.4 #########     4.8   1.9
   9.00  o     ends on the rope      4.2 ######       6.7 ########      4.3   1.4
   8.50  |     ends on the rope      2.7 ####         5.7 #######       3.7   0.9
-  8.00  |  !  misses by under 1 m   7.9 ##########   8.9 ##########    5.8   2.0
-  7.50  |  !  misses by under 1 m   6.9 #########    8.4 ##########    5.5   2.0
-  7.00  |     ends on the rope      5.8 ########     7.8 #########     5.1   2.0
+  8.00  |  !  misses by under 1 m   7.9 ##########   8.9 ##########    5.8  *2.0
+  7.50  |  !  misses by under 1 m   6.9 #########    8.4 ##########    5.5  *2.0
+  7.00  |     ends on the rope      5.8 ########     7.8 #########     5.1  *2.0
   6.50  o     ends on the rope      4.3 ######       7.1 ########      4.6   1.6
   6.00  |     ends on the rope      2.8 ####         6.0 #######       3.9   1.0
   5.50  |  XX strikes the ground    5.5 #######      4.8 ######        3.1   0.5
@@ -66,7 +66,7 @@ Rope stretch 32%, slack 0.5 m, friction 0.2
 
 Height                              Fall length      Top screw     Climber  Lift
    (m)        Worst ending          (m)              peak (kN)        (kN)   (m)
- 18.00  |  !  misses by under 1 m   7.8 ##########   7.6 #########     4.9   2.0
+ 18.00  |  !  misses by under 1 m   7.8 ##########   7.6 #########     4.9  *2.0
  17.50  |  !  misses by under 1 m   6.5 #########    7.2 #########     4.6   1.7
  17.00  |     ends on the rope      5.3 #######      6.6 ########      4.3   1.4
  16.50  o     ends on the rope      4.0 #####        6.0 #######       3.9   1.0
@@ -82,7 +82,7 @@ Height                              Fall length      Top screw     Climber  Lift
  11.50  |  X  strikes a ledge       1.5 ##           0.0               0.0   0.0
  11.00  |  X  strikes a ledge       1.0 ##           0.0               0.0   0.0
  10.50  |  X  strikes a ledge       0.5 #            0.0               0.0   0.0
- 10.00 =|=    ends on the rope      6.9 #########    8.0 #########     5.2   2.0
+ 10.00 =|=    ends on the rope      6.9 #########    8.0 #########     5.2  *2.0
   9.50  |     ends on the rope      5.7 ########     7.4 #########     4.8   1.9
   9.00  o     ends on the rope      4.2 ######       6.7 ########      4.3   1.4
   8.50  |     ends on the rope      2.7 ####         5.7 #######       3.7   0.9
@@ -118,14 +118,17 @@ Summary
 As described
   A fall strikes something from 9.82 m of the 18 m.
   Longest fall 7.9 m. Peaks: 8.9 kN on a screw, 5.8 kN on the climber.
+  Some falls pull the belayer into the first screw.
 With the screw at 6.5 m pulling out
   A fall strikes something from 12.32 m of the 18 m.
   Longest fall 8.0 m. Peaks: 8.0 kN on a screw, 5.2 kN on the climber.
+  Some falls pull the belayer into the first screw.
 
 Each row has the worst of the falls from every centimeter since the row below.
 o is a screw, clipped once the feet are 1 m below it. = is a ledge. Lift is how
 far the belayer is pulled up. Forces are the rope's, and leave out any impact.
 x is a screw that pulls out, at once and without slowing the fall.
+* by a lift means that the belayer is pulled into the first screw.
 
 This classroom model knows nothing about the ice. Any screw can pull out, real
 falls can be longer, and any fall can injure. Don't use it to judge a placement.

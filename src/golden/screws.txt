@@ -17,29 +17,29 @@ Rope stretch 32%, slack 0.5 m, friction 0.2
 
 Height                              Fall length      Top screw     Climber  Lift
    (m)        Worst ending          (m)              peak (kN)        (kN)   (m)
- 30.00  |     ends on the rope     12.4 ##########   7.2 ########      4.7   2.0
- 29.00  |     ends on the rope      9.8 ########     6.6 ########      4.3   2.0
- 28.00  |     ends on the rope      7.1 ######       5.9 #######       3.8   2.0
+ 30.00  |     ends on the rope     12.4 ##########   7.2 ########      4.7  *2.0
+ 29.00  |     ends on the rope      9.8 ########     6.6 ########      4.3  *2.0
+ 28.00  |     ends on the rope      7.1 ######       5.9 #######       3.8  *2.0
  27.00  o     ends on the rope      4.4 ####         4.9 ######        3.2   1.3
- 26.00  |     ends on the rope      9.6 ########     6.8 ########      4.4   2.0
- 25.00  |     ends on the rope      7.0 ######       6.1 #######       4.0   2.0
+ 26.00  |     ends on the rope      9.6 ########     6.8 ########      4.4  *2.0
+ 25.00  |     ends on the rope      7.0 ######       6.1 #######       4.0  *2.0
  24.00  o     ends on the rope      4.3 ####         5.1 ######        3.3   1.3
- 23.00  |     ends on the rope      9.5 ########     7.1 ########      4.6   2.0
- 22.00  |     ends on the rope      6.9 ######       6.3 #######       4.1   2.0
+ 23.00  |     ends on the rope      9.5 ########     7.1 ########      4.6  *2.0
+ 22.00  |     ends on the rope      6.9 ######       6.3 #######       4.1  *2.0
  21.00  o     ends on the rope      4.2 ####         5.2 ######        3.4   1.2
- 20.00  |     ends on the rope      9.4 ########     7.4 ########      4.8   2.0
- 19.00  |     ends on the rope      6.9 ######       6.6 ########      4.3   2.0
+ 20.00  |     ends on the rope      9.4 ########     7.4 ########      4.8  *2.0
+ 19.00  |     ends on the rope      6.9 ######       6.6 ########      4.3  *2.0
  18.00  o     ends on the rope      4.1 ####         5.5 ######        3.6   1.2
- 17.00  |     ends on the rope      9.2 ########     7.7 #########     5.0   2.0
- 16.00  |     ends on the rope      6.9 ######       6.9 ########      4.5   2.0
+ 17.00  |     ends on the rope      9.2 ########     7.7 #########     5.0  *2.0
+ 16.00  |     ends on the rope      6.9 ######       6.9 ########      4.5  *2.0
  15.00  o     ends on the rope      3.9 ####         5.8 #######       3.8   1.2
- 14.00  |     ends on the rope      9.1 ########     8.2 #########     5.3   2.0
+ 14.00  |     ends on the rope      9.1 ########     8.2 #########     5.3  *2.0
  13.00  |     ends on the rope      6.9 ######       7.3 ########      4.8   2.0
  12.00  o     ends on the rope      3.9 ####         6.1 #######       4.0   1.2
- 11.00  |     ends on the rope      8.9 ########     8.7 ##########    5.7   2.0
+ 11.00  |     ends on the rope      8.9 ########     8.7 ##########    5.7  *2.0
  10.00  |     ends on the rope      6.8 ######       7.9 #########     5.1   1.9
   9.00  o     ends on the rope      3.9 ####         6.6 ########      4.3   1.1
-  8.00  |  XX strikes the ground    8.0 #######      9.3 ##########    6.1   2.0
+  8.00  |  XX strikes the ground    8.0 #######      9.3 ##########    6.1  *2.0
   7.00  |  !  misses by under 1 m   6.7 ######       8.6 ##########    5.6   2.0
   6.00  o     ends on the rope      3.9 ####         7.2 ########      4.7   1.1
   5.00  |  XX strikes the ground    5.0 #####        4.4 #####         2.9   0.3
@@ -71,10 +71,12 @@ Summary
 As described
   A fall strikes something from 5.27 m of the 30 m.
   Longest fall 12.4 m. Peaks: 9.3 kN on a screw, 6.1 kN on the climber.
+  Some falls pull the belayer into the first screw.
 
 Each row has the worst of the falls from every centimeter since the row below.
 o is a screw, clipped once the feet are 1 m below it. = is a ledge. Lift is how
 far the belayer is pulled up. Forces are the rope's, and leave out any impact.
+* by a lift means that the belayer is pulled into the first screw.
 
 This classroom model knows nothing about the ice. Any screw can pull out, real
 falls can be longer, and any fall can injure. Don't use it to judge a placement.

@@ -102,7 +102,7 @@ Rope stretch 32%, slack 0.5 m, friction 0.2
 
 Height                              Fall length      Top screw     Climber  Lift
    (m)        Worst ending          (m)              peak (kN)        (kN)   (m)
- 14.00  |  X  strikes a ledge      11.0 ##########  10.0 ##########    6.4   1.5
+ 14.00  |  X  strikes a ledge      11.0 ##########  10.0 ##########    6.4  *1.5
  13.50  |  !  misses by under 1 m  10.0 ##########   9.7 ##########    6.2   1.5
  13.00  x     ends on the rope      8.8 #########    9.3 ##########    6.0   1.3
  12.50  |     ends on the rope      7.7 #######      8.9 #########     5.8   1.1
@@ -166,11 +166,13 @@ With 1 m of slack
 With the top screw pulling out
   A fall strikes something from 10.68 m of the 14 m.
   Longest fall 11.0 m. Peaks: 10.0 kN on a screw, 6.4 kN on the climber.
+  Some falls pull the belayer into the first screw.
 
 Each row has the worst of the falls from every centimeter since the row below.
 o is a screw, clipped once the feet are 1 m below it. = is a ledge. Lift is how
 far the belayer is pulled up. Forces are the rope's, and leave out any impact.
 x is a screw that pulls out, at once and without slowing the fall.
+* by a lift means that the belayer is pulled into the first screw.
 
 This classroom model knows nothing about the ice. Any screw can pull out, real
 falls can be longer, and any fall can injure. Don't use it to judge a placement.

@@ -20,15 +20,15 @@ Height                              Fall length      Top screw     Climber  Lift
    (m)        Worst ending          (m)              peak (kN)        (kN)   (m)
   9.00  |     ends on the rope      2.5 ######       5.6 ########      3.7   0.8
   8.75  |     ends on the rope      1.8 ####         5.0 #######       3.2   0.6
-  8.50  |  !  misses by under 1 m   4.9 ##########   7.6 ##########    5.0   1.0
-  8.25  |  !  misses by under 1 m   4.3 #########    7.3 ##########    4.7   1.0
-  8.00  o     ends on the rope      3.7 ########     6.9 ##########    4.5   1.0
+  8.50  |  !  misses by under 1 m   4.9 ##########   7.6 ##########    5.0  *1.0
+  8.25  |  !  misses by under 1 m   4.3 #########    7.3 ##########    4.7  *1.0
+  8.00  o     ends on the rope      3.7 ########     6.9 ##########    4.5  *1.0
   7.75  |     ends on the rope      3.3 #######      6.4 #########     4.2   1.0
   7.50  |     ends on the rope      2.5 ######       5.9 ########      3.8   0.8
   7.25  |     ends on the rope      1.7 ####         5.2 #######       3.4   0.6
   7.00  |  X  strikes a ledge       4.0 #########    5.7 ########      3.7   0.3
   6.75  |  X  strikes a ledge       3.8 ########     7.2 ##########    4.7   0.1
-  6.50  o  X  strikes a ledge       3.5 ########     7.2 ##########    4.7   1.0
+  6.50  o  X  strikes a ledge       3.5 ########     7.2 ##########    4.7  *1.0
   6.25  |  X  strikes a ledge       3.3 #######      6.7 #########     4.4   1.0
   6.00  |  !  misses by under 1 m   2.5 ######       6.2 #########     4.0   0.8
   5.75  |     ends on the rope      1.7 ####         5.4 ########      3.5   0.6
@@ -68,10 +68,12 @@ Summary
 As described
   A fall strikes something from 5.4 m of the first 9 m.
   Longest fall 4.9 m. Peaks: 7.6 kN on a screw, 5.0 kN on the climber.
+  Some falls pull the belayer into the first screw.
 
 Each row has the worst of the falls from every centimeter since the row below.
 o is a screw, clipped once the feet are 1 m below it. = is a ledge. Lift is how
 far the belayer is pulled up. Forces are the rope's, and leave out any impact.
+* by a lift means that the belayer is pulled into the first screw.
 
 This classroom model knows nothing about the ice. Any screw can pull out, real
 falls can be longer, and any fall can injure. Don't use it to judge a placement.

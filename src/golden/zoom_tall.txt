@@ -23,11 +23,11 @@ Height                              Fall length      Top screw     Climber  Lift
    (m)        Worst ending          (m)              peak (kN)        (kN)   (m)
   8.00  |     ends on the rope      2.5 ####         5.8 #######       3.8   0.8
   7.75  |     ends on the rope      1.7 ###          5.1 ######        3.3   0.6
-  7.50  |  !  misses by under 1 m   7.4 ##########   9.2 ##########    6.0   1.5
-  7.25  |  !  misses by under 1 m   6.8 ##########   8.9 ##########    5.8   1.5
-  7.00  |  !  misses by under 1 m   6.3 #########    8.7 ##########    5.7   1.5
-  6.75  |  !  misses by under 1 m   5.8 ########     8.4 ##########    5.5   1.5
-  6.50  |     ends on the rope      5.3 ########     8.1 #########     5.3   1.5
+  7.50  |  !  misses by under 1 m   7.4 ##########   9.2 ##########    6.0  *1.5
+  7.25  |  !  misses by under 1 m   6.8 ##########   8.9 ##########    5.8  *1.5
+  7.00  |  !  misses by under 1 m   6.3 #########    8.7 ##########    5.7  *1.5
+  6.75  |  !  misses by under 1 m   5.8 ########     8.4 ##########    5.5  *1.5
+  6.50  |     ends on the rope      5.3 ########     8.1 #########     5.3  *1.5
   6.25  |     ends on the rope      4.7 #######      7.8 #########     5.1   1.5
   6.00  o     ends on the rope      4.0 ######       7.3 #########     4.8   1.2
   5.75  |     ends on the rope      3.3 #####        6.9 ########      4.5   1.0
@@ -65,10 +65,12 @@ Summary
 As described
   A fall strikes something from 3.66 m of the first 8 m.
   Longest fall 7.4 m. Peaks: 9.2 kN on a screw, 6.0 kN on the climber.
+  Some falls pull the belayer into the first screw.
 
 Each row has the worst of the falls from every centimeter since the row below.
 o is a screw, clipped once the feet are 1 m below it. = is a ledge. Lift is how
 far the belayer is pulled up. Forces are the rope's, and leave out any impact.
+* by a lift means that the belayer is pulled into the first screw.
 
 This classroom model knows nothing about the ice. Any screw can pull out, real
 falls can be longer, and any fall can injure. Don't use it to judge a placement.
