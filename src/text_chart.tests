@@ -11,6 +11,13 @@ test "a strike from a single centimeter shows in its row and in the list" {
   expect lines.has("  7.00 to 7.00 m: the ledge at 6.99 m, at up to 0.4 m/s")
 }
 
+test "a swinging strike is listed at its whole speed" {
+  screws: List<Screw> = [Screw { height: 2 }, Screw { height: 5, offset: 2 }]
+  expect render([Survey.new("Swing", Route { top: 5, screws })])
+      .filter(line => line.contains("5.00 to"))
+    == ["  5.00 to 5.00 m: the ground, at up to 5.3 m/s"]
+}
+
 test "a row has each measure in its own column" {
   outcome = flight.Outcome {
     length: 2.0,
