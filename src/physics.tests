@@ -32,12 +32,14 @@ data Peaks {
   lift: F64 = 0.0,
   second_jerk: F64 = 0.0,       // The hardest pull after the rope first eased off.
   is_second_dip: Bool = false,  // Whether the lowest point came after that too.
+  last_speed: F64 = 0.0,
 }
 
 fn distance(a: (F64, F64), b: (F64, F64)) -> F64 { (a.0 - b.0).hypot(a.1 - b.1) }
 
-// Returns what the fall would come to with nothing in the way, or none if no screw catches it.
-fn unobstructed_fall(climb: Route, feet: route.Height) -> Peaks? {
+// Returns what the fall would come to with nothing in the way, or none if no screw catches it. It's
+// only watched as far as `depth`.
+fn unobstructed_fall(climb: Route, feet: route.Height, depth: F64 = F64.infinity()) -> Peaks? {
   start = F64(feet) + 1.0
   var screws = climb.screws.filter(screw => screw.height <= feet + 1)
   var loose: List<(F64, F64)> = [(0.0, start)]  // The harness, and then each screw that pulls out.
@@ -86,7 +88,7 @@ fn unobstructed_fall(climb: Route, feet: route.Height) -> Peaks? {
   dt = 0.0005
   var x = 0.0, y = start, vx = 0.0, vy = 0.0, lift = 0.0, lift_speed = 0.0, peaks = Peaks {}
   var has_eased = false, last_pull = 0.0, lowest = 0.0, quiet_steps = 0
-  while quiet_steps < 24_000 {
+  while quiet_steps < 24_000 and peaks.length < depth {
     stretch = (x - top.0).hypot(y - top.1) - reach - lift
     var pull = 0.0, hoist = 0.0
     angle = (y - top.1).atan2(x - top.0)
@@ -119,6 +121,7 @@ fn unobstructed_fall(climb: Route, feet: route.Height) -> Peaks? {
 
     vx -= pull * angle.cos() / F64(team.climber) * dt
     vy -= (pull * angle.sin() / F64(team.climber) + 9.81) * dt
+    peaks.last_speed = distance((x, y), (x + vx * dt, y + vy * dt)) / dt
     (x, y) = (x + vx * dt, y + vy * dt)
     if start - y > peaks.length { peaks.is_second_dip = has_eased }
     peaks.length = max(peaks.length, start - y)
@@ -275,4 +278,20 @@ test "the two models agree on routes from across every range" {
   }
 
   expect alike >= 45
+}
+
+// These seeds are fixed too. The margin is for how much a stiff rope slows the climber in one step.
+test "the two models agree on how fast a roped climber strikes, swinging or not" {
+  var rng = random.new(each(0..8)), struck = 0
+  while struck < 25 {
+    climb = any_route.choose(edit rng, highest: 12)
+    feet = any_route.between(edit rng, 0.01, climb.top)
+    outcome = simulation.run([Setup.new(climb, feet)])[0]
+    speed = outcome.strike_speed else continue
+    if outcome.climber_force == 0.0 { continue }
+
+    peaks = unobstructed_fall(climb, feet, F64(outcome.length)) else panic("the rope pulled")
+    expect F64(speed).is_near(peaks.last_speed, 0.1 + 0.02 * peaks.last_speed)
+    struck += 1
+  }
 }

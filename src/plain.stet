@@ -86,7 +86,8 @@ pub fn Fall.move(edit self, start: Setup, push: Push) {
   raise(edit @peak.length, @fallen)
   if @fallen >= start.drop {
     @peak.length = start.drop
-    @peak.strike_speed = @fall_speed
+    (down, sideways) = (F64(@fall_speed), F64(@x_speed))
+    @peak.strike_speed = F32((down * down + sideways * sideways).sqrt())
   }
 }
 
