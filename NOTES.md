@@ -24,7 +24,7 @@
 ## Other rules that a user would notice
 - A climber whose feet are level with a ledge falls off it, and not onto it.
 - Reaching a ledge or the ground is a strike at any speed, and ends the fall. So a strike shows 0 kN
-  if the rope never came taut. Its speed is the downward one, and leaves out any swing.
+  if the rope never came taut.
 - Only the climber's strikes are listed. The belayer is stopped by the first screw, and by no ledge.
 - A lift's `*` goes by the exact lift, so `1.5` can be just short of `*1.5`, and a first screw at
   1.01 m can give `*0.0`. A belayer who would get there only after the climber's strike isn't marked.

@@ -312,7 +312,8 @@ inline fn move_people(given: Given<F32>, edit state: State<F32>, edit step: Step
   state.fallen += state.fall_speed * time_step
   state.peak_fallen = larger(state.fallen, state.peak_fallen)
   if not mode.is_plumb {
-    state.x_speed -= step.tug * step.out_x
+    x_speed = state.x_speed - step.tug * step.out_x
+    state.x_speed = if was_airborne { x_speed } else { state.x_speed }
     state.x = state.x_speed.mul_add(time_step, state.x)
   }
 
@@ -404,12 +405,31 @@ pub inline fn Flight.is_over(self) -> Bool {
   (@state.fallen >= @given.drop) | (@state.quiet >= quiet_rounds)
 }
 
+// The climber's speed, downward and sideways together. In an F64, neither square can underflow.
+inline fn whole_speed(state: State<F32>) -> F32 {
+  claim if state.fall_speed > 0.0 and not state.x_speed.is_nan() { result > 0.0 }
+
+  (down, sideways) = (F64(state.fall_speed), F64(state.x_speed))
+  prove if state.fall_speed > 0.0 and not state.x_speed.is_nan() {
+    (down * down + sideways * sideways).sqrt() >= 1.3e-45
+  } by {
+    prove down >= 1.4e-45
+    prove down * down >= 1.9e-90
+    prove sideways * sideways >= 0.0
+    prove down * down + sideways * sideways >= 1.9e-90
+  }
+
+  F32((down * down + sideways * sideways).sqrt())
+}
+
+inline fn Flight.has_overflowed(self) -> Bool { @state.fallen.is_nan() or @state.x_speed.is_nan() }
+
 pub fn Flight.outcome(self) -> Outcome {
-  claim if @respects_surface() and not @state.fallen.is_nan() { result.stops_at(@given.drop) }
+  claim if @respects_surface() and not @has_overflowed() { result.stops_at(@given.drop) }
 
   Outcome {
     length: smaller(@state.peak_fallen, @given.drop),
-    strike_speed: if is_airborne(@given, @state) { none } else { @state.fall_speed },
+    strike_speed: if is_airborne(@given, @state) { none } else { whole_speed(@state) },
     climber_force: @state.peak_tension,
     screw_force: @state.peak_load_squared.sqrt(),
     belayer_lift: @state.peak_lift,
@@ -422,7 +442,7 @@ pub fn Flight.final_outcome(self) -> Outcome {
     if @is_on_course(start) { result.is_right_for(start) }
   }
 
-  if @state.fallen.is_nan() { panic("no number in a fall overflows") }
+  if @has_overflowed() { panic("no number in a fall overflows") }
 
   @outcome()
 }
