@@ -446,6 +446,15 @@ test "every chart reports just the belayer's collisions among the falls it shows
   })
 }
 
+test "a ground fall with no force on the rope is summed up with its impact" with scenarios {
+  impact = "Strikes reach 12.5 m/s. The peaks leave out their impact."
+  with_tool(() => {
+    report = run_command("- --pull 4 --svg chart.svg", input: "top 8\nscrew 4\n").stdout
+    expect report.contains("0.0 kN on the climber.\n  {impact}\n")
+    expect read_file("chart.svg") is some(picture) and picture.count(">{impact}<") == 2
+  })
+}
+
 // A list of approvals can't be complete, so this is every word that a chart may use. Before you add
 // one, see that its sentence doesn't vouch for a placement or the ice.
 const known_words = """
