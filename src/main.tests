@@ -455,6 +455,26 @@ test "a ground fall with no force on the rope is summed up with its impact" with
   })
 }
 
+test "every summary has its fastest strike after the peaks, in the text and the picture" (seed: u32)
+    with scenarios {
+  var rng = random.new(seed)
+  climb = any_route.choose(edit rng, highest: 7)
+  zoom = any_route.between(edit rng, 1, climb.top)
+  versions = [climb, Change.slack(0).apply(climb), Change.pull(:top).apply(climb)]
+  with_tool(() => {
+    (report, picture) = charts(climb, "--slack 0 --pull top --zoom {zoom}")
+    labels = picture.split_text("</text>").map(part => part.cut_last('>').1 else "").join("\n  ")
+    for i, version in versions {
+      speeds = plain_falls(version)[..zoom.units].filter_map(fall => fall.speed)
+      fastest = (speeds.max() else 0.0).to_fixed(1)
+      for chart in [report, labels] {
+        rest = chart.split_text(" kN on the climber.\n  ").list()[i + 1]
+        expect rest.starts_with("Strikes reach {fastest} m/s. The peaks leave out their impact.\n")
+      }
+    }
+  })
+}
+
 // A list of approvals can't be complete, so this is every word that a chart may use. Before you add
 // one, see that its sentence doesn't vouch for a placement or the ice.
 const known_words = """

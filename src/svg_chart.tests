@@ -262,7 +262,7 @@ test "the longest title, summary and warning overlap nothing, with or without a 
   section = picture_of([shown]).cut_text("</g>").0
   labels = section.split_text("<text ").list()[1..].map(element => Label(element))
   sentences = wording.summary(shown) + (wording.higher_strikes(shown).map(line => [line]) else [])
-  expect section.contains("Not shown") == shown.is_zoomed()
+  expect sentences.size == if shown.is_zoomed() { 5 } else { 4 }
   for text in [shown.title] + wording.subtitle(shown) + sentences {
     drawn = labels.first_where(other => other.text == text) else panic("it's in the picture")
     expect labels.filter(other => other.overlaps(drawn)) == [drawn]

@@ -18,6 +18,14 @@ test "a swinging strike is listed at its whole speed" {
     == ["  5.00 to 5.00 m: the ground, at up to 5.3 m/s"]
 }
 
+test "a summary with no strike to show says so in zeros" {
+  screws = List.filled_by(110, i => Screw { height: Meters.units(101 + i) })
+  climb = Route { top: 3, screws, team: Team { climber: 20, stretch: 5, slack: 0, friction: 0 } }
+  lines = render([Survey.new("Laced", climb, zoom: 1)])
+  expect lines.has("  A fall strikes something from 0 m of the first 1 m.")
+  expect lines.has("  Strikes reach 0.0 m/s. The peaks leave out their impact.")
+}
+
 test "a row has each measure in its own column" {
   outcome = flight.Outcome {
     length: 2.0,
