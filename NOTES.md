@@ -1,10 +1,9 @@
 # Notes
 
 ## Open questions
-- **Should `--zoom` leave out the strikes above M?** Its ticket says that a chart shows only the falls
-  from the first M meters, but doesn't name rules 3, 5 and 9, and none of its cases has a strike above
-  M. We keep those rules. So the text's lists of strikes cover the whole route, and a picture with
-  strikes above M has a line that says so. All else is about the first M meters.
+- **What should a summary say if no fall shown strikes anything?** Every summary is to give the
+  fastest strike, and none of the given cases is without one. It takes screws a few centimeters apart
+  from 1.01 m up. We print `Strikes reach 0.0 m/s.`, as `--screws` shows zeros when it has no falls.
 
 ## Rules that must always hold
 1. A slack rope never pulls.

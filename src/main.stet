@@ -41,7 +41,8 @@ spec fn was_seen_to_be_replaceable(path: Path) -> Bool {
 //   slack 0.5            in meters
 //   friction 0.2         between the rope and a carabiner
 //
-// A strike's speed is the whole speed, downward and sideways together.
+// A strike's speed is the whole speed, downward and sideways together. Each summary gives the
+// fastest strike among the falls shown, since the peak forces are the rope's and leave out impacts.
 //
 // A * by a lift means that a fall pulls the belayer all the way into the first screw. That isn't a
 // strike, and changes no ending.

@@ -482,9 +482,9 @@ const known_words = """
   climber clipped described don each ending ends every fall falls far feet first force forces
   friction from ground has hatching height high how ice if impact in injure into is it judge kg kn
   knows leave ledge ledges length lift longer longest m means misses model new no none not nothing o
-  of on once one only out peak peaks placement pull pulled pulling pulls real room rope row s
+  of on once one only out peak peaks placement pull pulled pulling pulls reach real room rope row s
   screw screws shown since slack slowing some something stretch strike strikes summary t that the
-  this to too top under up use was with without worst x xx zoomed
+  their this to too top under up use was with without worst x xx zoomed
   """
 
 fn expect_only_known_words(text: Str) {

@@ -380,6 +380,9 @@ pub fn total_length(zones: [StrikeZone]) -> Meters {
 // How much of the part that's shown a fall strikes something from.
 pub fn Survey.strike_length(self) -> Meters { total_length(@shown_zones) }
 
+// The speed of the fastest strike among the falls shown, or 0 if there's none.
+pub fn Survey.top_strike_speed(self) -> F32 { greatest(@shown_zones, zone => zone.top_speed) }
+
 // Whether any fall that's shown pulls the belayer into the first screw.
 pub fn Survey.has_belayer_collision(self) -> Bool {
   @climb.reaches_first_screw(greatest(@bands, band => band.worst.belayer_lift))

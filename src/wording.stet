@@ -72,6 +72,7 @@ pub fn summary(shown: Survey) -> List<Text> {
   var lines: List<Text> = [
     "A fall strikes something from {struck} of {part} {meters(shown.shown_top)}.",
     "Longest fall {worst.length.to_fixed(1)} m. Peaks: {forces}.",
+    "Strikes reach {speed(shown.top_strike_speed())}. The peaks leave out their impact.",
   ]
   if shown.has_belayer_collision() {
     lines.push("Some falls pull the belayer into the first screw.")

@@ -142,12 +142,15 @@ Summary
 As described
   A fall strikes something from 2.74 m of the 12 m.
   Longest fall 5.7 m. Peaks: 10.0 kN on a screw, 6.5 kN on the climber.
+  Strikes reach 8.9 m/s. The peaks leave out their impact.
 With the screw at 10.6 m pulling out
   A fall strikes something from 2.74 m of the 12 m.
   Longest fall 5.7 m. Peaks: 10.0 kN on a screw, 6.5 kN on the climber.
+  Strikes reach 8.9 m/s. The peaks leave out their impact.
 With the screws at 1, 1.01, 3 and 5 m pulling out
   A fall strikes something from 5.99 m of the 12 m.
   Longest fall 6.0 m. Peaks: 9.3 kN on a screw, 6.1 kN on the climber.
+  Strikes reach 10.8 m/s. The peaks leave out their impact.
 
 Each row has the worst of the falls from every centimeter since the row below.
 o is a screw, clipped once the feet are 1 m below it. = is a ledge. Lift is how

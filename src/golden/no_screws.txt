@@ -52,9 +52,11 @@ Summary
 As described
   A fall strikes something from 2 m of the 2 m.
   Longest fall 2.0 m. Peaks: 0.0 kN on a screw, 0.0 kN on the climber.
+  Strikes reach 6.3 m/s. The peaks leave out their impact.
 With the top screw pulling out
   A fall strikes something from 2 m of the 2 m.
   Longest fall 2.0 m. Peaks: 0.0 kN on a screw, 0.0 kN on the climber.
+  Strikes reach 6.3 m/s. The peaks leave out their impact.
 
 Each row has the worst of the falls from every centimeter since the row below.
 o is a screw, clipped once the feet are 1 m below it. = is a ledge. Lift is how

@@ -118,10 +118,12 @@ Summary
 As described
   A fall strikes something from 9.82 m of the 18 m.
   Longest fall 7.9 m. Peaks: 8.9 kN on a screw, 5.8 kN on the climber.
+  Strikes reach 10.4 m/s. The peaks leave out their impact.
   Some falls pull the belayer into the first screw.
 With the screw at 6.5 m pulling out
   A fall strikes something from 12.32 m of the 18 m.
   Longest fall 8.0 m. Peaks: 8.0 kN on a screw, 5.2 kN on the climber.
+  Strikes reach 12.5 m/s. The peaks leave out their impact.
   Some falls pull the belayer into the first screw.
 
 Each row has the worst of the falls from every centimeter since the row below.

@@ -111,9 +111,11 @@ Summary
 As described
   A fall strikes something from 4.22 m of the 16 m.
   Longest fall 8.7 m. Peaks: 9.6 kN on a screw, 6.2 kN on the climber.
+  Strikes reach 9.2 m/s. The peaks leave out their impact.
 With the screws at 4, 10.5 and 12 m pulling out
   A fall strikes something from 7.91 m of the 16 m.
   Longest fall 14.0 m. Peaks: 9.7 kN on a screw, 6.3 kN on the climber.
+  Strikes reach 16.6 m/s. The peaks leave out their impact.
 
 Each row has the worst of the falls from every centimeter since the row below.
 o is a screw, clipped once the feet are 1 m below it. = is a ledge. Lift is how

@@ -71,6 +71,7 @@ Summary
 As described
   A fall strikes something from 5.27 m of the 30 m.
   Longest fall 12.4 m. Peaks: 9.3 kN on a screw, 6.1 kN on the climber.
+  Strikes reach 9.9 m/s. The peaks leave out their impact.
   Some falls pull the belayer into the first screw.
 
 Each row has the worst of the falls from every centimeter since the row below.

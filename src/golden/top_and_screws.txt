@@ -160,12 +160,15 @@ Summary
 As described
   A fall strikes something from 6.42 m of the 14 m.
   Longest fall 6.3 m. Peaks: 8.4 kN on a screw, 5.4 kN on the climber.
+  Strikes reach 8.3 m/s. The peaks leave out their impact.
 With 1 m of slack
   A fall strikes something from 7.39 m of the 14 m.
   Longest fall 6.9 m. Peaks: 8.5 kN on a screw, 5.5 kN on the climber.
+  Strikes reach 9.8 m/s. The peaks leave out their impact.
 With the top screw pulling out
   A fall strikes something from 10.68 m of the 14 m.
   Longest fall 11.0 m. Peaks: 10.0 kN on a screw, 6.4 kN on the climber.
+  Strikes reach 11.7 m/s. The peaks leave out their impact.
   Some falls pull the belayer into the first screw.
 
 Each row has the worst of the falls from every centimeter since the row below.

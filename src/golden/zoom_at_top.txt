@@ -42,6 +42,7 @@ Summary
 As described
   A fall strikes something from 3.67 m of the 5 m.
   Longest fall 5.0 m. Peaks: 8.7 kN on a screw, 5.7 kN on the climber.
+  Strikes reach 9.0 m/s. The peaks leave out their impact.
 
 Each row has the worst of the falls from every centimeter since the row below.
 o is a screw, clipped once the feet are 1 m below it. = is a ledge. Lift is how

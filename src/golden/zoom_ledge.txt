@@ -68,6 +68,7 @@ Summary
 As described
   A fall strikes something from 5.4 m of the first 9 m.
   Longest fall 4.9 m. Peaks: 7.6 kN on a screw, 5.0 kN on the climber.
+  Strikes reach 7.9 m/s. The peaks leave out their impact.
   Some falls pull the belayer into the first screw.
 
 Each row has the worst of the falls from every centimeter since the row below.

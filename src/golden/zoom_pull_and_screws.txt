@@ -136,9 +136,11 @@ Summary
 As described
   A fall strikes something from 3.01 m of the first 10 m.
   Longest fall 5.2 m. Peaks: 8.5 kN on a screw, 5.6 kN on the climber.
+  Strikes reach 7.7 m/s. The peaks leave out their impact.
 With the screws at 4 and 14.5 m pulling out
   A fall strikes something from 4.15 m of the first 10 m.
   Longest fall 5.2 m. Peaks: 8.0 kN on a screw, 5.2 kN on the climber.
+  Strikes reach 9.4 m/s. The peaks leave out their impact.
 
 Each row has the worst of the falls from every centimeter since the row below.
 o is a screw, clipped once the feet are 1 m below it. = is a ledge. Lift is how

@@ -65,6 +65,7 @@ Summary
 As described
   A fall strikes something from 3.66 m of the first 8 m.
   Longest fall 7.4 m. Peaks: 9.2 kN on a screw, 6.0 kN on the climber.
+  Strikes reach 8.9 m/s. The peaks leave out their impact.
   Some falls pull the belayer into the first screw.
 
 Each row has the worst of the falls from every centimeter since the row below.

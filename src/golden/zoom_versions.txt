@@ -120,14 +120,17 @@ Summary
 As described
   A fall strikes something from 4.41 m of the first 10.5 m.
   Longest fall 8.9 m. Peaks: 9.2 kN on a screw, 6.0 kN on the climber.
+  Strikes reach 8.9 m/s. The peaks leave out their impact.
   Some falls pull the belayer into the first screw.
 With a screw every 2 m
   A fall strikes something from 3.6 m of the first 10.5 m.
   Longest fall 6.2 m. Peaks: 8.7 kN on a screw, 5.7 kN on the climber.
+  Strikes reach 8.9 m/s. The peaks leave out their impact.
   Some falls pull the belayer into the first screw.
 With 1.5 m of slack
   A fall strikes something from 6.23 m of the first 10.5 m.
   Longest fall 9.5 m. Peaks: 9.3 kN on a screw, 6.0 kN on the climber.
+  Strikes reach 11.3 m/s. The peaks leave out their impact.
   Some falls pull the belayer into the first screw.
 
 Each row has the worst of the falls from every centimeter since the row below.
