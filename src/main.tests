@@ -84,14 +84,12 @@ const golden = embed "golden/"
 
 test "the sample reports are printed exactly" with scenarios {
   set_time_limit(120s)
+  sample = golden[each(0..golden.size)].1.utf8_lossy()
+  (climb, some(session)) = sample.cut_text("$ falls ") else panic("there's a command")
+  (command, some(stdout)) = session.cut('\n') else panic("there's a report")
   with_tool(() => {
-    for (_, contents) in golden {
-      sample = contents.utf8_lossy()
-      (climb, some(session)) = sample.cut_text("$ falls ") else panic("there's a command")
-      (command, some(stdout)) = session.cut('\n') else panic("there's a report")
-      write_file("route.txt", climb)
-      expect run_command(command) == CommandResult { exit_code: 0, stdout }
-    }
+    write_file("route.txt", climb)
+    expect run_command(command) == CommandResult { exit_code: 0, stdout }
   })
 }
 

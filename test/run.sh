@@ -91,6 +91,8 @@ awk 'BEGIN {
 }' > largest
 expect_exit 0 "$PROGRAM" largest
 expect_text out 'ends on the rope'
+expect_exit 0 "$PROGRAM" largest --spacing 1
+expect_text out '100 m with 100 screws'
 
 # This takes well under a second, where a survey for each screw would take minutes.
 expect_exit 0 timeout 3 "$PROGRAM" largest --screws
@@ -118,3 +120,7 @@ expect_text out '--pull WHICH'
 expect_text out --screws
 expect_text out '--zoom M'
 expect_text out 'a real screw slows'
+expect_text out 'the whole speed'
+expect_text out 'A * by a lift'
+expect_text out 'on the straight line between'
+expect_text out 'begins with <svg'
