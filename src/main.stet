@@ -15,7 +15,11 @@ import ./what_if { Change }
 claim never uses files except [files.read, io.save_or_print]
 
 claim before io.save_or_print(out, _) {
-  out is some(path) and (is_standard_stream(path) or was_seen_to_be_replaceable(path))
+  out is some(path) and (is_only_added_to(path) or was_seen_to_be_replaceable(path))
+}
+
+spec fn is_only_added_to(path: Path) -> Bool {
+  path.display() is "/dev/stdout" | "/dev/stderr" | "/dev/fd/1" | "/dev/fd/2"
 }
 
 spec fn was_seen_to_be_replaceable(path: Path) -> Bool {
@@ -121,13 +125,10 @@ fn Options.changes(self, climb: Route) -> List<Change> {
     + @pull.map(which => Change.pull(parse_pull(which, climb)))
 }
 
-// A picture that's sent to one of these is added to what's there, even if that's a file.
-fn is_standard_stream(path: Path) -> Bool {
-  path.display() is "/dev/stdout" | "/dev/stderr" | "/dev/fd/1" | "/dev/fd/2"
-}
-
 fn may_save_to(path: Path) -> Bool {
-  if is_standard_stream(path) { return true }
+  // A picture that's sent to a standard stream is added to what's there, even if that's a file.
+  if path.display() is "/dev/stdout" | "/dev/stderr" | "/dev/fd/1" | "/dev/fd/2" { return true }
+
   stat = io.stat(path) else return true
   if stat.kind is not :file or stat.size == 0 { return true }
 
