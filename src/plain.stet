@@ -207,7 +207,7 @@ spec fn Fall.keeps_pace(self, taken: Int) -> Bool {
 
 proof fn step_keeps_pace(start: Setup, now: Fall, taken: Int) {
   require now.keeps_pace(taken), now.is_in_range(start), not now.is_over()
-  claim now.next(start).keeps_pace(taken + 1)
+  claim now.next(start).keeps_pace(taken + 1) by { cases now.steps < steps_per_check }
 }
 
 spec data Limit { steps: Int }
