@@ -49,10 +49,11 @@ spec fn was_seen_to_be_replaceable(path: Path) -> Bool {
 // fastest strike among the falls shown, since the peak forces are the rope's and leave out impacts.
 //
 // A * by a lift means that a fall pulls the belayer all the way into the first screw. That isn't a
-// strike, and changes no ending.
+// strike, and changes no ending. A first screw at 1 m allows no lift, so it gives no mark.
 //
 // --spacing puts each new screw on the straight line between the described screws below and above
-// it. At or beyond the lowest or highest, it's as far aside as that one. With none, it's in line.
+// it, to the nearest centimeter, with halves away from the climber. At or beyond the lowest or
+// highest, it takes that screw's side and distance. If none is described, it's in line.
 //
 // For --pull, WHICH is one to four screws' heights, such as 6.5 or 3,9. Or it's top, for each
 // fall's highest clipped screw alone. Chosen screws pull out from the highest clipped one down,
