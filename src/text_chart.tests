@@ -95,13 +95,14 @@ fn plain_row(climb: Route, falls: [survey.Fall], all: [survey.Fall]) -> Text {
   heights = falls.map(fall => fall.feet.units)
   screw = if climb.screws.any(placed => heights.has(placed.height.units)) { "o" } else { "|" }
   ledge = if climb.ledges.any(height => heights.has(height.units)) { "=" } else { "" }
+  collision = if has_collision(climb, falls) { "*" } else { "" }
   (length, load) = (most(falls, end => end.length), most(falls, end => end.screw_force))
   cells: List<Text> = [
     "{falls[falls.size - 1].feet} {ledge}{screw}{ledge} {plain_ending(falls)}",
     "{length.to_fixed(1)} {bar(length, most(all, end => end.length))}",
     "{kilonewtons(load)} {bar(load, most(all, end => end.screw_force))}",
     kilonewtons(most(falls, end => end.climber_force)),
-    "{if has_collision(climb, falls) { "*" } else { "" }}{most(falls, end => end.belayer_lift).to_fixed(1)}",
+    "{collision}{most(falls, end => end.belayer_lift).to_fixed(1)}",
   ]
   unpadded(cells.join(" "))
 }
