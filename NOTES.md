@@ -1,29 +1,22 @@
 # Notes
 
-## Open questions
-- **What should a summary say if no fall shown strikes anything?** Every summary is to give the
-  fastest strike, and none of the given cases is without one. It takes screws a few centimeters apart
-  from 1.01 m up. We print `Strikes reach 0.0 m/s.`, as `--screws` shows zeros when it has no falls.
-
 ## Rules that must always hold
 1. A slack rope never pulls.
-2. Only screws already clipped can catch a fall.
-3. The list of falls that strike a ledge or the ground matches a plain simulation.
+2. Only a screw that's already clipped, and that doesn't pull out, can catch a fall.
+3. Every list of strikes matches the plain simulation, including the lists of falls that strike only
+   because a screw pulls out. Each screw's line agrees with pulling that screw alone.
 4. Nobody falls through a ledge or the ground.
 5. The chart never hides a strike, however short the stretch of the climb.
 6. The report never calls a placement safe or claims that the ice will hold.
-7. A screw that pulls out never catches that fall, and one not yet clipped never takes its place.
-8. A fall whose highest clipped screw isn't chosen is exactly as described.
-9. The lists of falls that strike only because a screw pulls out match the plain simulation, and
-   each screw's line agrees with pulling that screw alone.
-10. Zooming changes no fall: each has the ending, length, forces and lift that it has without it.
-11. Saving a picture never destroys a file that has something else in it.
-12. Asking for the very screw heights that a route has, by `--spacing`, gives the same falls.
+7. A fall keeps its ending, length, forces and lift under any `--zoom`, under a `--pull` that doesn't
+   choose its highest clipped screw, and under a `--spacing` that gives the route's own screw heights.
+8. Saving a picture never destroys a file that has something else in it.
 
 ## Other rules that a user would notice
 - A climber whose feet are level with a ledge falls off it, and not onto it.
 - Reaching a ledge or the ground is a strike at any speed, and ends the fall. So a strike shows 0 kN
   if the rope never came taut.
+- With no strike to show, a summary says `Strikes reach 0.0 m/s.`
 - Only the climber's strikes are listed. The belayer is stopped by the first screw, and by no ledge.
 - A lift's `*` goes by the exact lift, so `1.5` can be just short of `*1.5`, and a first screw at
   1.01 m can give `*0.0`. A belayer who would get there only after the climber's strike isn't marked.
@@ -33,7 +26,7 @@
   force can be several times higher. A very long, soft rope's next bounce can lift the belayer meters
   further.
 - The rope sticks only at the clip that catches the fall. That's right for the first catch, but on a
-  sharp zigzag a rebound can be half a meter longer than we show, so a strike can be missed there too.
+  sharp zigzag a rebound has been 0.68 m longer than we show, so a strike can be missed there too.
 - Lines may come in any order. A setting that's given twice is refused, and so are two screws or two
   ledges at one height, and any above the top.
 - A line, and its comment, end at any of Unicode's line breaks, such as a lone carriage return.
@@ -44,7 +37,6 @@
   /dev/stderr, /dev/fd/1 and /dev/fd/2. Any other name for that file is refused.
 - `--pull` compares heights as numbers, so `9,9.00` gives one twice.
 - A row that has several screws shows `x` if any of them is chosen.
-- `--screws` changes no chart's scale, and nothing in the picture.
 - If `--zoom` is given twice, only the last is checked.
 - A stretch of strikes that crosses `--zoom`'s M is listed whole. Its band in the picture ends at M,
   and has the top speed of the falls shown.
