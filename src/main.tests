@@ -22,10 +22,18 @@ test "a route is read from a file or from standard input" with scenarios {
 
 test "each kind of mistake has its message and exit code" with scenarios {
   with_tool(() => {
-    expect run_command("-", input: "top 5\ntop 6")
-      == CommandResult { exit_code: 1, stderr: "falls: line 2: top was already given\n" }
-    expect run_command("x")
-      == CommandResult { exit_code: 2, stderr: "falls: \"x\": no such file or folder\n" }
+    for (input, message) in [
+      ("top 5\ntop 6", "line 2: top was already given"),
+      ("top 12\nscrew 3\nslack 1\nslack 2\n", "line 4: slack was already given"),
+      ("screw 12.01\ntop 12\n", "the screw at 12.01 m is above the top"),
+    ] {
+      write_file("route.txt", input)
+      refused = CommandResult { exit_code: 1, stderr: "falls: {message}\n" }
+      expect run_command("route.txt") == refused and run_command("-", input: input) == refused
+    }
+
+    expect run_command("missing.txt")
+      == CommandResult { exit_code: 2, stderr: "falls: \"missing.txt\": no such file or folder\n" }
     expect run_command("").exit_code == 2
   })
 }
@@ -89,7 +97,18 @@ test "the sample reports are printed exactly" with scenarios {
   (command, some(stdout)) = session.cut('\n') else panic("there's a report")
   with_tool(() => {
     write_file("route.txt", climb)
-    expect run_command(command) == CommandResult { exit_code: 0, stdout }
+    input = if command.starts_with("- ") { climb } else { "" }
+    expect run_command(command, input: input) == CommandResult { exit_code: 0, stdout }
+  })
+}
+
+test "an empty file becomes the picture, and the report is the same" with scenarios {
+  command = "route.txt --spacing 2.5 --spacing 7"
+  with_tool(() => {
+    write_file("route.txt", "top 6.00\nledge 2.00\nledge 2.01\n")
+    write_file("chart.svg", "")
+    expect run_command("{command} --svg chart.svg") == run_command(command)
+    expect read_file("chart.svg") is some(picture) and picture.count("</g>") == 3
   })
 }
 
