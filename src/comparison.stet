@@ -1,9 +1,10 @@
 // What changes when screws pull out, compared with the route as described.
 part proofs/screw_by_screw
 
+import ./endings { Fall }
 import ./route { Height, Meters, Route, Screw, Surface, harness_height }
 import ./setup
-import ./survey { Fall, StrikeZone, Survey }
+import ./survey { StrikeZone, Survey }
 
 // Both falls are from the same height.
 fn is_new_strike(fall: Fall, described: Fall) -> Bool {
@@ -56,8 +57,8 @@ fn effect(screw: Screw, falls: [Fall], described: [Fall]) -> ScrewEffect {
 
   ScrewEffect {
     screw,
-    longest: survey.worst(falls).length,
-    longest_described: survey.worst(described).length,
+    longest: endings.worst(falls).length,
+    longest_described: endings.worst(described).length,
     new_strike_length: Meters.units(centimeters),
   }
 }

@@ -1,6 +1,7 @@
 // A fall from every centimeter of a route, and what those falls add up to.
 part proofs/summing_up
 
+import ./endings { Ending, Fall, Worst }
 import ./plain
 import ./setup { Setup }
 import ./route { Height, Meters, Route, Surface }
@@ -8,79 +9,6 @@ import ./packing { Packed }
 import ./pitch { Pitch }
 import ./flight { Outcome }
 import ./sweep { Sweep }
-
-// A fall that stops within this many meters of a ledge or the ground is a near miss.
-const near_miss_meters: F32 = 1.0
-
-// How a fall ends, in the only words that the charts have for it. None of them is an approval.
-pub table Ending | description: Str {
-  ground_strike  | "strikes the ground"
-  ledge_strike   | "strikes a ledge"
-  near_miss      | "misses by under 1 m"
-  on_rope        | "ends on the rope"
-}
-
-pub data Fall { feet: Height, below: Surface, outcome: Outcome }
-
-pub fn Fall.struck(self) -> Surface? {
-  if @outcome.strike_speed is none { none } else { @below }
-}
-
-// How far the climber can fall before striking something.
-pub fn Fall.drop(self) -> F32 { route.to_f32(@feet - @below.height()) }
-
-pub fn Fall.ending(self) -> Ending {
-  match @struck() {
-    some(:ground) => :ground_strike
-    some(:ledge(_)) => :ledge_strike
-    none if @drop() - @outcome.length < near_miss_meters => :near_miss
-    none => :on_rope
-  }
-}
-
-// The worst of each measure among some falls. They needn't all come from the same one.
-pub data Worst {
-  ending: Ending,
-  length: F32,
-  climber_force: F32,
-  screw_force: F32,
-  belayer_lift: F32,
-}
-
-fn greatest<T>(items: [T], measure: fn(T) -> F32) -> F32 {
-  claim every item in items { not measure(item) > result }
-  claim result == 0.0 or any item in items { measure(item) == result }
-
-  var most = F32(0)
-  for item in items { most = flight.larger(measure(item), most) }
-  most
-}
-
-fn worst_ending(falls: [Fall]) -> Ending {
-  if falls.any(fall => fall.ending() == :ground_strike) { return :ground_strike }
-  if falls.any(fall => fall.ending() == :ledge_strike) { return :ledge_strike }
-  if falls.any(fall => fall.ending() == :near_miss) { :near_miss } else { :on_rope }
-}
-
-pub spec fn is_longest_of(length: F32, falls: [Fall]) -> Bool {
-  (every fall in falls { not fall.outcome.length > length })
-    and (length == 0.0 or any fall in falls { fall.outcome.length == length })
-}
-
-pub fn worst(falls: [Fall]) -> Worst {
-  // Summing up never hides a strike, or makes one up.
-  claim (result.ending is :ground_strike | :ledge_strike)
-    == falls.any(fall => fall.outcome.strike_speed is not none)
-  claim is_longest_of(result.length, falls)
-
-  Worst {
-    ending: worst_ending(falls),
-    length: greatest(falls, fall => fall.outcome.length),
-    climber_force: greatest(falls, fall => fall.outcome.climber_force),
-    screw_force: greatest(falls, fall => fall.outcome.screw_force),
-    belayer_lift: greatest(falls, fall => fall.outcome.belayer_lift),
-  }
-}
 
 // An unbroken stretch of the climb from which every fall strikes the same thing.
 pub data StrikeZone { from: Height, to: Height, surface: Surface, top_speed: F32 } where from <= to
@@ -199,7 +127,7 @@ simd fn Survey.sum_up(edit self, prepared: Pitch) {
     size = min(band_size, count - start)
     falls = List.filled_by(size, i => fall_at(prepared, @sweep, start + i))
     spec (bands, zones) = (@bands, @zones)
-    band = Band { low: falls[0].feet, high: falls[size - 1].feet, worst: worst(falls) }
+    band = Band { low: falls[0].feet, high: falls[size - 1].feet, worst: endings.worst(falls) }
     @bands.push(band)
     add_strikes(edit @zones, falls)
     proof band_marks_its_strikes(start, falls, bands, band, prepared, @sweep)
@@ -223,12 +151,12 @@ pub fn plain_outcome(climb: Route, feet: Height) -> Outcome? { plain.fall(Setup.
 // These are the plain simulation's falls from the lowest up, apart from any that left its range.
 pub spec fn are_plain(falls: [Fall], climb: Route) -> Bool {
   falls.size == climb.top.units
-    and every i, fall in falls { fall.feet.units == i + 1 and fall.is_plain(climb) }
+    and every i, fall in falls { fall.feet.units == i + 1 and is_plain(fall, climb) }
 }
 
-pub spec fn Fall.is_plain(self, climb: Route) -> Bool {
-  @below == climb.surface_below(@feet)
-    and if plain_outcome(climb, @feet) is some(outcome) { identical(@outcome, outcome) }
+pub spec fn is_plain(fall: Fall, climb: Route) -> Bool {
+  fall.below == climb.surface_below(fall.feet)
+    and if plain_outcome(climb, fall.feet) is some(outcome) { identical(fall.outcome, outcome) }
 }
 
 // The row for this height says that a fall strikes something.
@@ -381,29 +309,13 @@ pub fn total_length(zones: [StrikeZone]) -> Meters {
 pub fn Survey.strike_length(self) -> Meters { total_length(@shown_zones) }
 
 // The speed of the fastest strike among the falls shown, or 0 if there's none.
-pub fn Survey.top_strike_speed(self) -> F32 { greatest(@shown_zones, zone => zone.top_speed) }
+pub fn Survey.top_strike_speed(self) -> F32 {
+  endings.greatest(@shown_zones, zone => zone.top_speed)
+}
 
 // Whether any fall that's shown pulls the belayer into the first screw.
 pub fn Survey.has_belayer_collision(self) -> Bool {
-  @climb.reaches_first_screw(greatest(@bands, band => band.worst.belayer_lift))
+  @climb.reaches_first_screw(@worst().belayer_lift)
 }
 
-// The greatest of the measures that set a chart's scales.
-pub data Peaks { length: F32, climber_force: F32, screw_force: F32 }
-
-pub fn Survey.peaks(self) -> Peaks {
-  Peaks {
-    length: greatest(@bands, band => band.worst.length),
-    climber_force: greatest(@bands, band => band.worst.climber_force),
-    screw_force: greatest(@bands, band => band.worst.screw_force),
-  }
-}
-
-pub fn peaks(surveys: [Survey]) -> Peaks {
-  each_one = surveys.map(shown => shown.peaks())
-  Peaks {
-    length: greatest(each_one, one => one.length),
-    climber_force: greatest(each_one, one => one.climber_force),
-    screw_force: greatest(each_one, one => one.screw_force),
-  }
-}
+pub fn Survey.worst(self) -> Worst { Worst.among(@bands, band => band.worst) }

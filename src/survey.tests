@@ -46,12 +46,11 @@ test "summing up band by band gives what the whole list of falls does" {
   shown = Survey.new("Pillar", pillar)
   falls = shown.falls()
   expect shown.bands == falls.chunks(25).map(band => {
-    Band { low: band[0].feet, high: band[band.size - 1].feet, worst: worst(band) }
+    Band { low: band[0].feet, high: band[band.size - 1].feet, worst: endings.worst(band) }
   })
 
-  Worst { length, climber_force, screw_force, .. } = worst(falls)
-  expect peaks([Survey.new("Step", Route { top: 1 }), shown])
-    == Peaks { length, climber_force, screw_force }
+  surveys = [Survey.new("Step", Route { top: 1 }), shown]
+  expect Worst.among(surveys, one => one.worst()) == endings.worst(falls)
   expect shown.strike_length().units == falls.count(fall => fall.struck() is not none)
 }
 
@@ -83,31 +82,4 @@ test "with no screws, every fall strikes" {
   expect shown.strike_length() == 3
   expect shown.zones.map(zone => "{zone.from} {zone.to} {zone.top_speed.to_fixed(1)}")
     == ["0.01 1.00 4.4", "1.01 1.01 0.4", "1.02 3.00 6.2"]
-}
-
-fn fall_above_ledge(length: F32, strike_speed: F32?, force: F32) -> Fall {
-  outcome = Outcome {
-    length,
-    strike_speed,
-    climber_force: force,
-    screw_force: 2.0 * force,
-    belayer_lift: length / 2.0,
-  }
-
-  Fall { feet: 10, below: :ledge(6), outcome }
-}
-
-test "the worst of each measure can come from a different fall" {
-  hard = fall_above_ledge(3.0, none, 900.0)
-  near = fall_above_ledge(3.01, none, 500.0)
-  strike = fall_above_ledge(4.0, 1.5, 100.0)
-  expect worst([hard]).ending == :on_rope
-  expect worst([hard, near]).ending == :near_miss
-  expect worst([hard, strike, near]) == Worst {
-    ending: :ledge_strike,
-    length: 4.0,
-    climber_force: 900.0,
-    screw_force: 1800.0,
-    belayer_lift: 2.0,
-  }
 }

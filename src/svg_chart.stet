@@ -3,8 +3,9 @@
 import markup
 import ./comparison
 import ./curve
+import ./endings { Ending, Worst }
 import ./route { Height, Meters }
-import ./survey { Ending, StrikeZone, Survey }
+import ./survey { StrikeZone, Survey }
 import ./wording
 
 const style: Html = embed "svg_style.html"
@@ -218,14 +219,14 @@ data Scales {
 
 fn Scales.new(surveys: [Survey]) -> Scales {
   top = surveys[0].shown_top
-  peaks = survey.peaks(surveys)
+  worst = Worst.among(surveys, shown => shown.worst())
   up = Axis { start: plot_bottom, end: plot_top, most: F32(top) }
-  lengths = horizontal_axis(lengths_left, peaks.length)
+  lengths = horizontal_axis(lengths_left, worst.length)
   meters = centimeters(top.units)
   Scales {
     up,
     lengths,
-    forces: horizontal_axis(forces_left, max(peaks.screw_force, peaks.climber_force) / 1000.0),
+    forces: horizontal_axis(forces_left, max(worst.screw_force, worst.climber_force) / 1000.0),
     drops: lengths.places(meters.filter(drop => drop <= lengths.most)),
     heights: up.places(meters),
   }

@@ -1,7 +1,7 @@
 import random
 import ./any_route
+import ./endings { Fall }
 import ./route { Meters, Route, Screw, Team }
-import ./survey { Fall }
 
 fn picture_of(surveys: [Survey]) -> Text {
   var bytes = List<u8>()
@@ -143,7 +143,7 @@ fn expect_plain_plots(climb: Route, zoom: survey.Zoom? = none) {
   shown = Survey.new("Any", climb, zoom)
   top: Height = zoom else climb.top
   falls = shown.falls().filter(fall => fall.feet <= top)
-  worst = survey.worst(falls)
+  worst = endings.worst(falls)
   up = Axis { start: plot_bottom, end: plot_top, most: F32(top) }
   forces = horizontal_axis(forces_left, max(worst.screw_force, worst.climber_force) / 1000.0)
   plots = Html.join([

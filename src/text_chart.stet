@@ -1,7 +1,8 @@
 // The chart as text, 80 columns wide, with the top of the climb at the top.
 import ./comparison { ScrewEffect }
+import ./endings { Ending, Worst }
 import ./route { Meters, Route }
-import ./survey { Band, Ending, Peaks, Survey }
+import ./survey { Band, Survey }
 import ./wording
 
 const bar_width = 10
@@ -35,7 +36,7 @@ const heading: List<Text> = [
   "   (m)        Worst ending          (m)              peak (kN)        (kN)   (m)",
 ]
 
-fn row(climb: Route, band: Band, scale: Peaks) -> Text {
+fn row(climb: Route, band: Band, scale: Worst) -> Text {
   Band { low, high, worst } = band
   collision_mark = if climb.reaches_first_screw(worst.belayer_lift) { "*" } else { "" }
   cells: List<Text> = [
@@ -64,7 +65,7 @@ fn new_strike_list(zones: [survey.StrikeZone]) -> List<Text> {
   lines
 }
 
-fn section(shown: Survey, described: Survey, scale: Peaks) -> List<Text> {
+fn section(shown: Survey, described: Survey, scale: Worst) -> List<Text> {
   claim every zone in shown.zones { result.has(strike_line(zone)) }
 
   var lines = underlined(shown.title)
@@ -132,7 +133,7 @@ pub fn render(surveys: [Survey], effects: List<ScrewEffect>? = none) -> List<Tex
     every zone in shown.zones { result.has(strike_line(zone)) }
   }
 
-  scale = survey.peaks(surveys)
+  scale = Worst.among(surveys, shown => shown.worst())
   surveys.flat_map(shown => section(shown, surveys[0], scale))
     + (effects.map(each_screw => screw_section(each_screw)) else [])
     + summary(surveys)

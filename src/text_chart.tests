@@ -1,5 +1,6 @@
 import random
 import ./any_route
+import ./endings { Fall }
 import ./route { Screw, Team }
 import ./flight
 
@@ -35,8 +36,8 @@ test "a row has each measure in its own column" {
     belayer_lift: 0.7,
   }
 
-  worst = survey.worst([survey.Fall { feet: 2.5, below: :ground, outcome }])
-  scale = Peaks { length: 4.0, climber_force: 3000.0, screw_force: 5000.0 }
+  worst = endings.worst([Fall { feet: 2.5, below: :ground, outcome }])
+  scale = Worst { ..worst, length: 4.0 }
   expect row(Route { top: 5 }, Band { low: 2.5, high: 2.5, worst }, scale)
     == "  2.50  |  !  misses by under 1 m   2.0 #####        5.0 ##########    3.0   0.7"
 }
@@ -50,7 +51,7 @@ test "a lift is marked only if it goes all the way to the first screw, in the sa
     (100, 99.0, " *99.0"),
   )
   climb = Route { top: 100, screws: [Screw { height: 100 }, Screw { height: first }] }
-  worst = survey.Worst {
+  worst = Worst {
     ending: :on_rope,
     length: 1.0,
     climber_force: 1.0,
@@ -58,8 +59,7 @@ test "a lift is marked only if it goes all the way to the first screw, in the sa
     belayer_lift: lift,
   }
 
-  scale = Peaks { length: 1.0, climber_force: 1.0, screw_force: 1.0 }
-  line = row(climb, Band { low: 99, high: 99, worst }, scale)
+  line = row(climb, Band { low: 99, high: 99, worst }, scale: worst)
   expect line.size == 80 and line.ends_with(cell)
 }
 
@@ -67,13 +67,13 @@ test "any route's chart fits in 80 columns" (top: route.Height, screws: List<Scr
   expect render([Survey.new("Any", Route { top, screws, team })]).all(line => line.size <= 80)
 }
 
-fn most(falls: [survey.Fall], measure: fn(flight.Outcome) -> F32) -> F32 {
+fn most(falls: [Fall], measure: fn(flight.Outcome) -> F32) -> F32 {
   falls.map(fall => measure(fall.outcome)).max() else panic("there's a fall")
 }
 
 fn kilonewtons(newtons: F32) -> Text { (newtons / 1000.0).to_fixed(1) }
 
-fn plain_ending(falls: [survey.Fall]) -> Str {
+fn plain_ending(falls: [Fall]) -> Str {
   strikes = falls.filter(fall => fall.outcome.strike_speed is not none)
   if strikes.any(fall => fall.below == :ground) { return "XX strikes the ground" }
   if not strikes.is_empty() { return "X strikes a ledge" }
@@ -83,7 +83,7 @@ fn plain_ending(falls: [survey.Fall]) -> Str {
 }
 
 // Whether any of the falls lifts the belayer's harness to a screw.
-fn has_collision(climb: Route, falls: [survey.Fall]) -> Bool {
+fn has_collision(climb: Route, falls: [Fall]) -> Bool {
   falls.any(fall => {
     lift = fall.outcome.belayer_lift
     lift > 0.0 and climb.screws.any(screw => lift == F32(screw.height - 1))
@@ -91,7 +91,7 @@ fn has_collision(climb: Route, falls: [survey.Fall]) -> Bool {
 }
 
 // A row without its padding. `all` has the falls of every version, which set the bars' scale.
-fn plain_row(climb: Route, falls: [survey.Fall], all: [survey.Fall]) -> Text {
+fn plain_row(climb: Route, falls: [Fall], all: [Fall]) -> Text {
   heights = falls.map(fall => fall.feet.units)
   screw = if climb.screws.any(placed => heights.has(placed.height.units)) { "o" } else { "|" }
   ledge = if climb.ledges.any(height => heights.has(height.units)) { "=" } else { "" }
@@ -107,7 +107,7 @@ fn plain_row(climb: Route, falls: [survey.Fall], all: [survey.Fall]) -> Text {
   unpadded(cells.join(" "))
 }
 
-fn plain_summary(title: Str, falls: [survey.Fall]) -> Text {
+fn plain_summary(title: Str, falls: [Fall]) -> Text {
   struck = F64(falls.count(fall => fall.outcome.strike_speed is not none)) / 100.0
   longest = most(falls, end => end.length).to_fixed(1)
   on_screw = kilonewtons(most(falls, end => end.screw_force))

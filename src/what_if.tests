@@ -22,8 +22,8 @@ test "wider spacing, more slack and more stretch each put the ground in reach fo
 }
 
 test "a stiffer rope pulls harder on the climber and the screw" {
-  stiff = survey_with(:stretch(10)).peaks()
-  soft = survey_with(:stretch(40)).peaks()
+  stiff = survey_with(:stretch(10)).worst()
+  soft = survey_with(:stretch(40)).worst()
   expect stiff.climber_force > soft.climber_force and stiff.screw_force > soft.screw_force
 }
 

@@ -64,7 +64,7 @@ pub fn screw_effect(effect: ScrewEffect) -> Text {
 }
 
 pub fn summary(shown: Survey) -> List<Text> {
-  worst = shown.peaks()
+  worst = shown.worst()
   struck = meters(shown.strike_length())
   part = if shown.is_zoomed() { "the first" } else { "the" }
   forces =

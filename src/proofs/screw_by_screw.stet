@@ -59,7 +59,9 @@ spec fn are_falls_of(screw: Screw, start: Int, falls: [Fall], climb: Route) -> B
     and (every feet: Height {
       covers(climb, screw, feet) == (start < feet.units <= start + falls.size)
     })
-    and every i, fall in falls { fall.feet.units == start + i + 1 and fall.is_plain(climb) }
+    and every i, fall in falls {
+      fall.feet.units == start + i + 1 and survey.is_plain(fall, climb)
+    }
 }
 
 spec fn count_new_strikes(falls: [Fall], described: [Fall], count: Int) -> Int {
@@ -70,13 +72,13 @@ spec fn count_new_strikes(falls: [Fall], described: [Fall], count: Int) -> Int {
 }
 
 spec fn ScrewEffect.sums_up(self, falls: [Fall], described: [Fall]) -> Bool {
-  survey.is_longest_of(@longest, falls)
-    and survey.is_longest_of(@longest_described, described)
+  endings.is_longest_of(@longest, falls)
+    and endings.is_longest_of(@longest_described, described)
     and @new_strike_length.units == count_new_strikes(falls, described, falls.size)
 }
 
 proof fn longest_is_plain(length: F32, screw: Screw, start: Int, falls: [Fall], climb: Route) {
-  require are_falls_of(screw, start, falls, climb), survey.is_longest_of(length, falls)
+  require are_falls_of(screw, start, falls, climb), endings.is_longest_of(length, falls)
   claim is_longest(length, climb, screw)
 
   prove every feet: Height {
@@ -123,7 +125,7 @@ proof fn effect_is_plain(
 
   screw = found.screw
   alone = pulling_alone(climb, screw)
-  prove every i in start..end { falls[i].is_plain(alone) } by {
+  prove every i in start..end { survey.is_plain(falls[i], alone) } by {
     setup.top_is_one_screw_alone(climb, screw, falls[i].feet)
   }
 
