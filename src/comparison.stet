@@ -4,7 +4,8 @@ part proofs/screw_by_screw
 import ./endings { Fall }
 import ./route { Height, Meters, Route, Screw, Surface, harness_height }
 import ./setup
-import ./survey { StrikeZone, Survey }
+import ./strikes { StrikeZone }
+import ./survey { Survey }
 
 // Both falls are from the same height.
 fn is_new_strike(fall: Fall, described: Fall) -> Bool {
@@ -23,7 +24,7 @@ pub fn new_strikes(shown: Survey, described: Survey, top: Height) -> List<Strike
           and survey.plain_outcome(described.climb, feet) is some(was) {
         is_new = feet <= top and now.strike_speed is not none and was.strike_speed is none
         every surface: Surface {
-          survey.is_listed(feet, surface, result)
+          strikes.is_listed(feet, surface, result)
             == (is_new and surface == shown.climb.surface_below(feet))
         }
       }
@@ -34,7 +35,7 @@ pub fn new_strikes(shown: Survey, described: Survey, top: Height) -> List<Strike
   falls =
     shown.falls()[..top.units].filter(fall => is_new_strike(fall, before[fall.feet.units - 1]))
   var zones = List<StrikeZone>()
-  survey.add_strikes(edit zones, falls)
+  strikes.add(edit zones, falls)
   zones
 }
 

@@ -8,54 +8,8 @@ import ./route { Height, Meters, Route, Surface }
 import ./packing { Packed }
 import ./pitch { Pitch }
 import ./flight { Outcome }
+import ./strikes { StrikeZone, is_listed }
 import ./sweep { Sweep }
-
-// An unbroken stretch of the climb from which every fall strikes the same thing.
-pub data StrikeZone { from: Height, to: Height, surface: Surface, top_speed: F32 } where from <= to
-
-pub fn add_strikes(edit zones: List<StrikeZone>, falls: [Fall]) {
-  // The list gains these falls' strikes and nothing else, and loses nothing.
-  claim every feet: Height {
-    every surface: Surface {
-      is_listed(feet, surface, zones)
-        == (is_listed(feet, surface, old zones) or has_strike(feet, surface, falls))
-    }
-  }
-
-  for fall in falls {
-    speed = fall.outcome.strike_speed else continue
-    add_strike(edit zones, fall, speed)
-  }
-}
-
-// The list says that a fall from this height strikes this surface.
-pub spec fn is_listed(feet: Height, surface: Surface, zones: [StrikeZone]) -> Bool {
-  any zone in zones { zone.from <= feet <= zone.to and zone.surface == surface }
-}
-
-spec fn has_strike(feet: Height, surface: Surface, falls: [Fall]) -> Bool {
-  any fall in falls {
-    fall.feet == feet and fall.below == surface and fall.outcome.strike_speed is not none
-  }
-}
-
-fn add_strike(edit zones: List<StrikeZone>, fall: Fall, speed: F32) {
-  claim every feet: Height {
-    every surface: Surface {
-      is_listed(feet, surface, zones)
-        == (is_listed(feet, surface, old zones) or (feet == fall.feet and surface == fall.below))
-    }
-  }
-
-  if edit zones.last() is some(zone)
-      and zone.surface == fall.below
-      and zone.to + 0.01 == fall.feet {
-    zone.to = fall.feet
-    zone.top_speed = max(zone.top_speed, speed)
-  } else {
-    zones.push(StrikeZone { from: fall.feet, to: fall.feet, surface: fall.below, top_speed: speed })
-  }
-}
 
 // The falls that make one row of the text chart.
 pub data Band { low: Height, high: Height, worst: Worst }
@@ -129,7 +83,7 @@ simd fn Survey.sum_up(edit self, prepared: Pitch) {
     spec (bands, zones) = (@bands, @zones)
     band = Band { low: falls[0].feet, high: falls[size - 1].feet, worst: endings.worst(falls) }
     @bands.push(band)
-    add_strikes(edit @zones, falls)
+    strikes.add(edit @zones, falls)
     proof band_marks_its_strikes(start, falls, bands, band, prepared, @sweep)
     proof zones_gain_its_strikes(start, falls, zones, @zones, prepared, @sweep)
     for i, fall in falls {
@@ -142,7 +96,7 @@ simd fn Survey.sum_up(edit self, prepared: Pitch) {
 
   @shown_zones = @zones
   higher = List.filled_by(@climb.top.units - count, i => fall_at(prepared, @sweep, count + i))
-  add_strikes(edit @zones, higher)
+  strikes.add(edit @zones, higher)
   proof zones_gain_its_strikes(count, higher, @shown_zones, @zones, prepared, @sweep)
 }
 
@@ -174,9 +128,9 @@ spec fn Survey.matches_plain_at(self, feet: Height) -> Bool {
   }
 
   outcome = plain_outcome(@climb, feet) else return true  // It left the range that proofs cover.
-  strikes = outcome.strike_speed is not none
-  (if strikes and feet <= @shown_top { is_marked(feet, @bands) }) and every surface: Surface {
-    is_listed(feet, surface, @zones) == (strikes and surface == @climb.surface_below(feet))
+  is_strike = outcome.strike_speed is not none
+  (if is_strike and feet <= @shown_top { is_marked(feet, @bands) }) and every surface: Surface {
+    is_listed(feet, surface, @zones) == (is_strike and surface == @climb.surface_below(feet))
   }
 }
 
@@ -301,12 +255,8 @@ pub fn Survey.lengths(self) -> List<F32> {
   lengths
 }
 
-pub fn total_length(zones: [StrikeZone]) -> Meters {
-  Meters.units(zones.sum(zone => zone.to.units - zone.from.units + 1))
-}
-
 // How much of the part that's shown a fall strikes something from.
-pub fn Survey.strike_length(self) -> Meters { total_length(@shown_zones) }
+pub fn Survey.strike_length(self) -> Meters { strikes.total_length(@shown_zones) }
 
 // The speed of the fastest strike among the falls shown, or 0 if there's none.
 pub fn Survey.top_strike_speed(self) -> F32 {

@@ -5,7 +5,8 @@ import ./comparison
 import ./curve
 import ./endings { Ending, Worst }
 import ./route { Height, Meters }
-import ./survey { StrikeZone, Survey }
+import ./strikes { StrikeZone }
+import ./survey { Survey }
 import ./wording
 
 const style: Html = embed "svg_style.html"

@@ -2,6 +2,7 @@
 import ./comparison { ScrewEffect }
 import ./endings { Ending, Worst }
 import ./route { Meters, Route }
+import ./strikes { StrikeZone }
 import ./survey { Band, Survey }
 import ./wording
 
@@ -55,9 +56,9 @@ fn row(climb: Route, band: Band, scale: Worst) -> Text {
 
 fn underlined(title: Str) -> List<Text> { [title, "=".repeat(title.size)] }
 
-fn strike_line(zone: survey.StrikeZone) -> Text { "  {wording.strike(zone)}" }
+fn strike_line(zone: StrikeZone) -> Text { "  {wording.strike(zone)}" }
 
-fn new_strike_list(zones: [survey.StrikeZone]) -> List<Text> {
+fn new_strike_list(zones: [StrikeZone]) -> List<Text> {
   var lines: List<Text> = ["Falls that strike only because a screw pulls out:"]
   for zone in zones { lines.push(strike_line(zone)) }
   if zones.is_empty() { lines.push("  none in this model") }

@@ -74,9 +74,9 @@ fn most(falls: [Fall], measure: fn(flight.Outcome) -> F32) -> F32 {
 fn kilonewtons(newtons: F32) -> Text { (newtons / 1000.0).to_fixed(1) }
 
 fn plain_ending(falls: [Fall]) -> Str {
-  strikes = falls.filter(fall => fall.outcome.strike_speed is not none)
-  if strikes.any(fall => fall.below == :ground) { return "XX strikes the ground" }
-  if not strikes.is_empty() { return "X strikes a ledge" }
+  struck = falls.filter(fall => fall.outcome.strike_speed is not none)
+  if struck.any(fall => fall.below == :ground) { return "XX strikes the ground" }
+  if not struck.is_empty() { return "X strikes a ledge" }
 
   is_near = falls.any(fall => F32(fall.feet - fall.below.height()) - fall.outcome.length < 1.0)
   if is_near { "! misses by under 1 m" } else { "ends on the rope" }

@@ -2,7 +2,8 @@
 // remark can't end up vouching for a screw.
 import ./comparison { ScrewEffect }
 import ./route { Meters, PullOut, Route, Surface }
-import ./survey { StrikeZone, Survey }
+import ./strikes { StrikeZone }
+import ./survey { Survey }
 
 pub const caution: List<Text> = [
   "This classroom model knows nothing about the ice. Any screw can pull out, real",
@@ -86,6 +87,6 @@ pub fn higher_strikes(shown: Survey) -> Text? {
   claim (result is not none) == any zone in shown.zones { zone.to > shown.shown_top }
 
   highest = try shown.zones.last_where(zone => zone.to > shown.shown_top)
-  more = meters(survey.total_length(shown.zones) - shown.strike_length())
+  more = meters(strikes.total_length(shown.zones) - shown.strike_length())
   "Not shown: a fall strikes something from another {more}, as high as {meters(highest.to)}."
 }

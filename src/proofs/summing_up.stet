@@ -76,7 +76,7 @@ proof fn zones_gain_its_strikes(
   require every feet: Height {
     every surface: Surface {
       is_listed(feet, surface, after)
-        == (is_listed(feet, surface, before) or has_strike(feet, surface, falls))
+        == (is_listed(feet, surface, before) or strikes.has_strike(feet, surface, falls))
     }
   }
 
@@ -86,7 +86,7 @@ proof fn zones_gain_its_strikes(
 
   prove every feet: Height {
     every surface: Surface {
-      has_strike(feet, surface, falls)
+      strikes.has_strike(feet, surface, falls)
         == (start < feet.units <= start + falls.size
           and struck_from(feet, prepared, swept) == surface)
     }
