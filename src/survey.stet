@@ -1,11 +1,10 @@
 // A fall from every centimeter of a route, and what those falls add up to.
 part proofs/summing_up
 
-import ./endings { Ending, Fall, Worst }
+import ./endings { Fall, Worst }
 import ./plain
 import ./setup { Setup }
 import ./route { Height, Meters, Route, Surface }
-import ./packing { Packed }
 import ./pitch { Pitch }
 import ./flight { Outcome }
 import ./strikes { StrikeZone, is_listed }
@@ -22,21 +21,11 @@ fn band_height(top: Height) -> Meters {
   choices.first_where(height => height * max_bands >= top) else panic("the last covers any route")
 }
 
-// The falls at the indexes `start..end`, which all have this value.
-pub data Run<T> { start: Size, end: Size, value: T }
-
-inline fn extend_runs<T: Equal + Plain>(edit runs: List<Run<T>>, index: Size, value: T) {
-  if edit runs.last() is some(run) and run.value == value {
-    run.end = index + 1
-  } else {
-    runs.push(Run { start: index, end: index + 1, value })
-  }
-}
-
 // All that a chart shows of one route.
 pub data Survey {
   title: Text,
   climb: Route,
+  prepared: Pitch,
   sweep: Sweep,
   zones: List<StrikeZone>,  // These cover the whole route, so that zooming in hides no strike.
 
@@ -44,8 +33,6 @@ pub data Survey {
   shown_top: Height,
   shown_zones: List<StrikeZone>,
   bands: List<Band>,
-  endings: List<Run<Ending>>,
-  surfaces: List<Run<Surface>>,
 }
 
 pub fn Survey.is_zoomed(self) -> Bool { @shown_top < @climb.top }
@@ -86,11 +73,6 @@ simd fn Survey.sum_up(edit self, prepared: Pitch) {
     strikes.add(edit @zones, falls)
     proof band_marks_its_strikes(start, falls, bands, band, prepared, @sweep)
     proof zones_gain_its_strikes(start, falls, zones, @zones, prepared, @sweep)
-    for i, fall in falls {
-      extend_runs(edit @endings, start + i, fall.ending())
-      extend_runs(edit @surfaces, start + i, fall.below)
-    }
-
     start += size
   }
 
@@ -178,13 +160,12 @@ pub fn compare(versions: [Version], core_count: Size, zoom: Zoom? = none) -> Lis
     surveys.push(Survey {
       title,
       climb,
+      prepared: pitches[i],
       sweep: swept,
       zones: [],
       shown_top: if zoom is some(height) { min(height, climb.top) } else { climb.top },
       shown_zones: [],
       bands: [],
-      endings: [],
-      surfaces: [],
     })
   }
 
@@ -217,12 +198,14 @@ pub fn Survey.new(title: Str, climb: Route, zoom: Zoom? = none) -> Survey {
   compare([Version { title, climb }], core_count: 1, zoom)[0]
 }
 
+// Returns the fall from `index + 1` centimeters.
+pub inline fn Survey.fall(self, index: Size) -> Fall { fall_at(@prepared, @sweep, index) }
+
 // Returns the whole route's falls, from the lowest up.
 pub fn Survey.falls(self) -> List<Fall> {
   claim if @has_plain_falls() { are_plain(result, @climb) }
 
-  prepared = Pitch.new(@climb)
-  List.filled_by(@climb.top.units, index => fall_at(prepared, @sweep, index))
+  List.filled_by(@climb.top.units, index => @fall(index))
 }
 
 // Each fall is the same as without the zoom, to the last bit, unless it leaves the range that
@@ -234,25 +217,6 @@ pub proof fn zooming_changes_no_fall(climb: Route, zoom: Zoom, feet: Height) {
       identical(now[feet.units - 1], was[feet.units - 1])
     }
   }
-}
-
-// Returns one number for each fall that's shown, from the lowest up.
-pub inline fn Survey.column(self, measure: fn(Packed) -> F32) -> List<F32> {
-  var values = @sweep.column(measure)
-  values.truncate(@shown_top.units)
-  values
-}
-
-// Returns the length of each fall that's shown, from the lowest up.
-pub fn Survey.lengths(self) -> List<F32> {
-  var lengths = @column(fall => fall.end)
-  for zone in @shown_zones {
-    for centimeters in zone.from.units..=zone.to.units {
-      lengths[centimeters - 1] = route.to_f32(Meters.units(centimeters) - zone.surface.height())
-    }
-  }
-
-  lengths
 }
 
 // How much of the part that's shown a fall strikes something from.

@@ -1,6 +1,7 @@
 import random
 import ./any_route
 import ./plain
+import ./plot_data { PlotData }
 import ./route { Screw, Team }
 import ./setup { Setup }
 
@@ -37,7 +38,7 @@ test "a survey is the same on any number of cores, and beside any other version"
   for i, shown in surveys {
     alone = Survey.new("Any", climbs[i])
     expect shown.falls() == alone.falls()
-    expect shown.lengths() == alone.falls().map(fall => fall.outcome.length)
+    expect PlotData.new(shown).lengths == alone.falls().map(fall => fall.outcome.length)
     expect (shown.bands, shown.zones) == (alone.bands, alone.zones)
   }
 }
@@ -67,8 +68,8 @@ test "zooming changes no fall and loses no strike, and sums up as for a climb th
 
   short = Survey.new("Any", Route { ..climb, top: zoom })
   expect (zoomed.bands, zoomed.shown_zones) == (short.bands, short.zones)
-  expect (zoomed.endings, zoomed.surfaces) == (short.endings, short.surfaces)
-  expect (zoomed.lengths(), zoomed.strike_length()) == (short.lengths(), short.strike_length())
+  expect PlotData.new(zoomed) == PlotData.new(short)
+  expect zoomed.strike_length() == short.strike_length()
 }
 
 test "the ground is in reach again before the second screw" {

@@ -4,6 +4,7 @@ import markup
 import ./comparison
 import ./curve
 import ./endings { Ending, Worst }
+import ./plot_data { PlotData }
 import ./route { Height, Meters }
 import ./strikes { StrikeZone }
 import ./survey { Survey }
@@ -233,18 +234,18 @@ fn Scales.new(surveys: [Survey]) -> Scales {
   }
 }
 
-fn add_length_plot(edit out: List<u8>, shown: Survey, scales: Scales) {
-  xs = scales.lengths.places(shown.lengths())
+fn add_length_plot(edit out: List<u8>, plotted: PlotData, scales: Scales) {
+  xs = scales.lengths.places(plotted.lengths)
   ys = scales.heights
   zero = scales.lengths.places([0.0])[0]
-  for run in shown.endings {
+  for run in plotted.ending_runs {
     add_polyline(edit out, run.value.name, (edit points) => {
       curve.add_points(edit points, xs[run.start..run.end], ys[run.start..run.end])
       curve.add_points(edit points, [zero, zero], [ys[run.end - 1], ys[run.start]])
     })
   }
 
-  for run in shown.surfaces {
+  for run in plotted.surface_runs {
     room = scales.drops.first_items(run.end - run.start)
     add_polyline(edit out, "room", (edit points) => {
       curve.add_points(edit points, room, ys[run.start..run.start + room.size])
@@ -260,10 +261,10 @@ simd fn add_force_curve(edit out: List<u8>, class: Str, take newtons: List<F32>,
   add_polyline(edit out, class, (edit points) => curve.add_points(edit points, xs, scales.heights))
 }
 
-fn add_force_plot(edit out: List<u8>, shown: Survey, scales: Scales) {
+fn add_force_plot(edit out: List<u8>, plotted: PlotData, scales: Scales) {
   add_html(edit out, grid(scales.forces, scales.up, "Peak force from the rope (kN)"))
-  add_force_curve(edit out, "screw_force", shown.column(fall => fall.screw_force), scales)
-  add_force_curve(edit out, "climber_force", shown.column(fall => fall.climber_force), scales)
+  add_force_curve(edit out, "screw_force", plotted.screw_forces, scales)
+  add_force_curve(edit out, "climber_force", plotted.climber_forces, scales)
 }
 
 fn legend() -> Html {
@@ -331,8 +332,9 @@ fn add_section(edit out: List<u8>, shown: Survey, described: Survey, scales: Sca
   }
 
   add_html(edit out, wall(shown.climb, shown.shown_top, scales.up))
-  add_length_plot(edit out, shown, scales)
-  add_force_plot(edit out, shown, scales)
+  plotted = PlotData.new(shown)
+  add_length_plot(edit out, plotted, scales)
+  add_force_plot(edit out, plotted, scales)
   add_html(edit out, label("heading", plot_right + 8.0, plot_top - 12.0, "Impact"))
   add_html(edit out, legend())
 }

@@ -45,16 +45,6 @@ spec fn is_dealt(share: [Packed], prepared: Pitch, first: Int, share_count: Int)
   }
 }
 
-// Returns one number for each fall, from the lowest up.
-pub inline fn Sweep.column(self, measure: fn(Packed) -> F32) -> List<F32> {
-  var values = List.filled(@shares.sum(share => share.size), F32(0))
-  for first, share in @shares {
-    for i, packed in share { values[first + i * @shares.size] = measure(packed) }
-  }
-
-  values
-}
-
 // These two results are optional so that claims can ask about any fall, even one that isn't there.
 inline fn setup_at(prepared: Pitch, index: Size) -> Setup? {
   prepared.setup(Meters.units(index + 1))
