@@ -12,30 +12,38 @@ fn is_new_strike(fall: Fall, described: Fall) -> Bool {
   fall.struck() is not none and described.struck() is none
 }
 
-// Returns the stretches from which a fall strikes something in `shown`, but not in `described`, as
+// Returns the stretches from which a fall strikes something in `pulled`, but not in `described`, as
 // far up as `top`.
-pub fn new_strikes(shown: Survey, described: Survey, top: Height) -> List<StrikeZone> {
-  require top <= shown.climb.top, shown.climb.top == described.climb.top
+pub fn new_strikes(pulled: Survey, described: Survey, top: Height) -> List<StrikeZone> {
+  require top <= pulled.climb.top, pulled.climb.top == described.climb.top
 
   // A height is listed just if that's so in the plain simulation, and with the surface below it.
-  claim if shown.has_plain_falls() and described.has_plain_falls() {
-    every feet: Height {
-      if survey.plain_outcome(shown.climb, feet) is some(now)
-          and survey.plain_outcome(described.climb, feet) is some(was) {
-        is_new = feet <= top and now.strike_speed is not none and was.strike_speed is none
-        every surface: Surface {
-          strikes.is_listed(feet, surface, result)
-            == (is_new and surface == shown.climb.surface_below(feet))
-        }
+  claim every feet: Height {
+    if survey.plain_outcome(pulled.climb, feet) is some(now)
+        and survey.plain_outcome(described.climb, feet) is some(was) {
+      is_new = feet <= top and now.strike_speed is not none and was.strike_speed is none
+      every surface: Surface {
+        strikes.is_listed(feet, surface, result)
+          == (is_new and surface == pulled.climb.surface_below(feet))
       }
     }
   }
 
-  before = described.falls()
-  falls =
-    shown.falls()[..top.units].filter(fall => is_new_strike(fall, before[fall.feet.units - 1]))
   var zones = List<StrikeZone>()
-  strikes.add(edit zones, falls)
+  for index in 0..top.units {
+    invariant every feet: Height {
+      every surface: Surface {
+        strikes.is_listed(feet, surface, zones)
+          == (feet.units <= index
+            and pulled.struck_from(feet) == surface
+            and described.struck_from(feet) is none)
+      }
+    }
+
+    fall = pulled.fall(index)
+    if is_new_strike(fall, described.fall(index)) { strikes.add(edit zones, fall) }
+  }
+
   zones
 }
 
@@ -75,8 +83,6 @@ fn falls_before(screw: Screw, top: Height) -> Size {
 pub fn screw_effects(without_top: Survey, described: Survey) -> List<ScrewEffect> {
   spec climb = described.climb
   spec are_comparable = without_top.climb == Route { ..climb, pull_out: :top }
-    and without_top.has_plain_falls()
-    and described.has_plain_falls()
     and has_distinct_heights(climb.screws.sorted())
 
   // Each screw's effect is what the plain simulation gives with that screw alone pulling out.

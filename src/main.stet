@@ -2,11 +2,13 @@
 import cli
 import cores
 import io
+import parallel
 import system
+import ./chart { Chart }
 import ./comparison
 import ./route { Route }
 import ./route_file
-import ./survey { Survey, Version }
+import ./survey
 import ./svg_chart
 import ./text_chart
 import ./what_if { Change }
@@ -76,7 +78,7 @@ data Options {
   stretch: List<route.StretchPercent>,  // also chart it with this rope stretch, from 5 to 50
   pull: List<Text>,                     // also chart it with these screws pulling out
   screws: Bool,                         // list what comes of each screw pulling out alone
-  zoom: survey.Zoom?,                   // zoom in on the first M meters
+  zoom: chart.Zoom?,                    // zoom in on the first M meters
   svg: cli.File?,                       // save the chart as a picture too
 }
 
@@ -136,14 +138,14 @@ fn may_save_to(path: Path) -> Bool {
   io.open(path).read_exact(0, 4) is some(start) and start == "<svg".bytes
 }
 
-fn save_picture(surveys: [Survey], path: Path) {
+fn save_picture(charts: [Chart], path: Path) {
   {
     if not may_save_to(path) {
       message = "--svg would overwrite \"{path.display()}\", which doesn't begin with <svg"
       fail Failure { exit_code: unwritable_code, message }
     }
 
-    io.save_or_print(path, add => svg_chart.render(surveys, add))
+    io.save_or_print(path, add => svg_chart.render(charts, add))
   } catch io.Error(e) {
     fail Failure { exit_code: unwritable_code, message: "{e}" }
   }
@@ -151,26 +153,28 @@ fn save_picture(surveys: [Survey], path: Path) {
 
 fn run(options: Options) {
   climb = parse_route(read_input(options.route))
-  var versions: List<Version> = [Version { title: "As described", climb }]
-  for change in options.changes(climb) {
-    versions.push(Version { title: change.title(), climb: change.apply(climb) })
-  }
+  changes = options.changes(climb)
+  titles = ["As described"] + changes.map(change => change.title())
+  var climbs = [climb] + changes.map(change => change.apply(climb))
 
   // This one is only for --screws, and isn't charted.
-  if options.screws {
-    versions.push(Version { title: "", climb: Change.pull(:top).apply(climb) })
+  if options.screws { climbs.push(Change.pull(:top).apply(climb)) }
+
+  useful_cores = (climbs.size * climb.top.units).ceil_div(least_falls_per_core)
+  var surveys = List<Frozen<survey.Survey>>()
+  for one in take survey.run(climbs, min(useful_cores, cores.count())) {
+    surveys.push(Frozen.of(one))
   }
 
-  useful_cores = (versions.size * climb.top.units).ceil_div(least_falls_per_core)
-  var surveys = survey.compare(versions, min(useful_cores, cores.count()), options.zoom)
   var effects: List<comparison.ScrewEffect>? = none
   if options.screws {
     without_top = surveys.pop() else panic("it was added last")
     effects = comparison.screw_effects(without_top, surveys[0])
   }
 
-  if options.svg is some(file) { save_picture(surveys, file.path()) }
-  for line in text_chart.render(surveys, effects) { Console.print(line) }
+  charts = parallel.filled_by(titles.size, i => Chart.new(titles[i], surveys[i], options.zoom))
+  if options.svg is some(file) { save_picture(charts, file.path()) }
+  for line in text_chart.render(charts, effects) { Console.print(line) }
 }
 
 fn main() -> u8 {

@@ -160,7 +160,7 @@ test "lengths, forces and strikes agree with a rope that's modeled strand by str
     Team { climber: 50, belayer: 90, slack: 0, stretch: 15, friction: 0.3 },
   )
   climb = Route { top: 18, screws: each(straight, zigzag), ledges: [10], team }
-  falls = survey.Survey.new("Sample", climb).falls()
+  falls = survey.Survey.new(climb).falls()
   for index in 0..falls.size by 61 {
     fall = falls[index]
     drop = F64(if fall.feet > 10 { fall.feet - 10 } else { fall.feet })

@@ -1,7 +1,7 @@
 // A chart's falls in the form that the picture's two plots are drawn from.
+import ./chart { Chart }
 import ./endings { Ending }
 import ./route { Surface }
-import ./survey { Survey }
 
 // The falls at the indexes `start..end`, which all have this value.
 pub data Run<T> { start: Size, end: Size, value: T }
@@ -23,7 +23,7 @@ pub data PlotData {
   surface_runs: List<Run<Surface>>,
 }
 
-pub simd fn PlotData.new(shown: Survey) -> PlotData {
+pub simd fn PlotData.new(shown: Chart) -> PlotData {
   count = shown.shown_top.units
   var plotted = PlotData {
     lengths: List.filled(count, F32(0)),
@@ -34,7 +34,7 @@ pub simd fn PlotData.new(shown: Survey) -> PlotData {
   }
 
   for index in 0..count {
-    fall = shown.fall(index)
+    fall = shown.survey.fall(index)
     plotted.lengths[index] = fall.outcome.length
     plotted.screw_forces[index] = fall.outcome.screw_force
     plotted.climber_forces[index] = fall.outcome.climber_force

@@ -1,44 +1,51 @@
 // The stretches of a climb from which a fall strikes a ledge or the ground.
 import ./endings { Fall }
 import ./route { Height, Meters, Surface }
+import ./survey { Survey }
 
 // An unbroken stretch of the climb from which every fall strikes the same thing.
 pub data StrikeZone { from: Height, to: Height, surface: Surface, top_speed: F32 } where from <= to
-
-pub fn add(edit zones: List<StrikeZone>, falls: [Fall]) {
-  // The list gains these falls' strikes and nothing else, and loses nothing.
-  claim every feet: Height {
-    every surface: Surface {
-      is_listed(feet, surface, zones)
-        == (is_listed(feet, surface, old zones) or has_strike(feet, surface, falls))
-    }
-  }
-
-  for fall in falls {
-    speed = fall.outcome.strike_speed else continue
-    add_strike(edit zones, fall, speed)
-  }
-}
 
 // The list says that a fall from this height strikes this surface.
 pub spec fn is_listed(feet: Height, surface: Surface, zones: [StrikeZone]) -> Bool {
   any zone in zones { zone.from <= feet <= zone.to and zone.surface == surface }
 }
 
-pub spec fn has_strike(feet: Height, surface: Surface, falls: [Fall]) -> Bool {
-  any fall in falls {
-    fall.feet == feet and fall.below == surface and fall.outcome.strike_speed is not none
-  }
-}
-
-fn add_strike(edit zones: List<StrikeZone>, fall: Fall, speed: F32) {
+// Returns the stretches as far up as `top`. One that goes higher ends there, and has the top speed
+// of its falls so far.
+pub simd fn up_to(surveyed: Survey, top: Height) -> List<StrikeZone> {
+  require top <= surveyed.climb.top
   claim every feet: Height {
     every surface: Surface {
-      is_listed(feet, surface, zones)
-        == (is_listed(feet, surface, old zones) or (feet == fall.feet and surface == fall.below))
+      is_listed(feet, surface, result) == (feet <= top and surveyed.struck_from(feet) == surface)
     }
   }
 
+  var zones = List<StrikeZone>()
+  for index in 0..top.units {
+    invariant every feet: Height {
+      every surface: Surface {
+        is_listed(feet, surface, zones)
+          == (feet.units <= index and surveyed.struck_from(feet) == surface)
+      }
+    }
+
+    add(edit zones, surveyed.fall(index))
+  }
+
+  zones
+}
+
+pub inline fn add(edit zones: List<StrikeZone>, fall: Fall) {
+  // The list gains this fall if it strikes and nothing else, and loses nothing.
+  claim every feet: Height {
+    every surface: Surface {
+      is_listed(feet, surface, zones)
+        == (is_listed(feet, surface, old zones) or (feet == fall.feet and fall.struck() == surface))
+    }
+  }
+
+  speed = fall.outcome.strike_speed else return
   if edit zones.last() is some(zone)
       and zone.surface == fall.below
       and zone.to + 0.01 == fall.feet {

@@ -1,13 +1,13 @@
-// The chart as a picture for a projector. Each survey gets the wall, the fall lengths and the peak
+// The chart as a picture for a projector. Each chart gets the wall, the fall lengths and the peak
 // forces side by side, on one scale of height. Nothing is green, which would read as "safe".
 import markup
+import ./chart { Chart }
 import ./comparison
 import ./curve
 import ./endings { Ending, Worst }
 import ./plot_data { PlotData }
 import ./route { Height, Meters }
 import ./strikes { StrikeZone }
-import ./survey { Survey }
 import ./wording
 
 const style: Html = embed "svg_style.html"
@@ -219,9 +219,9 @@ data Scales {
   drops: List<u16>,    // Its place on `lengths`, as far as that goes.
 }
 
-fn Scales.new(surveys: [Survey]) -> Scales {
-  top = surveys[0].shown_top
-  worst = Worst.among(surveys, shown => shown.worst())
+fn Scales.new(charts: [Chart]) -> Scales {
+  top = charts[0].shown_top
+  worst = Worst.among(charts, shown => shown.worst())
   up = Axis { start: plot_bottom, end: plot_top, most: F32(top) }
   lengths = horizontal_axis(lengths_left, worst.length)
   meters = centimeters(top.units)
@@ -307,7 +307,7 @@ fn pull_legend() -> Html {
   ])
 }
 
-fn header(shown: Survey) -> Html {
+fn header(shown: Chart) -> Html {
   right = F32(page_width) - margin
   summary = wording.summary(shown)
   var out = Html.join([
@@ -322,16 +322,16 @@ fn header(shown: Survey) -> Html {
   out
 }
 
-fn add_section(edit out: List<u8>, shown: Survey, described: Survey, scales: Scales) {
+fn add_section(edit out: List<u8>, shown: Chart, described: Chart, scales: Scales) {
   add_html(edit out, header(shown))
   add_html(edit out, strike_bands(shown.shown_zones, scales.up))
-  if shown.climb.pull_out is not none {
-    added = comparison.new_strikes(shown, described, shown.shown_top)
+  if shown.climb().pull_out is not none {
+    added = comparison.new_strikes(shown.survey, described.survey, shown.shown_top)
     add_html(edit out, new_strike_bands(added, scales.up))
     add_html(edit out, pull_legend())
   }
 
-  add_html(edit out, wall(shown.climb, shown.shown_top, scales.up))
+  add_html(edit out, wall(shown.climb(), shown.shown_top, scales.up))
   plotted = PlotData.new(shown)
   add_length_plot(edit out, plotted, scales)
   add_force_plot(edit out, plotted, scales)
@@ -348,33 +348,33 @@ fn caution_line(section_count: Size, index: Size) -> Text {
 // Every part of the picture goes through here, so that a claim can name the last.
 fn send<E>(part: [u8], write: fn([u8]) fails E) { write(part) }
 
-// Passes the picture to `write`, a section at a time. The surveys have to have the same top and
+// Passes the picture to `write`, a section at a time. The charts have to have the same top and
 // zoom, and the first is the route as described.
-pub fn render<E>(surveys: [Survey], write: fn([u8]) fails E) {
+pub fn render<E>(charts: [Chart], write: fn([u8]) fails E) {
   // Every picture ends with the whole caution.
   claim if succeeds {
     last send(part, _) returned _
       and wording.caution.size == 2
-      and part.ends_with(caution_line(surveys.size, 0) + caution_line(surveys.size, 1) + "</svg>\n")
+      and part.ends_with(caution_line(charts.size, 0) + caution_line(charts.size, 1) + "</svg>\n")
   }
 
-  scales = Scales.new(surveys)
-  height = surveys.size * section_height + footer_height
+  scales = Scales.new(charts)
+  height = charts.size * section_height + footer_height
 
   var out = List<u8>()
   out.extend("<svg xmlns='http://www.w3.org/2000/svg' viewBox='0 0 {page_width} {height}'>")
   add_html(edit out, style)
-  if surveys.any(shown => shown.climb.pull_out is not none) { add_html(edit out, pull_style) }
+  if charts.any(shown => shown.climb().pull_out is not none) { add_html(edit out, pull_style) }
   add_html(edit out, rectangle("paper", 0.0, 0.0, F32(page_width), F32(height)))
-  for index, shown in surveys {
+  for index, shown in charts {
     out.extend("<g transform='translate(0 {index * section_height})'>")
-    add_section(edit out, shown, surveys[0], scales)
+    add_section(edit out, shown, charts[0], scales)
     out.extend("</g>")
     send(out, write)
     out.clear()
   }
 
-  for index in 0..wording.caution.size { out.extend(caution_line(surveys.size, index)) }
+  for index in 0..wording.caution.size { out.extend(caution_line(charts.size, index)) }
   out.extend("</svg>\n")
   send(out, write)
 }

@@ -3,14 +3,14 @@ import ./any_route
 import ./endings { Fall }
 import ./route { Meters, Route, Screw, Team }
 
-fn picture_of(surveys: [Survey]) -> Text {
+fn picture_of(charts: [Chart]) -> Text {
   var bytes = List<u8>()
-  render(surveys, part => bytes.extend(part))
+  render(charts, part => bytes.extend(part))
   bytes.into_text() else panic("it's UTF-8")
 }
 
 test "a strike from a single centimeter of the tallest route is thick enough to see" {
-  shown = Survey.new("Tallest", Route { top: 100, screws: [Screw { height: 99 }], ledges: [99.99] })
+  shown = Chart.of("Tallest", Route { top: 100, screws: [Screw { height: 99 }], ledges: [99.99] })
   bands = strike_bands(shown.zones, Axis { start: plot_bottom, end: plot_top, most: 100.0 })
   expect bands.text().contains(rectangle("ledge_strike", 210.0, plot_top, 10.0, 2.0).text())
 }
@@ -18,7 +18,7 @@ test "a strike from a single centimeter of the tallest route is thick enough to 
 test "a band spans its stretch, and the wall has each screw and ledge in its place" {
   screws: List<Screw> = [Screw { height: 3, offset: -1 }, Screw { height: 4.5, offset: 0.5 }]
   climb = Route { top: 5, screws, ledges: [2], team: Team { slack: 10 } }
-  picture = picture_of([Survey.new("Loose", climb)])
+  picture = picture_of([Chart.of("Loose", climb)])
 
   // A meter is 100 pixels up from 675, or 28 across from 145.
   for shape in [
@@ -38,8 +38,8 @@ test "a band spans its stretch, and the wall has each screw and ledge in its pla
 
 test "chosen screws are crossed out, new stretches are hatched, and the key explains both" {
   climb = Route { top: 5, screws: [Screw { height: 3 }, Screw { height: 4.5, offset: 0.5 }] }
-  described = Survey.new("Before", climb)
-  picture = picture_of([described, Survey.new("After", Route { ..climb, pull_out: :at([3]) })])
+  described = Chart.of("Before", climb)
+  picture = picture_of([described, Chart.of("After", Route { ..climb, pull_out: :at([3]) })])
   [before, after, _] = picture.split_text("</g>").list() else panic("there are two sections")
   for shape in [
     "'cross' points='137.0,367.0 153.0,383.0'",
@@ -72,13 +72,13 @@ test "an axis has round ticks, and room for its greatest value" {
 }
 
 test "the smallest route can be drawn, though its rope never pulls" {
-  picture = picture_of([Survey.new("Step", Route { top: 0.01 })])
+  picture = picture_of([Chart.of("Step", Route { top: 0.01 })])
   expect picture.starts_with("<svg") and not picture.lower_ascii().contains("nan")
 }
 
 test "the caution is on the page, in full, below any number of sections" {
   count = each(1, 2, 11)
-  picture = picture_of(List.filled(count, Survey.new("Step", Route { top: 0.01 })))
+  picture = picture_of(List.filled(count, Chart.of("Step", Route { top: 0.01 })))
   expect picture.contains("viewBox='0 0 1160 {760 * count + 70}'")
   expect picture.ends_with(
     "</g><text class='heading' x='30.0' y='{760 * count + 20}.0'>"
@@ -139,10 +139,10 @@ fn plain_force_plot(falls: [Fall], across: Axis, up: Axis) -> Html {
   ])
 }
 
-fn expect_plain_plots(climb: Route, zoom: survey.Zoom? = none) {
-  shown = Survey.new("Any", climb, zoom)
+fn expect_plain_plots(climb: Route, zoom: chart.Zoom? = none) {
+  shown = Chart.of("Any", climb, zoom)
   top: Height = zoom else climb.top
-  falls = shown.falls().filter(fall => fall.feet <= top)
+  falls = shown.survey.falls().filter(fall => fall.feet <= top)
   worst = endings.worst(falls)
   up = Axis { start: plot_bottom, end: plot_top, most: F32(top) }
   forces = horizontal_axis(forces_left, max(worst.screw_force, worst.climber_force) / 1000.0)
@@ -189,7 +189,7 @@ test "a zoomed wall has the screws and ledges at the zoom's height, and none abo
 }
 
 fn zoomed_rope(screws: List<Screw>) -> Text? {
-  picture = picture_of([Survey.new("Close", Route { top: 7, screws }, zoom: 5)])
+  picture = picture_of([Chart.of("Close", Route { top: 7, screws }, zoom: 5)])
   (try picture.cut_text("'rope' points='").1).cut_text("'").0
 }
 
@@ -204,7 +204,7 @@ test "a zoomed rope keeps its line, and ends at the top of the wall" {
 test "a zoomed band and its hatching end at the zoom, with the top speed of the falls shown" {
   climb = Route { top: 5, screws: [Screw { height: 3 }], ledges: [4] }
   pulled = Route { ..climb, pull_out: :at([3]) }
-  picture = picture_of([Survey.new("Before", climb, 2.5), Survey.new("After", pulled, 2.5)])
+  picture = picture_of([Chart.of("Before", climb, 2.5), Chart.of("After", pulled, 2.5)])
   [_, after, _] = picture.split_text("</g>").list() else panic("there are two sections")
   expect after.contains("'ground_strike faint' x='210.0' y='175.0' width='860.0' height='498.0'")
   expect after.contains("'new_strike' x='210.0' y='175.0' width='860.0' height='100.0'")
@@ -213,13 +213,13 @@ test "a zoomed band and its hatching end at the zoom, with the top speed of the 
 
 test "a zoomed picture tells of a strike from a single centimeter above it" {
   screws: List<Screw> = [Screw { height: 3 }, Screw { height: 7 }]
-  lip = picture_of([Survey.new("Lip", Route { top: 7, screws, ledges: [6.99] }, zoom: 6.99)])
+  lip = picture_of([Chart.of("Lip", Route { top: 7, screws, ledges: [6.99] }, zoom: 6.99)])
   expect lip.contains(">Not shown: a fall strikes something from another 0.01 m, as high as 7 m.<")
 
   // The highest strike is from 5.49 m.
-  zoom: survey.Zoom = each(5.48, 5.49)
+  zoom: chart.Zoom = each(5.48, 5.49)
   climb = Route { top: 7, screws: [Screw { height: 3 }, Screw { height: 6.5 }] }
-  expect picture_of([Survey.new("Runout", climb, zoom)]).contains("Not shown") == (zoom == 5.48)
+  expect picture_of([Chart.of("Runout", climb, zoom)]).contains("Not shown") == (zoom == 5.48)
 }
 
 // The room that a label takes, a little more than it does in DejaVu Sans.
@@ -257,8 +257,8 @@ test "the longest title, summary and warning overlap nothing, with or without a 
     pull_out: :at(heights),
   }
 
-  zoom: survey.Zoom = each(28.81, 100)
-  shown = Survey.new("With the screws at 19.96, 19.97, 19.98 and 19.99 m pulling out", climb, zoom)
+  zoom: chart.Zoom = each(28.81, 100)
+  shown = Chart.of("With the screws at 19.96, 19.97, 19.98 and 19.99 m pulling out", climb, zoom)
   section = picture_of([shown]).cut_text("</g>").0
   labels = section.split_text("<text ").list()[1..].map(element => Label(element))
   sentences = wording.summary(shown) + (wording.higher_strikes(shown).map(line => [line]) else [])

@@ -1,9 +1,10 @@
 // The chart as text, 80 columns wide, with the top of the climb at the top.
+import ./chart { Chart }
 import ./comparison { ScrewEffect }
 import ./endings { Ending, Worst }
 import ./route { Meters, Route }
 import ./strikes { StrikeZone }
-import ./survey { Band, Survey }
+import ./text_rows { TextRow }
 import ./wording
 
 const bar_width = 10
@@ -37,8 +38,8 @@ const heading: List<Text> = [
   "   (m)        Worst ending          (m)              peak (kN)        (kN)   (m)",
 ]
 
-fn row(climb: Route, band: Band, scale: Worst) -> Text {
-  Band { low, high, worst } = band
+fn row_line(climb: Route, row: TextRow, scale: Worst) -> Text {
+  TextRow { low, high, worst } = row
   collision_mark = if climb.reaches_first_screw(worst.belayer_lift) { "*" } else { "" }
   cells: List<Text> = [
     "{high}".pad_start(6),
@@ -66,21 +67,23 @@ fn new_strike_list(zones: [StrikeZone]) -> List<Text> {
   lines
 }
 
-fn section(shown: Survey, described: Survey, scale: Worst) -> List<Text> {
+fn section(shown: Chart, described: Chart, scale: Worst) -> List<Text> {
   claim every zone in shown.zones { result.has(strike_line(zone)) }
 
   var lines = underlined(shown.title)
   lines += wording.subtitle(shown)
   lines.push("")
   lines += heading
-  for band in reverse shown.bands { lines.push(row(shown.climb, band, scale)) }
+  for row in reverse shown.rows { lines.push(row_line(shown.climb(), row, scale)) }
   lines.push("ground ===")
   lines.push("")
   lines.push("Falls that strike something, by the height of the climber's feet:")
   for zone in shown.zones { lines.push(strike_line(zone)) }
   lines.push("")
-  if shown.climb.pull_out is not none {
-    lines += new_strike_list(comparison.new_strikes(shown, described, shown.climb.top))
+  if shown.climb().pull_out is not none {
+    lines += new_strike_list(
+      comparison.new_strikes(shown.survey, described.survey, shown.climb().top)
+    )
   }
 
   lines
@@ -94,9 +97,9 @@ fn screw_section(effects: [ScrewEffect]) -> List<Text> {
   lines
 }
 
-fn summary(surveys: [Survey]) -> List<Text> {
+fn summary(charts: [Chart]) -> List<Text> {
   var lines = underlined("Summary")
-  for shown in surveys {
+  for shown in charts {
     lines.push(shown.title)
     for sentence in wording.summary(shown) { lines.push("  {sentence}") }
   }
@@ -105,17 +108,17 @@ fn summary(surveys: [Survey]) -> List<Text> {
   lines
 }
 
-fn legend(surveys: [Survey]) -> List<Text> {
+fn legend(charts: [Chart]) -> List<Text> {
   var lines: List<Text> = [
     "Each row has the worst of the falls from every centimeter since the row below.",
     "o is a screw, clipped once the feet are 1 m below it. = is a ledge. Lift is how",
     "far the belayer is pulled up. Forces are the rope's, and leave out any impact.",
   ]
-  if surveys.any(shown => shown.climb.pull_out is not none) {
+  if charts.any(shown => shown.climb().pull_out is not none) {
     lines.push("x is a screw that pulls out, at once and without slowing the fall.")
   }
 
-  if surveys.any(shown => shown.has_belayer_collision()) {
+  if charts.any(shown => shown.has_belayer_collision()) {
     lines.push("* by a lift means that the belayer is pulled into the first screw.")
   }
 
@@ -123,21 +126,21 @@ fn legend(surveys: [Survey]) -> List<Text> {
   lines
 }
 
-// The surveys' bars share one scale, so that they can be compared. The first is the route as
+// The charts' bars share one scale, so that they can be compared. The first is the route as
 // described.
-pub fn render(surveys: [Survey], effects: List<ScrewEffect>? = none) -> List<Text> {
+pub fn render(charts: [Chart], effects: List<ScrewEffect>? = none) -> List<Text> {
   // Every report ends with the caution.
   claim result.last_items(wording.caution.size) == wording.caution
 
   // Every stretch on a list of strikes has its line.
-  claim every shown in surveys {
+  claim every shown in charts {
     every zone in shown.zones { result.has(strike_line(zone)) }
   }
 
-  scale = Worst.among(surveys, shown => shown.worst())
-  surveys.flat_map(shown => section(shown, surveys[0], scale))
+  scale = Worst.among(charts, shown => shown.worst())
+  charts.flat_map(shown => section(shown, charts[0], scale))
     + (effects.map(each_screw => screw_section(each_screw)) else [])
-    + summary(surveys)
-    + legend(surveys)
+    + summary(charts)
+    + legend(charts)
     + wording.caution
 }

@@ -1,12 +1,13 @@
 import random
 import ./any_route
+import ./chart { Chart }
 import ./survey { Survey }
 
 fn spaced(climb: Route, gap: Spacing) -> Route { Change.spacing(gap).apply(climb) }
 
 const wall = spaced(Route { top: 12 }, 3)
 
-fn survey_with(change: Change) -> Survey { Survey.new(change.title(), change.apply(wall)) }
+fn chart_with(change: Change) -> Chart { Chart.of(change.title(), change.apply(wall)) }
 
 test "even spacing counts from the ground, and stops at the top" {
   expect spaced(Route { top: 7.5 }, 2.5).screws.map(screw => "{screw.height}")
@@ -18,12 +19,12 @@ test "even spacing counts from the ground, and stops at the top" {
 test "wider spacing, more slack and more stretch each put the ground in reach for longer" {
   (less, more): (Change, Change) =
     each((:spacing(2), :spacing(4)), (:slack(0), :slack(1.5)), (:stretch(10), :stretch(40)))
-  expect survey_with(less).strike_length() < survey_with(more).strike_length()
+  expect chart_with(less).strike_length() < chart_with(more).strike_length()
 }
 
 test "a stiffer rope pulls harder on the climber and the screw" {
-  stiff = survey_with(:stretch(10)).worst()
-  soft = survey_with(:stretch(40)).worst()
+  stiff = chart_with(:stretch(10)).worst()
+  soft = chart_with(:stretch(40)).worst()
   expect stiff.climber_force > soft.climber_force and stiff.screw_force > soft.screw_force
 }
 
@@ -34,8 +35,8 @@ test "a zigzag has the same strikes with the spacing that it has already" {
   })
 
   zigzag = Route { top: 15, screws }
-  expect Survey.new("Described", zigzag).strike_length() == 5.92
-  expect Survey.new("Spaced", spaced(zigzag, 3)).strike_length() == 5.92
+  expect Chart.of("Described", zigzag).strike_length() == 5.92
+  expect Chart.of("Spaced", spaced(zigzag, 3)).strike_length() == 5.92
 }
 
 test "asking for what a route has already gives the same falls" (seed: u32) {
@@ -47,11 +48,9 @@ test "asking for what a route has already gives the same falls" (seed: u32) {
   rng.shuffle(edit screws)
 
   climb = Route { ..drawn, screws }
-  falls = Survey.new("Described", climb).falls()
+  falls = Survey.new(climb).falls()
   changes: List<Change> = [:spacing(gap), :slack(climb.team.slack), :stretch(climb.team.stretch)]
-  for change in changes {
-    expect Survey.new("Changed", change.apply(climb)).falls() == falls
-  }
+  for change in changes { expect Survey.new(change.apply(climb)).falls() == falls }
 }
 
 // Tries every centimeter aside, and takes the nearest to the line. Of two, it takes the outer one.

@@ -1,9 +1,9 @@
 // The sentences in the charts. No text from the route file ever reaches them, so an instructor's
 // remark can't end up vouching for a screw.
+import ./chart { Chart }
 import ./comparison { ScrewEffect }
 import ./route { Meters, PullOut, Route, Surface }
 import ./strikes { StrikeZone }
-import ./survey { Survey }
 
 pub const caution: List<Text> = [
   "This classroom model knows nothing about the ice. Any screw can pull out, real",
@@ -30,8 +30,8 @@ fn conditions(climb: Route) -> List<Text> {
 }
 
 // The lines under a chart's title.
-pub fn subtitle(shown: Survey) -> List<Text> {
-  var lines = conditions(shown.climb)
+pub fn subtitle(shown: Chart) -> List<Text> {
+  var lines = conditions(shown.climb())
   if shown.is_zoomed() {
     lines.push("Zoomed in on the first {meters(shown.shown_top)}")
   }
@@ -64,7 +64,7 @@ pub fn screw_effect(effect: ScrewEffect) -> Text {
   "{meters(screw.height)}: {fall}, new strikes on {meters(new_strike_length)} of the climb"
 }
 
-pub fn summary(shown: Survey) -> List<Text> {
+pub fn summary(shown: Chart) -> List<Text> {
   worst = shown.worst()
   struck = meters(shown.strike_length())
   part = if shown.is_zoomed() { "the first" } else { "the" }
@@ -83,7 +83,7 @@ pub fn summary(shown: Survey) -> List<Text> {
 }
 
 // A picture has no list of strikes, so this keeps a zoomed one from hiding those above it.
-pub fn higher_strikes(shown: Survey) -> Text? {
+pub fn higher_strikes(shown: Chart) -> Text? {
   claim (result is not none) == any zone in shown.zones { zone.to > shown.shown_top }
 
   highest = try shown.zones.last_where(zone => zone.to > shown.shown_top)

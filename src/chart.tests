@@ -1,5 +1,6 @@
 import random
 import ./any_route
+import ./endings { Fall }
 import ./plain
 import ./plot_data { PlotData }
 import ./route { Screw, Team }
@@ -17,8 +18,8 @@ const pillar = Route {
 }
 
 test "the list of strikes is the plain simulation's" {
-  shown = Survey.new("Pillar", pillar)
-  (falls, zones) = (shown.falls(), shown.zones)
+  shown = Chart.of("Pillar", pillar)
+  (falls, zones) = (shown.survey.falls(), shown.zones)
   expect falls.size == 901
   for index, fall in falls {
     feet = Meters.units(index + 1)
@@ -34,24 +35,25 @@ test "the list of strikes is the plain simulation's" {
 test "a survey is the same on any number of cores, and beside any other version" {
   top: Height = each(0.02, 3.01)
   climbs = [Route { ..pillar, top }, Route { top, screws: [Screw { height: 3.5 }], ledges: [1] }]
-  surveys = compare(climbs.map(climb => Version { title: "Any", climb }), core_count: each(2, 7))
-  for i, shown in surveys {
-    alone = Survey.new("Any", climbs[i])
-    expect shown.falls() == alone.falls()
-    expect PlotData.new(shown).lengths == alone.falls().map(fall => fall.outcome.length)
-    expect (shown.bands, shown.zones) == (alone.bands, alone.zones)
+  surveys = survey.run(climbs, core_count: each(2, 7))
+  for i, surveyed in surveys {
+    shown = Chart.new("Any", Frozen.of(surveyed), none)
+    alone = Chart.of("Any", climbs[i])
+    expect shown.survey.falls() == alone.survey.falls()
+    expect PlotData.new(shown).lengths == alone.survey.falls().map(fall => fall.outcome.length)
+    expect (shown.rows, shown.zones) == (alone.rows, alone.zones)
   }
 }
 
-test "summing up band by band gives what the whole list of falls does" {
-  shown = Survey.new("Pillar", pillar)
-  falls = shown.falls()
-  expect shown.bands == falls.chunks(25).map(band => {
-    Band { low: band[0].feet, high: band[band.size - 1].feet, worst: endings.worst(band) }
+test "summing up row by row gives what the whole list of falls does" {
+  shown = Chart.of("Pillar", pillar)
+  falls = shown.survey.falls()
+  expect shown.rows == falls.chunks(25).map(row => {
+    TextRow { low: row[0].feet, high: row[row.size - 1].feet, worst: endings.worst(row) }
   })
 
-  surveys = [Survey.new("Step", Route { top: 1 }), shown]
-  expect Worst.among(surveys, one => one.worst()) == endings.worst(falls)
+  charts = [Chart.of("Step", Route { top: 1 }), shown]
+  expect Worst.among(charts, one => one.worst()) == endings.worst(falls)
   expect shown.strike_length().units == falls.count(fall => fall.struck() is not none)
 }
 
@@ -61,25 +63,25 @@ test "zooming changes no fall and loses no strike, and sums up as for a climb th
   var rng = random.new(seed)
   climb = any_route.choose(edit rng, highest: 15)
   zoom: Zoom = any_route.between(edit rng, 1, climb.top)
-  zoomed = compare([Version { title: "Any", climb }], core_count: 1 + rng.below(3), zoom)[0]
-  whole = Survey.new("Any", climb)
-  expect (zoomed.falls(), zoomed.zones) == (whole.falls(), whole.zones)
+  zoomed = Chart.new("Any", Frozen.of(survey.run([climb], core_count: 1 + rng.below(3))[0]), zoom)
+  whole = Chart.of("Any", climb)
+  expect (zoomed.survey.falls(), zoomed.zones) == (whole.survey.falls(), whole.zones)
   expect zoomed.is_zoomed() == (zoom != climb.top)
 
-  short = Survey.new("Any", Route { ..climb, top: zoom })
-  expect (zoomed.bands, zoomed.shown_zones) == (short.bands, short.zones)
+  short = Chart.of("Any", Route { ..climb, top: zoom })
+  expect (zoomed.rows, zoomed.shown_zones) == (short.rows, short.zones)
   expect PlotData.new(zoomed) == PlotData.new(short)
   expect zoomed.strike_length() == short.strike_length()
 }
 
 test "the ground is in reach again before the second screw" {
-  [unroped, runout, ..] = Survey.new("Pillar", pillar).zones else panic("there are several zones")
+  [unroped, runout, ..] = Chart.of("Pillar", pillar).zones else panic("there are several zones")
   expect (unroped.from, unroped.to, unroped.surface) == (0.01, 1.99, :ground)
   expect 2 < runout.from and runout.to == 4.49 and runout.surface == :ground
 }
 
 test "with no screws, every fall strikes" {
-  shown = Survey.new("Bare", Route { top: 3, ledges: [1, 1.01] })
+  shown = Chart.of("Bare", Route { top: 3, ledges: [1, 1.01] })
   expect shown.strike_length() == 3
   expect shown.zones.map(zone => "{zone.from} {zone.to} {zone.top_speed.to_fixed(1)}")
     == ["0.01 1.00 4.4", "1.01 1.01 0.4", "1.02 3.00 6.2"]
