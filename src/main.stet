@@ -2,13 +2,10 @@
 import cli
 import cores
 import io
-import parallel
 import system
-import ./chart { Chart }
-import ./comparison
+import ./report { Report, Zoom }
 import ./route { Route }
 import ./route_file
-import ./survey
 import ./svg_chart
 import ./text_chart
 import ./what_if { Change }
@@ -78,7 +75,7 @@ data Options {
   stretch: List<route.StretchPercent>,  // also chart it with this rope stretch, from 5 to 50
   pull: List<Text>,                     // also chart it with these screws pulling out
   screws: Bool,                         // list what comes of each screw pulling out alone
-  zoom: chart.Zoom?,                    // zoom in on the first M meters
+  zoom: Zoom?,                          // zoom in on the first M meters
   svg: cli.File?,                       // save the chart as a picture too
 }
 
@@ -98,9 +95,6 @@ const invalid_route_code = 1
 const invalid_option_code = 2
 const unreadable_code = 2
 const unwritable_code = 3
-
-// Fewer falls than this take less time than starting a thread for them.
-const least_falls_per_core = 500
 
 fn read_input(file: cli.FileOrDash) -> List<u8> {
   io.reader_or_stdin(file.path()).read_all() catch e {
@@ -138,14 +132,14 @@ fn may_save_to(path: Path) -> Bool {
   io.open(path).read_exact(0, 4) is some(start) and start == "<svg".bytes
 }
 
-fn save_picture(charts: [Chart], path: Path) {
+fn save_picture(report: Report, path: Path) {
   {
     if not may_save_to(path) {
       message = "--svg would overwrite \"{path.display()}\", which doesn't begin with <svg"
       fail Failure { exit_code: unwritable_code, message }
     }
 
-    io.save_or_print(path, add => svg_chart.render(charts, add))
+    io.save_or_print(path, add => svg_chart.render(report, add))
   } catch io.Error(e) {
     fail Failure { exit_code: unwritable_code, message: "{e}" }
   }
@@ -154,27 +148,9 @@ fn save_picture(charts: [Chart], path: Path) {
 fn run(options: Options) {
   climb = parse_route(read_input(options.route))
   changes = options.changes(climb)
-  titles = ["As described"] + changes.map(change => change.title())
-  var climbs = [climb] + changes.map(change => change.apply(climb))
-
-  // This one is only for --screws, and isn't charted.
-  if options.screws { climbs.push(Change.pull(:top).apply(climb)) }
-
-  useful_cores = (climbs.size * climb.top.units).ceil_div(least_falls_per_core)
-  var surveys = List<Frozen<survey.Survey>>()
-  for one in take survey.run(climbs, min(useful_cores, cores.count())) {
-    surveys.push(Frozen.of(one))
-  }
-
-  var effects: List<comparison.ScrewEffect>? = none
-  if options.screws {
-    without_top = surveys.pop() else panic("it was added last")
-    effects = comparison.screw_effects(without_top, surveys[0])
-  }
-
-  charts = parallel.filled_by(titles.size, i => Chart.new(titles[i], surveys[i], options.zoom))
-  if options.svg is some(file) { save_picture(charts, file.path()) }
-  for line in text_chart.render(charts, effects) { Console.print(line) }
+  report = Report.new(climb, changes, options.zoom, options.screws, cores.count())
+  if options.svg is some(file) { save_picture(report, file.path()) }
+  for line in text_chart.render(report) { Console.print(line) }
 }
 
 fn main() -> u8 {

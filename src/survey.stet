@@ -11,20 +11,21 @@ pub type Survey { pub readonly climb: Route, prepared: Pitch, sweep: Sweep }
   claim @climb == @prepared.climb, @sweep.is_right_for(@prepared)
 
 // Surveys versions of a route that all have the same top.
-pub fn run(climbs: [Route], core_count: Size) -> List<Survey> {
+pub fn run(climbs: [Route], core_count: Size) -> List<Frozen<Survey>> {
   claim result.size == climbs.size
   claim every i, surveyed in result { surveyed.climb == climbs[i] }
 
   pitches = climbs.map(climb => Pitch.new(climb))
-  var sweeps = sweep.run(pitches, share_count: core_count), surveys = List<Survey>()
+  var sweeps = sweep.run(pitches, share_count: core_count)
+  var surveys = List<Frozen<Survey>>()
   for i, prepared in take pitches {
-    surveys.push(Survey { climb: climbs[i], prepared, sweep: sweeps.remove(0) })
+    surveys.push(Frozen.of(Survey { climb: climbs[i], prepared, sweep: sweeps.remove(0) }))
   }
 
   surveys
 }
 
-// Only tests and proofs use this. The command surveys all its versions at once, by `run`.
+// Only tests use this. The command surveys all its versions at once, by `run`.
 pub fn Survey.new(climb: Route) -> Survey {
   claim result.climb == climb
 

@@ -2,10 +2,10 @@
 // forces side by side, on one scale of height. Nothing is green, which would read as "safe".
 import markup
 import ./chart { Chart }
-import ./comparison
 import ./curve
-import ./endings { Ending, Worst }
+import ./endings { Ending }
 import ./plot_data { PlotData }
+import ./report { Report }
 import ./route { Height, Meters }
 import ./strikes { StrikeZone }
 import ./wording
@@ -219,9 +219,9 @@ data Scales {
   drops: List<u16>,    // Its place on `lengths`, as far as that goes.
 }
 
-fn Scales.new(charts: [Chart]) -> Scales {
-  top = charts[0].shown_top
-  worst = Worst.among(charts, shown => shown.worst())
+fn Scales.new(report: Report) -> Scales {
+  top = report.shown_top
+  worst = report.worst()
   up = Axis { start: plot_bottom, end: plot_top, most: F32(top) }
   lengths = horizontal_axis(lengths_left, worst.length)
   meters = centimeters(top.units)
@@ -322,12 +322,11 @@ fn header(shown: Chart) -> Html {
   out
 }
 
-fn add_section(edit out: List<u8>, shown: Chart, described: Chart, scales: Scales) {
+fn add_section(edit out: List<u8>, shown: Chart, scales: Scales) {
   add_html(edit out, header(shown))
-  add_html(edit out, strike_bands(shown.shown_zones, scales.up))
-  if shown.climb().pull_out is not none {
-    added = comparison.new_strikes(shown.survey, described.survey, shown.shown_top)
-    add_html(edit out, new_strike_bands(added, scales.up))
+  add_html(edit out, strike_bands(shown.strikes.in_view, scales.up))
+  if shown.new_strikes is some(added) {
+    add_html(edit out, new_strike_bands(added.in_view, scales.up))
     add_html(edit out, pull_legend())
   }
 
@@ -348,33 +347,34 @@ fn caution_line(section_count: Size, index: Size) -> Text {
 // Every part of the picture goes through here, so that a claim can name the last.
 fn send<E>(part: [u8], write: fn([u8]) fails E) { write(part) }
 
-// Passes the picture to `write`, a section at a time. The charts have to have the same top and
-// zoom, and the first is the route as described.
-pub fn render<E>(charts: [Chart], write: fn([u8]) fails E) {
+// Passes the picture to `write`, a section at a time.
+pub fn render<E>(report: Report, write: fn([u8]) fails E) {
   // Every picture ends with the whole caution.
   claim if succeeds {
     last send(part, _) returned _
       and wording.caution.size == 2
-      and part.ends_with(caution_line(charts.size, 0) + caution_line(charts.size, 1) + "</svg>\n")
+      and part.ends_with(
+        caution_line(report.charts.size, 0) + caution_line(report.charts.size, 1) + "</svg>\n"
+      )
   }
 
-  scales = Scales.new(charts)
-  height = charts.size * section_height + footer_height
+  scales = Scales.new(report)
+  height = report.charts.size * section_height + footer_height
 
   var out = List<u8>()
   out.extend("<svg xmlns='http://www.w3.org/2000/svg' viewBox='0 0 {page_width} {height}'>")
   add_html(edit out, style)
-  if charts.any(shown => shown.climb().pull_out is not none) { add_html(edit out, pull_style) }
+  if report.has_pull_out() { add_html(edit out, pull_style) }
   add_html(edit out, rectangle("paper", 0.0, 0.0, F32(page_width), F32(height)))
-  for index, shown in charts {
+  for index, shown in report.charts {
     out.extend("<g transform='translate(0 {index * section_height})'>")
-    add_section(edit out, shown, charts[0], scales)
+    add_section(edit out, shown, scales)
     out.extend("</g>")
     send(out, write)
     out.clear()
   }
 
-  for index in 0..wording.caution.size { out.extend(caution_line(charts.size, index)) }
+  for index in 0..wording.caution.size { out.extend(caution_line(report.charts.size, index)) }
   out.extend("</svg>\n")
   send(out, write)
 }

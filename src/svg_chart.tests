@@ -1,24 +1,27 @@
 import random
 import ./any_route
 import ./endings { Fall }
+import ./report { Zoom }
 import ./route { Meters, Route, Screw, Team }
+import ./what_if { Change }
 
-fn picture_of(charts: [Chart]) -> Text {
+fn picture_of(report: Report) -> Text {
   var bytes = List<u8>()
-  render(charts, part => bytes.extend(part))
+  render(report, part => bytes.extend(part))
   bytes.into_text() else panic("it's UTF-8")
 }
 
 test "a strike from a single centimeter of the tallest route is thick enough to see" {
-  shown = Chart.of("Tallest", Route { top: 100, screws: [Screw { height: 99 }], ledges: [99.99] })
-  bands = strike_bands(shown.zones, Axis { start: plot_bottom, end: plot_top, most: 100.0 })
+  climb = Route { top: 100, screws: [Screw { height: 99 }], ledges: [99.99] }
+  zones = Report.new(climb).charts[0].strikes.listed
+  bands = strike_bands(zones, Axis { start: plot_bottom, end: plot_top, most: 100.0 })
   expect bands.text().contains(rectangle("ledge_strike", 210.0, plot_top, 10.0, 2.0).text())
 }
 
 test "a band spans its stretch, and the wall has each screw and ledge in its place" {
   screws: List<Screw> = [Screw { height: 3, offset: -1 }, Screw { height: 4.5, offset: 0.5 }]
   climb = Route { top: 5, screws, ledges: [2], team: Team { slack: 10 } }
-  picture = picture_of([Chart.of("Loose", climb)])
+  picture = picture_of(Report.new(climb))
 
   // A meter is 100 pixels up from 675, or 28 across from 145.
   for shape in [
@@ -38,8 +41,7 @@ test "a band spans its stretch, and the wall has each screw and ledge in its pla
 
 test "chosen screws are crossed out, new stretches are hatched, and the key explains both" {
   climb = Route { top: 5, screws: [Screw { height: 3 }, Screw { height: 4.5, offset: 0.5 }] }
-  described = Chart.of("Before", climb)
-  picture = picture_of([described, Chart.of("After", Route { ..climb, pull_out: :at([3]) })])
+  picture = picture_of(Report.new(climb, [:pull(:at([3]))]))
   [before, after, _] = picture.split_text("</g>").list() else panic("there are two sections")
   for shape in [
     "'cross' points='137.0,367.0 153.0,383.0'",
@@ -55,7 +57,7 @@ test "chosen screws are crossed out, new stretches are hatched, and the key expl
   // The key has one more of each.
   expect after.count("'cross'") == 4 and after.count("'new_strike'") == 2
   expect before.contains("<pattern id='hatching'")
-  expect not picture_of([described]).contains("hatching")
+  expect not picture_of(Report.new(climb)).contains("hatching")
 }
 
 test "a new strike from a single centimeter is thick enough to see, and is pointed to" {
@@ -72,13 +74,13 @@ test "an axis has round ticks, and room for its greatest value" {
 }
 
 test "the smallest route can be drawn, though its rope never pulls" {
-  picture = picture_of([Chart.of("Step", Route { top: 0.01 })])
+  picture = picture_of(Report.new(Route { top: 0.01 }))
   expect picture.starts_with("<svg") and not picture.lower_ascii().contains("nan")
 }
 
 test "the caution is on the page, in full, below any number of sections" {
   count = each(1, 2, 11)
-  picture = picture_of(List.filled(count, Chart.of("Step", Route { top: 0.01 })))
+  picture = picture_of(Report.new(Route { top: 0.01 }, List.filled(count - 1, Change.slack(1))))
   expect picture.contains("viewBox='0 0 1160 {760 * count + 70}'")
   expect picture.ends_with(
     "</g><text class='heading' x='30.0' y='{760 * count + 20}.0'>"
@@ -139,10 +141,10 @@ fn plain_force_plot(falls: [Fall], across: Axis, up: Axis) -> Html {
   ])
 }
 
-fn expect_plain_plots(climb: Route, zoom: chart.Zoom? = none) {
-  shown = Chart.of("Any", climb, zoom)
+fn expect_plain_plots(climb: Route, zoom: Zoom? = none) {
+  report = Report.new(climb, zoom: zoom)
   top: Height = zoom else climb.top
-  falls = shown.survey.falls().filter(fall => fall.feet <= top)
+  falls = report.charts[0].survey.falls().filter(fall => fall.feet <= top)
   worst = endings.worst(falls)
   up = Axis { start: plot_bottom, end: plot_top, most: F32(top) }
   forces = horizontal_axis(forces_left, max(worst.screw_force, worst.climber_force) / 1000.0)
@@ -151,7 +153,7 @@ fn expect_plain_plots(climb: Route, zoom: chart.Zoom? = none) {
     plain_length_plot(falls, horizontal_axis(lengths_left, worst.length), up),
     plain_force_plot(falls, forces, up),
   ])
-  expect picture_of([shown]).contains("{plots.text()}<text ")
+  expect picture_of(report).contains("{plots.text()}<text ")
 }
 
 test "the plots are the plain ones, where the room to fall runs off the scale" {
@@ -189,7 +191,7 @@ test "a zoomed wall has the screws and ledges at the zoom's height, and none abo
 }
 
 fn zoomed_rope(screws: List<Screw>) -> Text? {
-  picture = picture_of([Chart.of("Close", Route { top: 7, screws }, zoom: 5)])
+  picture = picture_of(Report.new(Route { top: 7, screws }, zoom: 5))
   (try picture.cut_text("'rope' points='").1).cut_text("'").0
 }
 
@@ -203,8 +205,7 @@ test "a zoomed rope keeps its line, and ends at the top of the wall" {
 
 test "a zoomed band and its hatching end at the zoom, with the top speed of the falls shown" {
   climb = Route { top: 5, screws: [Screw { height: 3 }], ledges: [4] }
-  pulled = Route { ..climb, pull_out: :at([3]) }
-  picture = picture_of([Chart.of("Before", climb, 2.5), Chart.of("After", pulled, 2.5)])
+  picture = picture_of(Report.new(climb, [:pull(:at([3]))], zoom: 2.5))
   [_, after, _] = picture.split_text("</g>").list() else panic("there are two sections")
   expect after.contains("'ground_strike faint' x='210.0' y='175.0' width='860.0' height='498.0'")
   expect after.contains("'new_strike' x='210.0' y='175.0' width='860.0' height='100.0'")
@@ -213,13 +214,13 @@ test "a zoomed band and its hatching end at the zoom, with the top speed of the 
 
 test "a zoomed picture tells of a strike from a single centimeter above it" {
   screws: List<Screw> = [Screw { height: 3 }, Screw { height: 7 }]
-  lip = picture_of([Chart.of("Lip", Route { top: 7, screws, ledges: [6.99] }, zoom: 6.99)])
+  lip = picture_of(Report.new(Route { top: 7, screws, ledges: [6.99] }, zoom: 6.99))
   expect lip.contains(">Not shown: a fall strikes something from another 0.01 m, as high as 7 m.<")
 
   // The highest strike is from 5.49 m.
-  zoom: chart.Zoom = each(5.48, 5.49)
+  zoom: Zoom = each(5.48, 5.49)
   climb = Route { top: 7, screws: [Screw { height: 3 }, Screw { height: 6.5 }] }
-  expect picture_of([Chart.of("Runout", climb, zoom)]).contains("Not shown") == (zoom == 5.48)
+  expect picture_of(Report.new(climb, zoom: zoom)).contains("Not shown") == (zoom == 5.48)
 }
 
 // The room that a label takes, a little more than it does in DejaVu Sans.
@@ -254,12 +255,14 @@ test "the longest title, summary and warning overlap nothing, with or without a 
     screws: (heights + [2, 10]).map(height => Screw { height }),
     ledges: List.filled_by(100, i => route.Height(Meters.units(2890 + i))),
     team: Team { climber: 199.99, belayer: 100.01, stretch: 10.01, slack: 1.01, friction: 0.11 },
-    pull_out: :at(heights),
   }
 
-  zoom: chart.Zoom = each(28.81, 100)
-  shown = Chart.of("With the screws at 19.96, 19.97, 19.98 and 19.99 m pulling out", climb, zoom)
-  section = picture_of([shown]).cut_text("</g>").0
+  zoom: Zoom = each(28.81, 100)
+  report = Report.new(climb, [:pull(:at(heights))], zoom)
+  shown = report.charts[1]
+  expect shown.title == "With the screws at 19.96, 19.97, 19.98 and 19.99 m pulling out"
+
+  section = picture_of(report).split_text("</g>").list()[1]
   labels = section.split_text("<text ").list()[1..].map(element => Label(element))
   sentences = wording.summary(shown) + (wording.higher_strikes(shown).map(line => [line]) else [])
   expect sentences.size == if shown.is_zoomed() { 5 } else { 4 }

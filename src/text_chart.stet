@@ -2,6 +2,7 @@
 import ./chart { Chart }
 import ./comparison { ScrewEffect }
 import ./endings { Ending, Worst }
+import ./report { Report }
 import ./route { Meters, Route }
 import ./strikes { StrikeZone }
 import ./text_rows { TextRow }
@@ -67,8 +68,8 @@ fn new_strike_list(zones: [StrikeZone]) -> List<Text> {
   lines
 }
 
-fn section(shown: Chart, described: Chart, scale: Worst) -> List<Text> {
-  claim every zone in shown.zones { result.has(strike_line(zone)) }
+fn section(shown: Chart, scale: Worst) -> List<Text> {
+  claim every zone in shown.strikes.listed { result.has(strike_line(zone)) }
 
   var lines = underlined(shown.title)
   lines += wording.subtitle(shown)
@@ -78,14 +79,9 @@ fn section(shown: Chart, described: Chart, scale: Worst) -> List<Text> {
   lines.push("ground ===")
   lines.push("")
   lines.push("Falls that strike something, by the height of the climber's feet:")
-  for zone in shown.zones { lines.push(strike_line(zone)) }
+  for zone in shown.strikes.listed { lines.push(strike_line(zone)) }
   lines.push("")
-  if shown.climb().pull_out is not none {
-    lines += new_strike_list(
-      comparison.new_strikes(shown.survey, described.survey, shown.climb().top)
-    )
-  }
-
+  if shown.new_strikes is some(added) { lines += new_strike_list(added.listed) }
   lines
 }
 
@@ -108,17 +104,17 @@ fn summary(charts: [Chart]) -> List<Text> {
   lines
 }
 
-fn legend(charts: [Chart]) -> List<Text> {
+fn legend(report: Report) -> List<Text> {
   var lines: List<Text> = [
     "Each row has the worst of the falls from every centimeter since the row below.",
     "o is a screw, clipped once the feet are 1 m below it. = is a ledge. Lift is how",
     "far the belayer is pulled up. Forces are the rope's, and leave out any impact.",
   ]
-  if charts.any(shown => shown.climb().pull_out is not none) {
+  if report.has_pull_out() {
     lines.push("x is a screw that pulls out, at once and without slowing the fall.")
   }
 
-  if charts.any(shown => shown.has_belayer_collision()) {
+  if report.charts.any(shown => shown.has_belayer_collision()) {
     lines.push("* by a lift means that the belayer is pulled into the first screw.")
   }
 
@@ -126,21 +122,20 @@ fn legend(charts: [Chart]) -> List<Text> {
   lines
 }
 
-// The charts' bars share one scale, so that they can be compared. The first is the route as
-// described.
-pub fn render(charts: [Chart], effects: List<ScrewEffect>? = none) -> List<Text> {
+// The charts' bars share one scale, so that they can be compared.
+pub fn render(report: Report) -> List<Text> {
   // Every report ends with the caution.
   claim result.last_items(wording.caution.size) == wording.caution
 
   // Every stretch on a list of strikes has its line.
-  claim every shown in charts {
-    every zone in shown.zones { result.has(strike_line(zone)) }
+  claim every shown in report.charts {
+    every zone in shown.strikes.listed { result.has(strike_line(zone)) }
   }
 
-  scale = Worst.among(charts, shown => shown.worst())
-  charts.flat_map(shown => section(shown, charts[0], scale))
-    + (effects.map(each_screw => screw_section(each_screw)) else [])
-    + summary(charts)
-    + legend(charts)
+  scale = report.worst()
+  report.charts.flat_map(shown => section(shown, scale))
+    + (report.screw_effects.map(effects => screw_section(effects)) else [])
+    + summary(report.charts)
+    + legend(report)
     + wording.caution
 }

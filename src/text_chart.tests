@@ -1,12 +1,14 @@
 import random
 import ./any_route
 import ./endings { Fall }
+import ./report { Zoom }
 import ./route { Screw, Team }
 import ./flight
+import ./survey { Survey }
 
 test "a strike from a single centimeter shows in its row and in the list" {
   screws: List<Screw> = [Screw { height: 3 }, Screw { height: 7 }]
-  lines = render([Chart.of("Lip", Route { top: 7, screws, ledges: [6.99] })])
+  lines = render(Report.new(Route { top: 7, screws, ledges: [6.99] }))
   expect lines.any(line => line.starts_with("  7.00 =o= X  strikes a ledge "))
   expect lines.any(line => line.starts_with("  6.75  |     ends on the rope "))
   expect lines.has("  7.00 to 7.00 m: the ledge at 6.99 m, at up to 0.4 m/s")
@@ -14,15 +16,14 @@ test "a strike from a single centimeter shows in its row and in the list" {
 
 test "a swinging strike is listed at its whole speed" {
   screws: List<Screw> = [Screw { height: 2 }, Screw { height: 5, offset: 2 }]
-  expect render([Chart.of("Swing", Route { top: 5, screws })])
-      .filter(line => line.contains("5.00 to"))
+  expect render(Report.new(Route { top: 5, screws })).filter(line => line.contains("5.00 to"))
     == ["  5.00 to 5.00 m: the ground, at up to 5.3 m/s"]
 }
 
 test "a summary with no strike to show says so in zeros" {
   screws = List.filled_by(110, i => Screw { height: Meters.units(101 + i) })
   climb = Route { top: 3, screws, team: Team { climber: 20, stretch: 5, slack: 0, friction: 0 } }
-  lines = render([Chart.of("Laced", climb, zoom: 1)])
+  lines = render(Report.new(climb, zoom: 1))
   expect lines.has("  A fall strikes something from 0 m of the first 1 m.")
   expect lines.has("  Strikes reach 0.0 m/s. The peaks leave out their impact.")
 }
@@ -64,7 +65,7 @@ test "a lift is marked only if it goes all the way to the first screw, in the sa
 }
 
 test "any route's chart fits in 80 columns" (top: route.Height, screws: List<Screw>, team: Team) {
-  expect render([Chart.of("Any", Route { top, screws, team })]).all(line => line.size <= 80)
+  expect render(Report.new(Route { top, screws, team })).all(line => line.size <= 80)
 }
 
 fn most(falls: [Fall], measure: fn(flight.Outcome) -> F32) -> F32 {
@@ -124,30 +125,29 @@ fn unpadded(line: Str) -> Text { line.words().list().join(" ") }
 test "each version's rows and summary say what its falls did, on one scale" (seed: u32) {
   var rng = random.new(seed)
   climb = any_route.choose(edit rng, highest: 6)
-  looser = Route { ..climb, team: Team { ..climb.team, slack: 1 } }
-  charts = [Chart.of("First", climb), Chart.of("Second", looser)]
-  all = charts.flat_map(shown => shown.survey.falls())
-  report = render(charts).map(line => unpadded(line)).join("\n")
-  sections = report.split_text("ground ===").list()
-  for i, shown in charts {
+  report = Report.new(climb, [:slack(1)])
+  all = report.charts.flat_map(shown => shown.survey.falls())
+  text = render(report).map(line => unpadded(line)).join("\n")
+  sections = text.split_text("ground ===").list()
+  for i, shown in report.charts {
     falls = shown.survey.falls()
     rows = falls.chunks(25).map(chunk => plain_row(climb, chunk, all)).reversed().join("\n")
     expect sections[i].contains("{shown.title}\n=") and sections[i].ends_with("(m)\n{rows}\n")
-    expect report.contains(plain_summary(shown.title, falls))
+    expect text.contains(plain_summary(shown.title, falls))
   }
 }
 
 test "a zoomed chart's rows, scale and summary come from the falls shown" (seed: u32) {
   var rng = random.new(seed)
   climb = Route { ..any_route.choose(edit rng, highest: 11), top: 11 }
-  zoom: chart.Zoom = any_route.between(edit rng, 1, 10)
-  falls = Chart.of("Whole", climb).survey.falls().filter(fall => fall.feet <= zoom)
-  lines = render([Chart.of("Close", climb, zoom)]).map(line => unpadded(line))
+  zoom: Zoom = any_route.between(edit rng, 1, 10)
+  falls = Survey.new(climb).falls().filter(fall => fall.feet <= zoom)
+  lines = render(Report.new(climb, zoom: zoom)).map(line => unpadded(line))
   expect lines[2].starts_with("11 m with {climb.screws.size} screw")
   expect lines[4] == "Zoomed in on the first {F64(zoom)} m"
 
-  report = lines.join("\n")
+  text = lines.join("\n")
   rows = falls.chunks(25).map(chunk => plain_row(climb, chunk, falls)).reversed().join("\n")
-  expect report.contains("(m)\n{rows}\nground ===")
-  expect report.contains(plain_summary("Close", falls).replace("of the", "of the first"))
+  expect text.contains("(m)\n{rows}\nground ===")
+  expect text.contains(plain_summary("As described", falls).replace("of the", "of the first"))
 }

@@ -1,13 +1,14 @@
 import random
 import ./any_route
 import ./chart { Chart }
+import ./report { Report }
 import ./survey { Survey }
 
 fn spaced(climb: Route, gap: Spacing) -> Route { Change.spacing(gap).apply(climb) }
 
 const wall = spaced(Route { top: 12 }, 3)
 
-fn chart_with(change: Change) -> Chart { Chart.of(change.title(), change.apply(wall)) }
+fn chart_with(change: Change) -> Chart { Report.new(wall, [change]).charts[1] }
 
 test "even spacing counts from the ground, and stops at the top" {
   expect spaced(Route { top: 7.5 }, 2.5).screws.map(screw => "{screw.height}")
@@ -35,8 +36,7 @@ test "a zigzag has the same strikes with the spacing that it has already" {
   })
 
   zigzag = Route { top: 15, screws }
-  expect Chart.of("Described", zigzag).strike_length() == 5.92
-  expect Chart.of("Spaced", spaced(zigzag, 3)).strike_length() == 5.92
+  expect Report.new(zigzag, [:spacing(3)]).charts.all(shown => shown.strike_length() == 5.92)
 }
 
 test "asking for what a route has already gives the same falls" (seed: u32) {

@@ -84,9 +84,9 @@ pub fn summary(shown: Chart) -> List<Text> {
 
 // A picture has no list of strikes, so this keeps a zoomed one from hiding those above it.
 pub fn higher_strikes(shown: Chart) -> Text? {
-  claim (result is not none) == any zone in shown.zones { zone.to > shown.shown_top }
+  claim (result is not none) == any zone in shown.strikes.listed { zone.to > shown.shown_top }
 
-  highest = try shown.zones.last_where(zone => zone.to > shown.shown_top)
-  more = meters(strikes.total_length(shown.zones) - shown.strike_length())
+  highest = try shown.strikes.listed.last_where(zone => zone.to > shown.shown_top)
+  more = meters(strikes.total_length(shown.strikes.listed) - shown.strike_length())
   "Not shown: a fall strikes something from another {more}, as high as {meters(highest.to)}."
 }
