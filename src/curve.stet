@@ -1,7 +1,8 @@
 // Writes the points of the picture's curves, which are nearly all of its bytes.
+part of canvas
 
-// A coordinate in tenths of a pixel. The page is narrower than this, and so is a section's height.
-const tenths_limit = 1160 * 10
+// Every coordinate is below this many tenths of a pixel, since no section is as tall as it's wide.
+const tenths_limit = page_width * 10
 
 // The text of each coordinate, such as "240.5", in the bytes of one word.
 const numerals: List<u64> =
@@ -32,7 +33,7 @@ inline fn store(edit out: [u8], at: Size, tenths: u16, separator: u8) -> Size {
 }
 
 // Appends "x,y " for each point, given in tenths of a pixel.
-pub simd fn add_points(edit out: List<u8>, xs: [u16], ys: [u16]) {
+simd fn add_points(edit out: List<u8>, xs: [u16], ys: [u16]) {
   require xs.size == ys.size
 
   var at = out.size

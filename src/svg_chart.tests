@@ -11,14 +11,23 @@ fn picture_of(report: Report) -> Text {
   bytes.into_text() else panic("it's UTF-8")
 }
 
+fn drawing(draw: fn(edit Canvas)) -> Text {
+  var out = Canvas.new()
+  draw(edit out)
+  out.bytes.utf8() else panic("it's UTF-8")
+}
+
+// The axis of height in a picture that shows this many meters.
+fn up_to(most: F32) -> Axis { Axis { start: plot_bottom, end: plot_top, most } }
+
 test "a strike from a single centimeter of the tallest route is thick enough to see" {
   climb = Route { top: 100, screws: [Screw { height: 99 }], ledges: [99.99] }
   zones = Report.new(climb).charts[0].strikes.listed
-  bands = strike_bands(zones, Axis { start: plot_bottom, end: plot_top, most: 100.0 })
-  expect bands.text().contains(rectangle("ledge_strike", 210.0, plot_top, 10.0, 2.0).text())
+  expect drawing((edit out) => draw_strike_zones(edit out, zones, up_to(100.0)))
+    .contains("<rect class='ledge_strike' x='210.0' y='175.0' width='10.0' height='2.0'></rect>\n")
 }
 
-test "a band spans its stretch, and the wall has each screw and ledge in its place" {
+test "a strike zone spans its stretch, and the wall has each screw and ledge in its place" {
   screws: List<Screw> = [Screw { height: 3, offset: -1 }, Screw { height: 4.5, offset: 0.5 }]
   climb = Route { top: 5, screws, ledges: [2], team: Team { slack: 10 } }
   picture = picture_of(Report.new(climb))
@@ -62,9 +71,20 @@ test "chosen screws are crossed out, new stretches are hatched, and the key expl
 
 test "a new strike from a single centimeter is thick enough to see, and is pointed to" {
   zone = StrikeZone { from: 100, to: 100, surface: :ground, top_speed: 1.0 }
-  bands = new_strike_bands([zone], Axis { start: plot_bottom, end: plot_top, most: 100.0 }).text()
-  expect bands.contains("y='175.0' width='860.0' height='2.0'")
-  expect bands.contains("'222.0,176.0 234.0,170.0 234.0,182.0'")
+  drawn = drawing((edit out) => draw_new_strike_zones(edit out, [zone], up_to(100.0)))
+  expect drawn.contains("y='175.0' width='860.0' height='2.0'")
+  expect drawn.contains("'222.0,176.0 234.0,170.0 234.0,182.0'")
+}
+
+test "each legend's entries are spaced by their text" {
+  for (entries, places) in [
+    (legend, "54.0 237.0 397.5 588.0 756.0 894.0 1009.5"),
+    (pull_legend, "54.0 291.0 631.0"),
+  ] {
+    labels =
+      drawing((edit out) => draw_legend(edit out, entries, legend_y)).split_text("<text ").list()
+    expect labels[1..].map(element => attribute(element, " x")).join(" ") == places
+  }
 }
 
 test "an axis has round ticks, and room for its greatest value" {
@@ -110,35 +130,31 @@ fn plain_curve(falls: [Fall], across: Axis, up: Axis, measure: fn(Fall) -> F32) 
   falls.map(fall => (across.at(measure(fall)), up.at(F32(fall.feet))))
 }
 
-fn plain_length_plot(falls: [Fall], across: Axis, up: Axis) -> Html {
-  var out: Html = ""
+fn plain_length_plot(edit out: Canvas, falls: [Fall], across: Axis, up: Axis) {
   for run in falls.chunks_by(fall => fall.ending()) {
     edge = plain_curve(run, across, up, fall => fall.outcome.length)
     corners: List<Point> = [(across.start, edge[edge.size - 1].1), (across.start, edge[0].1)]
-    out.add(polyline(run[0].ending().name, edge + corners))
+    out.polyline(run[0].ending().name, edge + corners)
   }
 
   for run in falls.chunks_by(fall => fall.below) {
     visible = run.filter(fall => fall.drop() <= across.most)
-    out.add(polyline("room", plain_curve(visible, across, up, fall => fall.drop())))
+    out.polyline("room", plain_curve(visible, across, up, fall => fall.drop()))
   }
 
-  out.add(grid(across, up, "Fall length (m)"))
-  out
+  draw_grid(edit out, across, up, "Fall length (m)")
 }
 
-fn plain_force_plot(falls: [Fall], across: Axis, up: Axis) -> Html {
-  Html.join([
-    grid(across, up, "Peak force from the rope (kN)"),
-    polyline(
-      "screw_force",
-      plain_curve(falls, across, up, fall => fall.outcome.screw_force / 1000.0),
-    ),
-    polyline(
-      "climber_force",
-      plain_curve(falls, across, up, fall => fall.outcome.climber_force / 1000.0),
-    ),
-  ])
+fn plain_force_plot(edit out: Canvas, falls: [Fall], across: Axis, up: Axis) {
+  draw_grid(edit out, across, up, "Peak force from the rope (kN)")
+  out.polyline(
+    "screw_force",
+    plain_curve(falls, across, up, fall => fall.outcome.screw_force / 1000.0),
+  )
+  out.polyline(
+    "climber_force",
+    plain_curve(falls, across, up, fall => fall.outcome.climber_force / 1000.0),
+  )
 }
 
 fn expect_plain_plots(climb: Route, zoom: Zoom? = none) {
@@ -146,14 +162,15 @@ fn expect_plain_plots(climb: Route, zoom: Zoom? = none) {
   top: Height = zoom else climb.top
   falls = report.charts[0].survey.falls().filter(fall => fall.feet <= top)
   worst = endings.worst(falls)
-  up = Axis { start: plot_bottom, end: plot_top, most: F32(top) }
+  up = up_to(F32(top))
   forces = horizontal_axis(forces_left, max(worst.screw_force, worst.climber_force) / 1000.0)
-  plots = Html.join([
-    wall(climb, top, up),
-    plain_length_plot(falls, horizontal_axis(lengths_left, worst.length), up),
-    plain_force_plot(falls, forces, up),
-  ])
-  expect picture_of(report).contains("{plots.text()}<text ")
+  plots = drawing((edit out) => {
+    draw_wall(edit out, climb, top, up)
+    plain_length_plot(edit out, falls, horizontal_axis(lengths_left, worst.length), up)
+    plain_force_plot(edit out, falls, forces, up)
+  })
+
+  expect picture_of(report).contains("{plots}<text ")
 }
 
 test "the plots are the plain ones, where the room to fall runs off the scale" {
@@ -184,7 +201,7 @@ test "a zoomed route's plots are the plain ones for the falls shown, at full siz
 test "a zoomed wall has the screws and ledges at the zoom's height, and none above" {
   screws: List<Screw> = [Screw { height: 5.01 }, Screw { height: 5 }, Screw { height: 3 }]
   climb = Route { top: 9, screws, ledges: [5, 5.01], pull_out: :at([5, 5.01]) }
-  drawn = wall(climb, 5, Axis { start: plot_bottom, end: plot_top, most: 5.0 }).text()
+  drawn = drawing((edit out) => draw_wall(edit out, climb, 5, up_to(5.0)))
   expect drawn.contains("'screw' cx='145.0' cy='175.0'") and drawn.count("'screw'") == 2
   expect drawn.contains("'rock' x='80.0' y='175.0'") and drawn.count("'rock'") == 2
   expect drawn.count("'cross'") == 2
@@ -203,7 +220,7 @@ test "a zoomed rope keeps its line, and ends at the top of the wall" {
   expect zoomed_rope([]) is none
 }
 
-test "a zoomed band and its hatching end at the zoom, with the top speed of the falls shown" {
+test "a zoomed strike zone and its hatching end at the zoom, with the top speed of the falls shown" {
   climb = Route { top: 5, screws: [Screw { height: 3 }], ledges: [4] }
   picture = picture_of(Report.new(climb, [:pull(:at([3]))], zoom: 2.5))
   [_, after, _] = picture.split_text("</g>").list() else panic("there are two sections")
