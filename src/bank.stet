@@ -3,7 +3,7 @@ part proofs/pipeline, proofs/lanes
 
 import masks
 import ./flight { Flight, Given, Mode, State, Step, stage_count, steps_per_round }
-import ./rows { Row, row_size }
+import ./vectors { Vector, lane_count }
 import ./setup { Setup }
 
 // Each operation in a time step waits for the one before. So the lanes are in groups, which go
@@ -22,21 +22,21 @@ pub spec fn Entry.is_in(self, entries: [Entry]) -> Bool {
 }
 
 pub type Bank {
-  given: Groups<Given<Row>> = [rows.spread_given(flight.idle.given); group_count],
-  states: Groups<State<Row>> = [rows.spread_state(flight.idle.state); group_count],
-  places: Groups<[Place; row_size]> = [[Place { list: 0, item: 0 }; row_size]; group_count],
+  given: Groups<Given<Vector>> = [vectors.spread_given(flight.idle.given); group_count],
+  states: Groups<State<Vector>> = [vectors.spread_state(flight.idle.state); group_count],
+  places: Groups<[Place; lane_count]> = [[Place { list: 0, item: 0 }; lane_count]; group_count],
   busy: Groups<u16> = [0; group_count],  // A bit for each lane that has a fall.
 }
 
-inline fn Bank.flight(self, group: Group, k: rows.Lane) -> Flight {
-  Flight { given: rows.given_at(@given[group], k), state: rows.state_at(@states[group], k) }
+inline fn Bank.flight(self, group: Group, k: vectors.LaneIndex) -> Flight {
+  Flight { given: vectors.given_at(@given[group], k), state: vectors.state_at(@states[group], k) }
 }
 
-inline fn Bank.entry(self, group: Group, k: rows.Lane) -> Entry {
+inline fn Bank.entry(self, group: Group, k: vectors.LaneIndex) -> Entry {
   Entry { place: @places[group][k], flight: @flight(group, k) }
 }
 
-spec fn Bank.holds_at(self, group: Group, k: rows.Lane, entry: Entry) -> Bool {
+spec fn Bank.holds_at(self, group: Group, k: vectors.LaneIndex, entry: Entry) -> Bool {
   has_bit(@busy[group], k) and identical(@entry(group, k), entry)
 }
 
@@ -44,7 +44,7 @@ pub spec fn Bank.holds(self, entry: Entry) -> Bool {
   opaque
 
   any group in 0..group_count {
-    any k in 0..row_size { @holds_at(group, k, entry) }
+    any k in 0..lane_count { @holds_at(group, k, entry) }
   }
 }
 
@@ -81,29 +81,29 @@ pub fn Bank.add(edit self, added: Entry) {
 
   group = @busy.find_where(lanes => lanes != u16.max_value()) else panic("there's a free lane")
   k = first_lane(~@busy[group])
-  rows.set_given(edit @given[group], k, added.flight.given)
-  rows.set_state(edit @states[group], k, added.flight.state)
+  vectors.set_given(edit @given[group], k, added.flight.given)
+  vectors.set_state(edit @states[group], k, added.flight.state)
   @places[group][k] = added.place
   @busy[group] = flipped(@busy[group], k)
   prove @holds_at(group, k, added)
 }
 
-inline fn first_lane(lanes: u16) -> rows.Lane {
+inline fn first_lane(lanes: u16) -> vectors.LaneIndex {
   require lanes != 0
   claim has_bit(lanes, result)
 
   lanes.trailing_zeros()
 }
 
-inline fn flipped(lanes: u16, lane: rows.Lane) -> u16 {
-  claim every k in 0..row_size { has_bit(result, k) == (has_bit(lanes, k) != (k == lane)) }
+inline fn flipped(lanes: u16, lane: vectors.LaneIndex) -> u16 {
+  claim every k in 0..lane_count { has_bit(result, k) == (has_bit(lanes, k) != (k == lane)) }
 
   lanes ^ (u16(1) << lane)
 }
 
 // Returns a bit for each of the group's falls that passes the test.
 inline fn Bank.lanes_where(self, group: Group, passes: fn(Flight) -> Bool) -> u16 {
-  claim every k in 0..row_size {
+  claim every k in 0..lane_count {
     has_bit(result, k) == (has_bit(@busy[group], k) and passes(@flight(group, k)))
   }
 
@@ -117,7 +117,7 @@ spec fn Bank.keeps_all(self, left: [Entry], before: Bank, left_before: [Entry]) 
   }
 }
 
-inline fn Bank.release_lane(edit self, group: Group, k: rows.Lane, edit left: List<Entry>) {
+inline fn Bank.release_lane(edit self, group: Group, k: vectors.LaneIndex, edit left: List<Entry>) {
   proved require has_bit(@busy[group], k)
   claim @keeps_all(left, old self, old left)
 
@@ -146,18 +146,18 @@ pub inline fn Bank.release(edit self, is_calm: Bool, edit left: List<Entry>) {
 
 // This takes all the groups, since passing it just one makes the AVX2 code half as fast.
 inline fn run_stage(
-  given: Groups<Given<Row>>,
-  edit states: Groups<State<Row>>,
-  edit steps: Groups<Step<Row>>,
+  given: Groups<Given<Vector>>,
+  edit states: Groups<State<Vector>>,
+  edit steps: Groups<Step<Vector>>,
   group: Group,
   stage: flight.Stage,
   mode: Mode,
 ) {
-  claim every k in 0..row_size {
+  claim every k in 0..lane_count {
     identical(
       lane_at(states[group], steps[group], k),
       flight.after_stage(
-        rows.given_at(given[group], k),
+        vectors.given_at(given[group], k),
         lane_at((old states)[group], (old steps)[group], k),
         stage,
         mode,
@@ -169,8 +169,8 @@ inline fn run_stage(
     g == group or identical((states[g], steps[g]), ((old states)[g], (old steps)[g]))
   }
 
-  for k in 0..row_size {
-    invariant every i in k..row_size {
+  for k in 0..lane_count {
+    invariant every i in k..lane_count {
       identical(
         lane_at(states[group], steps[group], i),
         lane_at((old states)[group], (old steps)[group], i),
@@ -181,7 +181,7 @@ inline fn run_stage(
       identical(
         lane_at(states[group], steps[group], i),
         flight.after_stage(
-          rows.given_at(given[group], i),
+          vectors.given_at(given[group], i),
           lane_at((old states)[group], (old steps)[group], i),
           stage,
           mode,
@@ -190,18 +190,22 @@ inline fn run_stage(
     }
 
     lane = flight.after_stage(
-      rows.given_at(given[group], k),
+      vectors.given_at(given[group], k),
       lane_at(states[group], steps[group], k),
       stage,
       mode,
     )
-    rows.set_state(edit states[group], k, lane.state)
-    rows.set_step(edit steps[group], k, lane.step)
+    vectors.set_state(edit states[group], k, lane.state)
+    vectors.set_step(edit steps[group], k, lane.step)
   }
 }
 
-inline fn lane_at(states: State<Row>, steps: Step<Row>, k: rows.Lane) -> flight.Lane {
-  flight.Lane { state: rows.state_at(states, k), step: rows.step_at(steps, k) }
+inline fn lane_at(
+  states: State<Vector>,
+  steps: Step<Vector>,
+  k: vectors.LaneIndex,
+) -> flight.LaneState {
+  flight.LaneState { state: vectors.state_at(states, k), step: vectors.step_at(steps, k) }
 }
 
 type Phase = filling | full | draining
@@ -217,12 +221,12 @@ inline fn Phase.is_due(self, turn: Int, stage: Int) -> Bool {
 // In each turn, one group begins a time step, and every other is at a later stage of its own. `lap`
 // counts the calls since the round began at `start`.
 inline fn take_turns(
-  given: Groups<Given<Row>>,
-  edit states: Groups<State<Row>>,
-  edit steps: Groups<Step<Row>>,
+  given: Groups<Given<Vector>>,
+  edit states: Groups<State<Vector>>,
+  edit steps: Groups<Step<Vector>>,
   mode: Mode,
   phase: Phase,
-  start: ProofOnly<Groups<State<Row>>>,
+  start: ProofOnly<Groups<State<Vector>>>,
   lap: ProofOnly<Int>,
 ) {
   spec round = Round { given, start, mode }
@@ -271,52 +275,54 @@ inline fn take_turns(
 }
 
 // A local copy can stay in registers. It's made lane by lane, or the compiler would edit in place.
-inline fn copy_lanes(edit to: State<Row>, from: State<Row>) {
-  claim every k in 0..row_size { identical(rows.state_at(to, k), rows.state_at(from, k)) }
+inline fn copy_lanes(edit to: State<Vector>, from: State<Vector>) {
+  claim every k in 0..lane_count {
+    identical(vectors.state_at(to, k), vectors.state_at(from, k))
+  }
 
-  for k in 0..row_size { rows.set_state(edit to, k, rows.state_at(from, k)) }
+  for k in 0..lane_count { vectors.set_state(edit to, k, vectors.state_at(from, k)) }
 }
 
 // Moves each lane of `kept` on to where its round ended, if that round stands.
 inline fn settle(
-  given: Given<Row>,
-  edit kept: State<Row>,
-  states: State<Row>,
-  steps: Step<Row>,
+  given: Given<Vector>,
+  edit kept: State<Vector>,
+  states: State<Vector>,
+  steps: Step<Vector>,
   mode: Mode,
 ) {
-  claim every k in 0..row_size {
+  claim every k in 0..lane_count {
     identical(
-      rows.state_at(kept, k),
+      vectors.state_at(kept, k),
       flight.settled(
-        rows.given_at(given, k),
-        rows.state_at(old kept, k),
+        vectors.given_at(given, k),
+        vectors.state_at(old kept, k),
         lane_at(states, steps, k),
         mode,
       ),
     )
   }
 
-  for k in 0..row_size {
-    invariant every i in k..row_size {
-      identical(rows.state_at(kept, i), rows.state_at(old kept, i))
+  for k in 0..lane_count {
+    invariant every i in k..lane_count {
+      identical(vectors.state_at(kept, i), vectors.state_at(old kept, i))
     }
 
     invariant every i in 0..k {
       identical(
-        rows.state_at(kept, i),
+        vectors.state_at(kept, i),
         flight.settled(
-          rows.given_at(given, i),
-          rows.state_at(old kept, i),
+          vectors.given_at(given, i),
+          vectors.state_at(old kept, i),
           lane_at(states, steps, i),
           mode,
         ),
       )
     }
 
-    start = rows.state_at(kept, k)
-    end = flight.settled(rows.given_at(given, k), start, lane_at(states, steps, k), mode)
-    rows.set_state(edit kept, k, end)
+    start = vectors.state_at(kept, k)
+    end = flight.settled(vectors.given_at(given, k), start, lane_at(states, steps, k), mode)
+    vectors.set_state(edit kept, k, end)
   }
 }
 
@@ -324,10 +330,10 @@ inline fn Bank.run_round_in(edit self, mode: Mode) {
   claim @follows(old self, mode)
 
   spec round = Round { given: @given, start: @states, mode }
-  var states = [rows.spread_state(flight.idle.state); group_count]
+  var states = [vectors.spread_state(flight.idle.state); group_count]
   for group in 0..group_count { copy_lanes(edit states[group], @states[group]) }
 
-  var steps = [rows.spread_step(flight.blank_step); group_count]
+  var steps = [vectors.spread_step(flight.blank_step); group_count]
   take_turns(@given, edit states, edit steps, mode, :filling, proof_only(@states), proof_only(0))
   for lap in 1..steps_per_round {
     // Each lap takes every group through one whole time step.
@@ -361,7 +367,7 @@ spec fn Bank.follows(self, before: Bank, mode: Mode) -> Bool {
     and identical(@places, before.places)
     and @busy == before.busy
     and every group in 0..group_count {
-      every k in 0..row_size {
+      every k in 0..lane_count {
         identical(@flight(group, k), before.flight(group, k).after_round(mode))
       }
     }

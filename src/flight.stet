@@ -57,7 +57,7 @@ pub spec fn Outcome.is_right_for(self, start: Setup) -> Bool {
   @stops_at(start.drop) and if plain.fall(start) is some(outcome) { identical(self, outcome) }
 }
 
-// In these three records, T is F32 for one fall, or an array for several side by side.
+// In these three records, T is F32 for one fall, or a Vector for several side by side.
 
 // What a fall takes from its Setup.
 pub data Given<T> {
@@ -331,10 +331,15 @@ pub const stage_count = 5
 pub type Stage = Int where 0 <= it < stage_count
 
 // All that a lane keeps from one stage to the next.
-pub data Lane { state: State<F32>, step: Step<F32> }
+pub data LaneState { state: State<F32>, step: Step<F32> }
 
 // A time step is these stages in order, which each take about as long to give their results.
-pub inline fn after_stage(given: Given<F32>, lane: Lane, stage: Stage, mode: Mode) -> Lane {
+pub inline fn after_stage(
+  given: Given<F32>,
+  lane: LaneState,
+  stage: Stage,
+  mode: Mode,
+) -> LaneState {
   var state = lane.state, step = lane.step
   match stage {
     0 => locate(given, state, edit step, mode)
@@ -344,7 +349,7 @@ pub inline fn after_stage(given: Given<F32>, lane: Lane, stage: Stage, mode: Mod
     else => move_people(given, edit state, edit step, mode)
   }
 
-  Lane { state, step }
+  LaneState { state, step }
 }
 
 // The most tension that a meter of stretch can put on the climber's side.
@@ -372,7 +377,7 @@ inline fn harmless_stretch(given: Given<F32>, state: State<F32>) -> F32 {
 }
 
 // Whether a round that ended here can have missed no landing and no peak force.
-inline fn stands(given: Given<F32>, end: Lane, mode: Mode) -> Bool {
+inline fn stands(given: Given<F32>, end: LaneState, mode: Mode) -> Bool {
   if not mode.is_calm { return true }
   (end.step.peak_stretch < harmless_stretch(given, end.state))
     & (end.state.peak_fallen < given.drop)
@@ -380,7 +385,12 @@ inline fn stands(given: Given<F32>, end: Lane, mode: Mode) -> Bool {
 
 // Returns where a fall is after a round that took it from `start` to `end`. A calm round that may
 // have missed something is undone, to be run again and watched.
-pub inline fn settled(given: Given<F32>, start: State<F32>, end: Lane, mode: Mode) -> State<F32> {
+pub inline fn settled(
+  given: Given<F32>,
+  start: State<F32>,
+  end: LaneState,
+  mode: Mode,
+) -> State<F32> {
   var state = end.state
   reached = state.peak_fallen + state.peak_lift
   margin = larger(state.stuck_stretch * rounding_slip, least_progress)

@@ -3,21 +3,21 @@
 part of flight
 
 // The lane after the first two stages.
-spec fn stretched(given: Given<F32>, lane: Lane, mode: Mode) -> Lane {
+spec fn stretched(given: Given<F32>, lane: LaneState, mode: Mode) -> LaneState {
   after_stage(given, after_stage(given, lane, 0, mode), 1, mode)
 }
 
 // The lane after all but the last.
-spec fn weighed(given: Given<F32>, lane: Lane, mode: Mode) -> Lane {
+spec fn weighed(given: Given<F32>, lane: LaneState, mode: Mode) -> LaneState {
   after_stage(given, after_stage(given, stretched(given, lane, mode), 2, mode), 3, mode)
 }
 
-pub spec fn after_step(given: Given<F32>, lane: Lane, mode: Mode) -> Lane {
+pub spec fn after_step(given: Given<F32>, lane: LaneState, mode: Mode) -> LaneState {
   after_stage(given, weighed(given, lane, mode), 4, mode)
 }
 
-pub spec fn after_steps(given: Given<F32>, state: State<F32>, count: Int, mode: Mode) -> Lane {
-  if count <= 0 { return Lane { state, step: blank_step } }
+pub spec fn after_steps(given: Given<F32>, state: State<F32>, count: Int, mode: Mode) -> LaneState {
+  if count <= 0 { return LaneState { state, step: blank_step } }
   after_step(given, after_steps(given, state, count - 1, mode), mode)
 }
 
@@ -63,7 +63,7 @@ spec fn moved_freely(given: Given<F32>, before: State<F32>, after: State<F32>) -
 }
 
 // A slack rope never pulls on either person, or on the screw, in any mode.
-pub proof fn slack_rope_never_pulls(given: Given<F32>, lane: Lane, mode: Mode) {
+pub proof fn slack_rope_never_pulls(given: Given<F32>, lane: LaneState, mode: Mode) {
   require is_moderate(given, lane.state), is_airborne(given, lane.state)
 
   spec next = after_step(given, lane, mode)
@@ -92,7 +92,7 @@ pub spec fn Flight.respects_surface(self) -> Bool {
 
 // A fall stops at the ledge or the ground: once the climber is there, nothing that's reported
 // changes, though the lane runs on to the end of its round.
-pub proof fn landing_ends_the_fall(given: Given<F32>, lane: Lane, mode: Mode) {
+pub proof fn landing_ends_the_fall(given: Given<F32>, lane: LaneState, mode: Mode) {
   spec before = Flight { given, state: lane.state }
   spec after = Flight { given, state: after_step(given, lane, mode).state }
 

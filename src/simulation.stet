@@ -6,9 +6,9 @@ import ./packing { Packed }
 import ./setup { Setup }
 
 // A bank, and the falls that have left the other one since it last had a free lane.
-type Lanes { bank: Bank = Bank.new(), waiting: List<Entry> = [] }
+type QueuedBank { bank: Bank = Bank.new(), waiting: List<Entry> = [] }
 
-spec fn Lanes.holds(self, entry: Entry) -> Bool { @bank.holds(entry) or entry.is_in(@waiting) }
+spec fn QueuedBank.holds(self, entry: Entry) -> Bool { @bank.holds(entry) or entry.is_in(@waiting) }
 
 spec fn is_inside(results: [List<Packed>], place: Place) -> Bool {
   place.list < results.size and place.item < results[place.list].size
@@ -36,7 +36,7 @@ spec fn is_done(results: [List<Packed>], place: Place, starts: Starts) -> Bool {
     and results[place.list][place.item].is_right_for(given)
 }
 
-spec fn Lanes.is_sound(self, starts: Starts) -> Bool {
+spec fn QueuedBank.is_sound(self, starts: Starts) -> Bool {
   @bank.is_running() and every entry: Entry {
     if @holds(entry) { is_on_course(entry, starts) }
   }
@@ -58,7 +58,7 @@ spec fn gains_on(results: [List<Packed>], before: [List<Packed>], starts: Starts
 }
 
 // Gives each waiting fall a lane while there are any, or records its outcome if it's over.
-inline fn Lanes.admit(edit self, edit results: List<List<Packed>>, starts: ProofOnly<Starts>) {
+inline fn QueuedBank.admit(edit self, edit results: List<List<Packed>>, starts: ProofOnly<Starts>) {
   proved require @is_sound(starts)
   claim @is_sound(starts), gains_on(results, old results, starts)
   claim @bank.is_full() or @waiting.is_empty()
@@ -71,11 +71,16 @@ inline fn Lanes.admit(edit self, edit results: List<List<Packed>>, starts: Proof
   }
 }
 
-spec fn is_under_way(a: Lanes, b: Lanes, place: Place) -> Bool {
+spec fn is_under_way(a: QueuedBank, b: QueuedBank, place: Place) -> Bool {
   any entry: Entry { entry.place == place and (a.holds(entry) or b.holds(entry)) }
 }
 
-inline fn Lanes.run_round(edit self, is_calm: Bool, edit other: Lanes, starts: ProofOnly<Starts>) {
+inline fn QueuedBank.run_round(
+  edit self,
+  is_calm: Bool,
+  edit other: QueuedBank,
+  starts: ProofOnly<Starts>,
+) {
   proved require @is_sound(starts), other.is_sound(starts)
   claim @is_sound(starts), other.is_sound(starts)
   claim every place: Place {
@@ -115,7 +120,7 @@ pub simd fn run_each(
   var results = List.filled_by(lists, _ => List.filled(items, packing.blank))
   if items == 0 { return results }
 
-  var watched = Lanes {}, calm = Lanes {}, next = Place { list: 0, item: 0 }
+  var watched = QueuedBank {}, calm = QueuedBank {}, next = Place { list: 0, item: 0 }
   loop {
     // Every fall under way is still headed for the plain simulation's outcome.
     invariant watched.is_sound(starts), calm.is_sound(starts)
@@ -149,8 +154,8 @@ pub simd fn run_each(
 // Every fall before `next` is under way, or has its outcome recorded.
 spec fn none_is_lost(
   results: [List<Packed>],
-  a: Lanes,
-  b: Lanes,
+  a: QueuedBank,
+  b: QueuedBank,
   next: Place,
   starts: Starts,
 ) -> Bool {

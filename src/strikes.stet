@@ -3,7 +3,8 @@ import ./endings { Fall }
 import ./route { Height, Meters, Surface }
 import ./survey { Survey }
 
-// An unbroken stretch of the climb from which every fall strikes the same thing.
+// An unbroken stretch of the climb from which every fall strikes the same thing. The text gives it
+// a line, and the picture shades it.
 pub data StrikeZone { from: Height, to: Height, surface: Surface, top_speed: F32 } where from <= to
 
 // The list says that a fall from this height strikes this surface.

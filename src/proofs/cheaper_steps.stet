@@ -1,7 +1,7 @@
 // The two cheaper steps, with no swing and with no watch on the forces, change nothing.
 part of flight
 
-pub proof fn plumb_step_changes_nothing(given: Given<F32>, lane: Lane, is_calm: Bool) {
+pub proof fn plumb_step_changes_nothing(given: Given<F32>, lane: LaneState, is_calm: Bool) {
   require is_ordinary(given, lane.state), not Flight { given, state: lane.state }.swings()
 
   spec plumb = Mode { is_calm, is_plumb: true }
@@ -31,7 +31,7 @@ proof fn plumb_distance(y: F32) {
   if y == 0.0 { prove identical(F32(0.0).sqrt(), 0.0) }
 }
 
-proof fn plumb_forces(given: Given<F32>, lane: Lane, is_calm: Bool) {
+proof fn plumb_forces(given: Given<F32>, lane: LaneState, is_calm: Bool) {
   spec plumb = Mode { is_calm, is_plumb: true }
   spec swinging = Mode { is_calm, is_plumb: false }
   spec a = after_stage(given, after_stage(given, lane, 2, plumb), 3, plumb)
@@ -51,7 +51,7 @@ spec fn pushes_alike(a: Step<F32>, b: Step<F32>) -> Bool {
   identical(a.tug, b.tug) and identical(a.hoist, b.hoist) and identical(a.out_y, b.out_y)
 }
 
-proof fn plumb_motion(given: Given<F32>, a: Lane, b: Lane, is_calm: Bool) {
+proof fn plumb_motion(given: Given<F32>, a: LaneState, b: LaneState, is_calm: Bool) {
   require identical(a.state, b.state), pushes_alike(a.step, b.step), is_bounded(b.step)
   require identical(b.state.x, 0.0), identical(b.state.x_speed, 0.0), b.step.out_x == 0.0
   claim identical(
@@ -64,7 +64,7 @@ proof fn plumb_motion(given: Given<F32>, a: Lane, b: Lane, is_calm: Bool) {
 }
 
 // Below `harmless_stretch`, neither force can pass its peak so far.
-pub proof fn calm_step_changes_nothing(given: Given<F32>, lane: Lane) {
+pub proof fn calm_step_changes_nothing(given: Given<F32>, lane: LaneState) {
   require is_ordinary(given, lane.state)
   require stretch_of(given, lane.state) < harmless_stretch(given, lane.state)
 

@@ -87,7 +87,7 @@ proof fn free_step(start: Setup, now: FreeFall, progress: F32) {
 
   require is_ordinary(fall.given, fall.state), fall.would_be_slack(now.fallen), now.is_downward()
 
-  spec lane = Lane { state: fall.state, step: blank_step }
+  spec lane = LaneState { state: fall.state, step: blank_step }
   spec next = after_step(fall.given, lane, full).state
   claim identical(next, unslowed(start, now.after(1), progress).state)
 
@@ -95,7 +95,7 @@ proof fn free_step(start: Setup, now: FreeFall, progress: F32) {
   free_motion(fall.given, weighed(fall.given, lane, full))
 }
 
-proof fn free_motion(given: Given<F32>, lane: Lane) {
+proof fn free_motion(given: Given<F32>, lane: LaneState) {
   spec state = lane.state
 
   require is_ordinary(given, state), lane.step.tug == 0.0, lane.step.hoist == 0.0
@@ -135,7 +135,7 @@ proof fn free_steps(start: Setup, from: FreeFall, steps: plain.StepsSinceCheck, 
     free_fall_descends(from, 0, steps - 1)
     slack_between(let_go(start), from.fallen, now.fallen, from.after(steps_per_round).fallen)
     free_step(start, now, from.fallen)
-    lane = Lane { state: before.state, step: blank_step }
+    lane = LaneState { state: before.state, step: blank_step }
     step_stays_on_course(start, before.given, lane, steps - 1, full, outcome)
   }
 

@@ -97,7 +97,7 @@ spec fn moved(fall: plain.Fall, start: Setup, push: plain.Push) -> plain.Fall {
   after
 }
 
-proof fn forces_are_bounded(given: Given<F32>, lane: Lane) {
+proof fn forces_are_bounded(given: Given<F32>, lane: LaneState) {
   require is_ordinary(given, lane.state)
 
   spec step = weighed(given, lane, full).step
@@ -125,7 +125,12 @@ proof fn recoil_is_plain(recoil: F32) {
   prove F32(0.0).mul_add(-0.25, 1.0) == 1.0
 }
 
-proof fn rope_is_plain(start: Setup, given: Given<F32>, lane: Lane, steps: plain.StepsSinceCheck) {
+proof fn rope_is_plain(
+  start: Setup,
+  given: Given<F32>,
+  lane: LaneState,
+  steps: plain.StepsSinceCheck,
+) {
   spec fall = Flight { given, state: lane.state }
 
   require fall.comes_from(start), is_ordinary(given, lane.state)
@@ -169,7 +174,7 @@ proof fn rope_is_plain(start: Setup, given: Given<F32>, lane: Lane, steps: plain
 proof fn moving_is_plain(
   start: Setup,
   given: Given<F32>,
-  lane: Lane,
+  lane: LaneState,
   steps: plain.StepsSinceCheck,
   push: plain.Push,
 ) {
@@ -200,7 +205,7 @@ proof fn moving_is_plain(
 proof fn full_step_is_plain(
   start: Setup,
   given: Given<F32>,
-  lane: Lane,
+  lane: LaneState,
   steps: plain.StepsSinceCheck,
 ) {
   spec fall = Flight { given, state: lane.state }

@@ -26,7 +26,7 @@ proof fn course_is_ordinary(
 }
 
 // What a step leaves alone, and the peaks that it keeps.
-spec fn keeps_books(before: Lane, after: Lane, mode: Mode) -> Bool {
+spec fn keeps_books(before: LaneState, after: LaneState, mode: Mode) -> Bool {
   (a, b) = (before.state, after.state)
   identical(b.quiet, a.quiet)
     and b.peak_fallen >= a.peak_fallen
@@ -41,7 +41,7 @@ proof fn steps_keep_books(fall: Flight, count: Size, mode: Mode) {
   require fall.respects_surface()
 
   spec lane = after_steps(fall.given, fall.state, count, mode)
-  claim keeps_books(Lane { state: fall.state, step: blank_step }, lane, mode)
+  claim keeps_books(LaneState { state: fall.state, step: blank_step }, lane, mode)
   claim if not mode.is_calm or lane.state.peak_fallen < fall.given.drop {
     Flight { ..fall, state: lane.state }.respects_surface()
   }
@@ -56,7 +56,7 @@ proof fn steps_keep_books(fall: Flight, count: Size, mode: Mode) {
 proof fn step_stays_on_course(
   start: Setup,
   given: Given<F32>,
-  lane: Lane,
+  lane: LaneState,
   steps: plain.StepsSinceCheck,
   mode: Mode,
   outcome: Outcome,
@@ -114,7 +114,7 @@ proof fn steps_stay_on_course(
 proof fn settling_stays_on_course(
   start: Setup,
   fall: Flight,
-  end: Lane,
+  end: LaneState,
   mode: Mode,
   outcome: Outcome,
 ) {

@@ -1,7 +1,7 @@
 // Why a slack rope never pulls, a stage at a time.
 part of flight
 
-proof fn slack_is_measured(given: Given<F32>, lane: Lane, mode: Mode) {
+proof fn slack_is_measured(given: Given<F32>, lane: LaneState, mode: Mode) {
   require is_moderate(given, lane.state)
 
   spec step = after_stage(given, after_stage(given, lane, 0, mode), 1, mode).step
@@ -12,7 +12,7 @@ proof fn slack_is_measured(given: Given<F32>, lane: Lane, mode: Mode) {
   prove 0.0 <= step.distance <= 600.0
 }
 
-proof fn slack_gives_no_force(given: Given<F32>, lane: Lane, mode: Mode) {
+proof fn slack_gives_no_force(given: Given<F32>, lane: LaneState, mode: Mode) {
   require is_moderate(given, lane.state), not (lane.step.stretch > 0.0)
   require lane.step.y.abs() <= 500.0, 0.0 <= lane.step.inverse <= 1001.0
 
@@ -22,7 +22,7 @@ proof fn slack_gives_no_force(given: Given<F32>, lane: Lane, mode: Mode) {
   claim identical(next.state, State { ..lane.state, stuck_stretch: 0.0 })
 }
 
-proof fn no_force_leaves_gravity(given: Given<F32>, lane: Lane, mode: Mode) {
+proof fn no_force_leaves_gravity(given: Given<F32>, lane: LaneState, mode: Mode) {
   require is_moderate(given, lane.state), is_airborne(given, lane.state)
   require lane.step.tug == 0.0, lane.step.hoist == 0.0
   require lane.step.out_x.abs() <= 1e6, lane.step.out_y.abs() <= 1e6
