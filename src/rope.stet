@@ -1,5 +1,6 @@
-// How hard the rope pulls. It's two springs that meet at the top clip, where friction lets one side
-// be tighter than the other. Everything is in meters, kilograms, seconds and newtons.
+// How hard the rope pulls. It's two springs that meet at the clip that catches the fall, where
+// friction lets one side be tighter than the other. Everything is in meters, kilograms, seconds and
+// newtons.
 
 pub const gravity = 9.81
 
@@ -16,7 +17,7 @@ pub data Rope {
   most_share: F32,
 }
 
-// The tension on each side of the top clip, and how far the belayer's side is stretched.
+// The tension on each side of the catching clip, and how far the belayer's side is stretched.
 pub data Pull { climber_side: F32, belayer_side: F32, belayer_stretch: F32 }
 
 // Returns the stiffness of one meter of a rope that stretches by this fraction in the drop test,

@@ -91,7 +91,9 @@ pub inline fn Route.chooses(self, screw: Screw, highest: Screw) -> Bool {
   }
 }
 
-// Whether the charts show it as a screw that pulls out.
+// Whether the charts show it as a screw that pulls out. A chart is about many falls, so this asks
+// about those in which the screw is itself the highest clipped. With `:top`, that marks every
+// screw.
 pub fn Route.is_chosen(self, screw: Screw) -> Bool { @chooses(screw, highest: screw) }
 
 pub spec fn Route.is_highest_clipped(self, screw: Screw, feet: Height) -> Bool {

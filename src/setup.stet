@@ -26,10 +26,10 @@ pub data Setup {
   drop: F32,  // From the climber's feet to the ledge or the ground below.
   climber_mass: F32,
   belayer_mass: F32,
-  rigging: Rigging?,  // There's none until a screw is clipped.
+  rigging: Rigging?,  // There's none if no screw is clipped, or if all that are pull out.
 } where drop > 0.0
 
-// The rope between the belayer and the top clip.
+// The rope between the belayer and the screw that catches the fall.
 pub data LowerRope {
   length: F64,  // Of a rope without friction that would stretch as much.
   share: F64,
@@ -134,7 +134,7 @@ fn rig(climb: Route, feet: Height) -> Rigging? {
   reach = upper_path(clipped, catching, feet) + F64(team.slack)
   modulus = rope.modulus(F64(team.stretch) / 100.0)
 
-  // The rope wraps this far around the top clip when the climber hangs right below it.
+  // The rope wraps this far around the catching clip when the climber hangs right below it.
   wrap = pi - lower.lean.abs()
   Rigging {
     anchor,

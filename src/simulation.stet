@@ -166,7 +166,8 @@ spec fn none_is_lost(
   }
 }
 
-// Returns each fall's outcome, in order.
+// Returns each fall's outcome, in order. Only tests use this, to try falls from different routes
+// side by side. The command calls `run_each`, from sweep.stet.
 pub fn run(starts: [Setup]) -> List<Outcome> {
   packed = run_each(
     1,

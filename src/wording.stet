@@ -1,5 +1,6 @@
-// The sentences in the charts. No text from the route file ever reaches them, so an instructor's
-// remark can't end up vouching for a screw.
+// Puts a route's facts and its falls' numbers into words, and has the caution. Fixed headings and
+// legends are in text_chart.stet and svg_chart.stet, and titles in what_if.stet and report.stet.
+// None of them uses text from the route file, so an instructor's remark can't vouch for a screw.
 import ./chart { Chart }
 import ./comparison { ScrewEffect }
 import ./route { Meters, PullOut, Route, Surface }
