@@ -64,3 +64,16 @@ pub fn pulling_out(edit rng: Rng, climb: Route) -> Route {
   while chosen.size > count { _ = chosen.remove(rng.below(chosen.size)) }
   Route { ..climb, pull_out: PullOut.at(chosen) }
 }
+
+// Writes the route as a route file.
+pub fn as_file(climb: Route) -> Text {
+  route.Team { climber, belayer, stretch, slack, friction } = climb.team
+  var text = "climber {climber}\nbelayer {belayer}\nstretch {stretch}\nslack {slack}\n"
+  for screw in reverse climb.screws {
+    side = if screw.offset < 0 { "left" } else { "right" }
+    text.add("screw {screw.height} {side} {screw.offset.abs()}\n")
+  }
+
+  for ledge in reverse climb.ledges { text.add("ledge {ledge}\n") }
+  text + "friction {friction}\ntop {climb.top}\n"
+}

@@ -1,14 +1,24 @@
 // These tests run the real main on a simulated machine.
 import random
 import server/scenarios { CommandResult, read_file, read_file_bytes, run_command, write_file }
-import ./any_route
-import ./plain
-import ./setup { Setup }
+import ./any_route { as_file }
+import ./run_output { Charts }
+import ./plain_lists { PlainFall, plain_falls, plain_list, plain_screw_line, stops_belayer }
+import ./vocabulary
 
 const pillar: Str = embed "../routes/pillar.txt"
 
 fn with_tool(scene: fn()) {
   scenarios.run(main, autostart: false, files: [("pillar", pillar)], scene)
+}
+
+// Charts the route in this text, with a picture, and expects that to succeed.
+fn charts(input: Str, options: Str = "") -> Charts {
+  // An earlier run's picture mustn't pass for this one's.
+  if read_file("chart.svg") is not none { write_file("chart.svg", "<svg") }
+  printed = run_command("- --svg chart.svg {options}", input: input)
+  expect printed.exit_code == 0
+  Charts { text: printed.stdout, picture: read_file("chart.svg") else panic("it was saved") }
 }
 
 test "a route is read from a file or from standard input" with scenarios {
@@ -40,17 +50,17 @@ test "each kind of mistake has its message and exit code" with scenarios {
 
 test "each option adds a version of the route to compare" with scenarios {
   with_tool(() => {
-    report = run_command("pillar --spacing 2 --slack 0 --slack 1.5 --stretch 10").stdout
-    (_, some(comparison)) = report.cut_text("Summary\n") else panic("there's a summary")
-    expect comparison.lines().filter(line => line.starts_with("With")) == [
+    made = charts(pillar, "--spacing 2 --slack 0 --slack 1.5 --stretch 10")
+    expect made.summaries().map(summary => summary[0]) == [
+      "As described",
       "With a screw every 2 m",
       "With 0 m of slack",
       "With 1.5 m of slack",
       "With 10% rope stretch",
     ]
-    expect report.contains("18 m with 9 screws and 1 ledge, climber 80 kg, belayer 70 kg")
-    expect report.contains("Rope stretch 32%, slack 1.5 m")
-    expect report.contains("Rope stretch 10%, slack 0.5 m")
+    expect made.text.contains("18 m with 9 screws and 1 ledge, climber 80 kg, belayer 70 kg")
+    expect made.text.contains("Rope stretch 32%, slack 1.5 m")
+    expect made.text.contains("Rope stretch 10%, slack 0.5 m")
   })
 }
 
@@ -74,16 +84,14 @@ test "each --pull adds a chart after all the others, in the order given" with sc
   ]
   with_tool(() => {
     pulls = "--pull 9,3 --pull top --pull 6.50 --pull 16.5,3,9,6.5"
-    report = run_command("pillar {pulls} --stretch 10 --spacing 2 --svg chart.svg").stdout
-    expect report.lines().filter(line => line.starts_with("With")).join("\n")
+    made = charts(pillar, "{pulls} --stretch 10 --spacing 2")
+    expect made.text.lines().filter(line => line.starts_with("With")).join("\n")
       == (titles + titles).join("\n")
-    expect report.split_text("ground ===").map(chart => chart.count("  x  "))
-      == [0, 0, 0, 2, 5, 1, 4, 0]
-    expect report.contains("any impact.\nx is a screw that pulls out")
-
-    picture = read_file("chart.svg") else panic("the picture was saved")
-    sections = picture.split_text("</g>").list()
-    for i, title in titles { expect sections[i + 1].contains(">{title}<") }
+    expect made.tables().map(rows => rows.count(row => row.contains("  x  ")))
+      == [0, 0, 0, 2, 5, 1, 4]
+    expect made.text.count("  x  ") == 12
+    expect made.text.contains("any impact.\nx is a screw that pulls out")
+    for i, title in titles { expect made.labels()[i + 1].has(title) }
   })
 }
 
@@ -168,13 +176,6 @@ test "--svg doesn't replace another route, or one that was added to on its way i
   })
 }
 
-const not_letters = ascii_set_where(c => c is not 'a'..='z')
-
-const approvals: List<Text> = [
-  "safe", "secure", "solid", "bomber", "sound", "strong", "good", "fine", "ok", "hold", "held",
-  "trust", "protected", "adequate", "pass",
-]
-
 test "no chart vouches for a screw or the ice, even if the route file does" (
   height: u8,
   gap: what_if.Spacing,
@@ -183,29 +184,13 @@ test "no chart vouches for a screw or the ice, even if the route file does" (
   ledge = if has_ledge { "ledge 2.5" } else { "" }
   input = "# Safe\ntop {3 + height % 20}\nscrew 3 # bomber, and the ice will hold\n{ledge}"
   with_tool(() => {
-    report = run_command("- --spacing {gap} --slack 0 --stretch 5 --svg chart.svg", input: input)
-    picture = read_file("chart.svg") else panic("the picture was saved")
-    expect_only_known_words(report.stdout)
-    for chart in [report.stdout, picture] {
-      expect chart.contains("knows nothing about the ice. Any screw can pull out")
-      lower = chart.lower_ascii()
-      for word in lower.split_in(not_letters) {
-        expect not approvals.any(approval => word.starts_with(approval))
-      }
+    made = charts(input, "--spacing {gap} --slack 0 --stretch 5")
+    vocabulary.expect_only_known_words(made)
+    for shown in [made.text, made.picture] {
+      expect shown.contains("knows nothing about the ice. Any screw can pull out")
+      vocabulary.expect_no_approval(shown)
     }
   })
-}
-
-fn as_file(climb: Route) -> Text {
-  route.Team { climber, belayer, stretch, slack, friction } = climb.team
-  var text = "climber {climber}\nbelayer {belayer}\nstretch {stretch}\nslack {slack}\n"
-  for screw in reverse climb.screws {
-    side = if screw.offset < 0 { "left" } else { "right" }
-    text.add("screw {screw.height} {side} {screw.offset.abs()}\n")
-  }
-
-  for ledge in reverse climb.ledges { text.add("ledge {ledge}\n") }
-  text + "friction {friction}\ntop {climb.top}\n"
 }
 
 test "however a route arrives, --svg leaves its file alone" (seed: u32) with scenarios {
@@ -240,27 +225,6 @@ test "--svg replaces a file only if it's empty or begins as a picture does" (res
   })
 }
 
-data PlainFall { feet: route.Meters, floor: route.Meters, length: F32, speed: F32? }
-
-fn plain_fall(climb: Route, feet: route.Height) -> PlainFall {
-  outcome = plain.fall(Setup.new(climb, feet)) else panic("every real fall stays in range")
-  floor = climb.ledges.filter(ledge => ledge < feet).max() else route.Meters(0)
-  PlainFall { feet, floor, length: outcome.length, speed: outcome.strike_speed }
-}
-
-fn plain_falls(climb: Route) -> List<PlainFall> {
-  List.filled_by(climb.top.units, i => plain_fall(climb, route.Meters.units(i + 1)))
-}
-
-// The list of strikes as it should be printed, worked out a centimeter at a time.
-fn plain_list(falls: [PlainFall]) -> List<Text> {
-  falls.chunks_by(fall => (fall.floor, fall.speed is none)).filter_map(run => {
-    speed = try run.filter_map(fall => fall.speed).max()
-    surface = if run[0].floor == 0 { "the ground" } else { "the ledge at {F64(run[0].floor)} m" }
-    "  {run[0].feet} to {run[run.size - 1].feet} m: {surface}, at up to {speed.to_fixed(1)} m/s"
-  })
-}
-
 test "any route file's strikes are printed and drawn as the plain simulation has them" (seed: u32)
     with scenarios {
   var rng = random.new(seed)
@@ -268,18 +232,14 @@ test "any route file's strikes are printed and drawn as the plain simulation has
   looser = Route { ..climb, team: route.Team { ..climb.team, slack: 1 } }
   expected = plain_list(plain_falls(climb)) + plain_list(plain_falls(looser))
   with_tool(() => {
-    report = run_command("- --slack 1 --svg chart.svg", input: as_file(climb)).stdout
-    expect report.lines().filter(line => line.contains(", at up to ")).join("\n")
-      == expected.join("\n")
-
-    picture = read_file("chart.svg") else panic("the picture was saved")
+    made = charts(as_file(climb), "--slack 1")
+    expect made.lines_with([", at up to "]) == expected
     for surface in ["ground", "ledge"] {
-      expect picture.count("<rect class='{surface}_strike faint'")
+      expect made.picture.count("<rect class='{surface}_strike faint'")
         == expected.count(line => line.contains(surface))
     }
 
-    expect_only_known_words(report)
-    expect_only_known_labels(picture)
+    vocabulary.expect_only_known_words(made)
   })
 }
 
@@ -299,36 +259,15 @@ test "so are the strikes when screws pull out, and those that are new" (seed: u3
   }))
 
   with_tool(() => {
-    report =
-      run_command("- --pull {which} --slack 10 --svg chart.svg", input: as_file(climb)).stdout
+    made = charts(as_file(climb), "--pull {which} --slack 10")
     new_list = if added.is_empty() { "  none in this model" } else { added.join("\n") }
-    expect report.contains(
+    expect made.text.contains(
       "feet:\n{plain_list(after).join("\n")}\n\n"
         + "Falls that strike only because a screw pulls out:\n{new_list}\n\nSummary"
     )
-
-    picture = read_file("chart.svg") else panic("the picture was saved")
-    expect picture.count("<rect class='new_strike' x='210.0'") == added.size
-    expect_only_known_words(report)
-    expect_only_known_labels(picture)
+    expect made.picture.count("<rect class='new_strike' x='210.0'") == added.size
+    vocabulary.expect_only_known_words(made)
   })
-}
-
-// A screw's line as it should be printed, worked out by pulling that screw alone.
-fn plain_screw_line(climb: Route, height: route.Meters) -> Text {
-  alone = Route { ..climb, pull_out: :at([height]) }
-  var longest = F32(0), was = F32(0), added = 0
-  for centimeters in 1..=climb.top.units {
-    feet = route.Meters.units(centimeters)
-    if climb.clipped_screws(feet).last() is some(highest) and highest.height == height {
-      (before, after) = (plain_fall(climb, feet), plain_fall(alone, feet))
-      (was, longest) = (max(was, before.length), max(longest, after.length))
-      if before.speed is none and after.speed is not none { added += 1 }
-    }
-  }
-
-  "  {F64(height)} m: longest fall {longest.to_fixed(1)} m (was {was.to_fixed(1)} m), "
-    + "new strikes on {F64(added) / 100.0} m of the climb\n"
 }
 
 test "--screws adds each screw's line, as if it were pulled alone, and changes nothing else" (
@@ -339,11 +278,10 @@ test "--screws adds each screw's line, as if it were pulled alone, and changes n
   lines = climb.screws.map(screw => plain_screw_line(climb, screw.height)).join("")
   section = "If one screw pulls out\n======================\n{lines}\n"
   with_tool(() => {
-    usual = run_command("- --spacing 2 --svg usual.svg", input: as_file(climb)).stdout
-    report = run_command("- --spacing 2 --screws --svg chart.svg", input: as_file(climb)).stdout
-    expect report == usual.replace("Summary\n", "{section}Summary\n")
-    expect read_file("chart.svg") == read_file("usual.svg")
-    expect_only_known_words(report)
+    usual = charts(as_file(climb), "--spacing 2")
+    made = charts(as_file(climb), "--spacing 2 --screws")
+    expect made == Charts { ..usual, text: usual.text.replace("Summary\n", "{section}Summary\n") }
+    vocabulary.expect_only_known_words(made)
   })
 }
 
@@ -359,15 +297,8 @@ test "a wrong --zoom is refused, with no chart or picture" with scenarios {
   })
 }
 
-// Returns the text and the picture.
-fn charts(climb: Route, options: Str) -> (Text, Text) {
-  report = run_command("- --svg chart.svg {options}", input: as_file(climb))
-  expect report.exit_code == 0
-  (report.stdout, read_file("chart.svg") else panic("the picture was saved"))
-}
-
 test "the last --zoom counts, and one at or above the top changes nothing" with scenarios {
-  climb = Route { top: 4, screws: [route.Screw { height: 2.5 }] }
+  climb = "top 4\nscrew 2.5\n"
   with_tool(() => {
     whole = charts(climb, "--pull top")
     for zoom in ["4", "4.01", "100", "1 --zoom 4"] {
@@ -378,12 +309,6 @@ test "the last --zoom counts, and one at or above the top changes nothing" with 
   })
 }
 
-// Each chart's lists of strikes, and the lines of --screws.
-fn lists(report: Str) -> Text {
-  marks: List<Text> = ["Falls that strike", ", at up to ", "none in this model", "new strikes on"]
-  report.lines().filter(line => marks.any(mark => line.contains(mark))).join("\n")
-}
-
 test "--zoom applies to every chart, but hides no strike and leaves --screws alone" (seed: u32)
     with scenarios {
   var rng = random.new(seed)
@@ -392,28 +317,28 @@ test "--zoom applies to every chart, but hides no strike and leaves --screws alo
   versions = [climb, Change.spacing(2).apply(climb), Change.pull(:top).apply(climb)]
   options = "--spacing 2 --pull top --screws"
   with_tool(() => {
-    (report, picture) = charts(climb, "{options} --zoom {zoom}")
-    expect lists(report) == lists(charts(climb, options).0)
-    for chart in [report, picture] {
-      expect chart.count("Zoomed in on the first {F64(zoom)} m") == 3
-      expect chart.count("7 m with ") == 3 and chart.contains("7 m with 3 screws")
+    made = charts(as_file(climb), "{options} --zoom {zoom}")
+    expect made.lists() == charts(as_file(climb), options).lists()
+    for shown in [made.text, made.picture] {
+      expect shown.count("Zoomed in on the first {F64(zoom)} m") == 3
+      expect shown.count("7 m with ") == 3 and shown.contains("7 m with 3 screws")
     }
 
-    sections = picture.split_text("</g>").list()
+    (summaries, labels) = (made.summaries(), made.labels())
     for i, version in versions {
       struck = plain_falls(version).filter(fall => fall.speed is not none).map(fall => fall.feet)
       higher = struck.filter(feet => feet > zoom)
-      summary = "from {F64(struck.size - higher.size) / 100.0} m of the first {F64(zoom)} m."
-      expect report.contains(summary) and sections[i].contains(summary)
-      expect sections[i].contains("Not shown") == (higher.size > 0)
+      length = F64(struck.size - higher.size) / 100.0
+      sentence = "A fall strikes something from {length} m of the first {F64(zoom)} m."
+      expect summaries[i].has(sentence) and labels[i].has(sentence)
+      expect labels[i].any(label => label.contains("Not shown")) == (higher.size > 0)
       if higher.last() is some(highest) {
-        more = F64(higher.size) / 100.0
-        expect sections[i].contains("from another {more} m, as high as {F64(highest)} m.")
+        more = "another {F64(higher.size) / 100.0} m, as high as {F64(highest)} m"
+        expect labels[i].has("Not shown: a fall strikes something from {more}.")
       }
     }
 
-    expect_only_known_words(report)
-    expect_only_known_labels(picture)
+    vocabulary.expect_only_known_words(made)
   })
 }
 
@@ -423,20 +348,13 @@ const belayer_legend = "* by a lift means that the belayer is pulled into the fi
 test "a light belayer who's pulled into the first screw is reported" with scenarios {
   input = "top 12\nscrew 2.5\nscrew 4.5\nscrew 6\nscrew 8\nscrew 10\nclimber 90\nbelayer 55\n"
   with_tool(() => {
-    report = run_command("- --svg chart.svg", input: input).stdout
-    expect report.lines()
+    made = charts(input)
+    expect made.tables()[0]
       .has(" 12.00  |     ends on the rope      9.4 ##########   8.4 ##########    5.5  *1.5")
-    expect report.contains("\n  {belayer_sentence}\n\n")
-    expect report.contains("any impact.\n{belayer_legend}\n\n")
-    expect read_file("chart.svg") is some(picture) and picture.contains(">{belayer_sentence}<")
+    expect made.text.contains("\n  {belayer_sentence}\n\n")
+    expect made.text.contains("any impact.\n{belayer_legend}\n\n")
+    expect made.labels()[0].has(belayer_sentence)
   })
-}
-
-// Whether the first screw stops a belayer who has left the ground, in the plain simulation.
-fn stops_belayer(climb: Route, centimeters: Int) -> Bool {
-  start = Setup.new(climb, route.Meters.units(centimeters))
-  outcome = plain.fall(start) else panic("every real fall stays in range")
-  outcome.belayer_lift > 0.0 and start.rigging?.max_lift == outcome.belayer_lift
 }
 
 test "every chart reports just the belayer's collisions among the falls it shows" (seed: u32)
@@ -447,28 +365,25 @@ test "every chart reports just the belayer's collisions among the falls it shows
   gap: what_if.Spacing = any_route.between(edit rng, 1, 2)
   versions = [climb, Change.spacing(gap).apply(climb), Change.pull(:top).apply(climb)]
   with_tool(() => {
-    (report, picture) = charts(climb, "--spacing {gap} --pull top --zoom {zoom}")
-    tables = report.split_text("   (m)\n").list()[1..].map(rest => rest.cut_text("ground ===").0)
-    summaries = report.split_text("A fall strikes something from").list()[1..]
-    sections = picture.split_text("</g>").list()
+    made = charts(as_file(climb), "--spacing {gap} --pull top --zoom {zoom}")
+    marks = made.tables().map(rows => rows.map(row => row.contains("*")).reversed())
     for i, version in versions {
       stops = List.filled_by(zoom.units, index => stops_belayer(version, index + 1))
-      expect tables[i].lines().map(row => row.contains("*")).reversed()
-        == stops.chunks(25).map(band => band.has(true))
-      expect summaries[i].contains(belayer_sentence) == stops.has(true)
-      expect sections[i].contains(belayer_sentence) == stops.has(true)
+      expect marks[i] == stops.chunks(25).map(row => row.has(true))
+      expect made.summaries()[i].has(belayer_sentence) == stops.has(true)
+      expect made.labels()[i].has(belayer_sentence) == stops.has(true)
     }
 
-    expect report.contains("fall.\n{belayer_legend}\n\n") == tables.any(rows => rows.contains("*"))
+    expect made.text.contains("fall.\n{belayer_legend}\n\n") == marks.any(rows => rows.has(true))
   })
 }
 
 test "a ground fall with no force on the rope is summed up with its impact" with scenarios {
   impact = "Strikes reach 12.5 m/s. The peaks leave out their impact."
   with_tool(() => {
-    report = run_command("- --pull 4 --svg chart.svg", input: "top 8\nscrew 4\n").stdout
-    expect report.contains("0.0 kN on the climber.\n  {impact}\n")
-    expect read_file("chart.svg") is some(picture) and picture.count(">{impact}<") == 2
+    made = charts("top 8\nscrew 4\n", "--pull 4")
+    expect made.text.contains("0.0 kN on the climber.\n  {impact}\n")
+    expect made.labels().map(labels => labels.count(label => label == impact)) == [1, 1]
   })
 }
 
@@ -479,40 +394,15 @@ test "every summary has its fastest strike after the peaks, in the text and the 
   zoom = any_route.between(edit rng, 1, climb.top)
   versions = [climb, Change.slack(0).apply(climb), Change.pull(:top).apply(climb)]
   with_tool(() => {
-    (report, picture) = charts(climb, "--slack 0 --pull top --zoom {zoom}")
-    labels = picture.split_text("</text>").map(part => part.cut_last('>').1 else "").join("\n  ")
+    made = charts(as_file(climb), "--slack 0 --pull top --zoom {zoom}")
     for i, version in versions {
       speeds = plain_falls(version)[..zoom.units].filter_map(fall => fall.speed)
       fastest = (speeds.max() else 0.0).to_fixed(1)
-      for chart in [report, labels] {
-        rest = chart.split_text(" kN on the climber.\n  ").list()[i + 1]
-        expect rest.starts_with("Strikes reach {fastest} m/s. The peaks leave out their impact.\n")
+      for lines in [made.summaries()[i], made.labels()[i]] {
+        peaks =
+          lines.find_where(line => line.ends_with(" kN on the climber.")) else panic("it has peaks")
+        expect lines[peaks + 1] == "Strikes reach {fastest} m/s. The peaks leave out their impact."
       }
     }
   })
-}
-
-// A list of approvals can't be complete, so this is every word that a chart may use. Before you add
-// one, see that its sentence doesn't vouch for a placement or the ice.
-const known_words = """
-  a about and another any are as at be because belayer below by can centimeter classroom climb
-  climber clipped described don each ending ends every fall falls far feet first force forces
-  friction from ground has hatching height high how ice if impact in injure into is it judge kg kn
-  knows leave ledge ledges length lift longer longest m means misses model new no none not nothing o
-  of on once one only out peak peaks placement pull pulled pulling pulls reach real room rope row s
-  screw screws shown since slack slowing some something stretch strike strikes summary t that the
-  their this to too top under up use was with without worst x xx zoomed
-  """
-
-fn expect_only_known_words(text: Str) {
-  lower = text.lower_ascii()
-  for word in lower.split_in(not_letters) {
-    expect word.is_empty() or known_words.words().has(word)
-  }
-}
-
-fn expect_only_known_labels(picture: Str) {
-  for part in picture.split_text("</text>") {
-    expect_only_known_words(part.cut_last('>').1 else "")
-  }
 }
