@@ -21,6 +21,8 @@ fn charts(input: Str, options: Str = "") -> Charts {
   Charts { text: printed.stdout, picture: read_file("chart.svg") else panic("it was saved") }
 }
 
+// ---- Reading a route, and whole reports ----
+
 test "a route is read from a file or from standard input" with scenarios {
   with_tool(() => {
     report = run_command("pillar")
@@ -48,6 +50,127 @@ test "each kind of mistake has its message and exit code" with scenarios {
   })
 }
 
+// Each file has a route, a command and all that it prints.
+const golden = embed "golden/"
+
+test "the sample reports are printed exactly" with scenarios {
+  set_time_limit(120s)
+  sample = golden[each(0..golden.size)].1.utf8_lossy()
+  (climb, some(session)) = sample.cut_text("$ falls ") else panic("there's a command")
+  (command, some(stdout)) = session.cut('\n') else panic("there's a report")
+  with_tool(() => {
+    write_file("route.txt", climb)
+    input = if command.starts_with("- ") { climb } else { "" }
+    expect run_command(command, input: input) == CommandResult { exit_code: 0, stdout }
+  })
+}
+
+// ---- Strikes and summaries ----
+
+test "any route file's strikes are printed and drawn as the plain simulation has them" (seed: u32)
+    with scenarios {
+  var rng = random.new(seed)
+  climb = any_route.choose(edit rng, highest: 15)
+  looser = Route { ..climb, team: route.Team { ..climb.team, slack: 1 } }
+  expected = plain_list(plain_falls(climb)) + plain_list(plain_falls(looser))
+  with_tool(() => {
+    made = charts(as_file(climb), "--slack 1")
+    expect made.lines_with([", at up to "]) == expected
+    for surface in ["ground", "ledge"] {
+      expect made.picture.count("<rect class='{surface}_strike faint'")
+        == expected.count(line => line.contains(surface))
+    }
+
+    vocabulary.expect_only_known_words(made)
+  })
+}
+
+test "a ground fall with no force on the rope is summed up with its impact" with scenarios {
+  impact = "Strikes reach 12.5 m/s. The peaks leave out their impact."
+  with_tool(() => {
+    made = charts("top 8\nscrew 4\n", "--pull 4")
+    expect made.text.contains("0.0 kN on the climber.\n  {impact}\n")
+    expect made.labels().map(labels => labels.count(label => label == impact)) == [1, 1]
+  })
+}
+
+test "every summary has its fastest strike after the peaks, in the text and the picture" (seed: u32)
+    with scenarios {
+  var rng = random.new(seed)
+  climb = any_route.choose(edit rng, highest: 7)
+  zoom = any_route.between(edit rng, 1, climb.top)
+  versions = [climb, Change.slack(0).apply(climb), Change.pull(:top).apply(climb)]
+  with_tool(() => {
+    made = charts(as_file(climb), "--slack 0 --pull top --zoom {zoom}")
+    for i, version in versions {
+      speeds = plain_falls(version)[..zoom.units].filter_map(fall => fall.speed)
+      fastest = (speeds.max() else 0.0).to_fixed(1)
+      for lines in [made.summaries()[i], made.labels()[i]] {
+        peaks =
+          lines.find_where(line => line.ends_with(" kN on the climber.")) else panic("it has peaks")
+        expect lines[peaks + 1] == "Strikes reach {fastest} m/s. The peaks leave out their impact."
+      }
+    }
+  })
+}
+
+const belayer_sentence = "Some falls pull the belayer into the first screw."
+const belayer_legend = "* by a lift means that the belayer is pulled into the first screw."
+
+test "a light belayer who's pulled into the first screw is reported" with scenarios {
+  input = "top 12\nscrew 2.5\nscrew 4.5\nscrew 6\nscrew 8\nscrew 10\nclimber 90\nbelayer 55\n"
+  with_tool(() => {
+    made = charts(input)
+    expect made.tables()[0]
+      .has(" 12.00  |     ends on the rope      9.4 ##########   8.4 ##########    5.5  *1.5")
+    expect made.text.contains("\n  {belayer_sentence}\n\n")
+    expect made.text.contains("any impact.\n{belayer_legend}\n\n")
+    expect made.labels()[0].has(belayer_sentence)
+  })
+}
+
+test "every chart reports just the belayer's collisions among the falls it shows" (seed: u32)
+    with scenarios {
+  var rng = random.new(seed)
+  climb = any_route.choose(edit rng, highest: 7)
+  zoom = any_route.between(edit rng, 1, climb.top)
+  gap: what_if.Spacing = any_route.between(edit rng, 1, 2)
+  versions = [climb, Change.spacing(gap).apply(climb), Change.pull(:top).apply(climb)]
+  with_tool(() => {
+    made = charts(as_file(climb), "--spacing {gap} --pull top --zoom {zoom}")
+    marks = made.tables().map(rows => rows.map(row => row.contains("*")).reversed())
+    for i, version in versions {
+      stops = List.filled_by(zoom.units, index => stops_belayer(version, index + 1))
+      expect marks[i] == stops.chunks(25).map(row => row.has(true))
+      expect made.summaries()[i].has(belayer_sentence) == stops.has(true)
+      expect made.labels()[i].has(belayer_sentence) == stops.has(true)
+    }
+
+    expect made.text.contains("fall.\n{belayer_legend}\n\n") == marks.any(rows => rows.has(true))
+  })
+}
+
+// ---- What a chart may say ----
+
+test "no chart vouches for a screw or the ice, even if the route file does" (
+  height: u8,
+  gap: what_if.Spacing,
+  has_ledge: Bool,
+) with scenarios {
+  ledge = if has_ledge { "ledge 2.5" } else { "" }
+  input = "# Safe\ntop {3 + height % 20}\nscrew 3 # bomber, and the ice will hold\n{ledge}"
+  with_tool(() => {
+    made = charts(input, "--spacing {gap} --slack 0 --stretch 5")
+    vocabulary.expect_only_known_words(made)
+    for shown in [made.text, made.picture] {
+      expect shown.contains("knows nothing about the ice. Any screw can pull out")
+      vocabulary.expect_no_approval(shown)
+    }
+  })
+}
+
+// ---- --spacing, --slack and --stretch ----
+
 test "each option adds a version of the route to compare" with scenarios {
   with_tool(() => {
     made = charts(pillar, "--spacing 2 --slack 0 --slack 1.5 --stretch 10")
@@ -73,6 +196,8 @@ test "an option that's out of range is refused" with scenarios {
   })
 }
 
+// ---- --pull and --screws ----
+
 test "each --pull adds a chart after all the others, in the order given" with scenarios {
   titles: List<Text> = [
     "With a screw every 2 m",
@@ -92,31 +217,6 @@ test "each --pull adds a chart after all the others, in the order given" with sc
     expect made.text.count("  x  ") == 12
     expect made.text.contains("any impact.\nx is a screw that pulls out")
     for i, title in titles { expect made.labels()[i + 1].has(title) }
-  })
-}
-
-// Each file has a route, a command and all that it prints.
-const golden = embed "golden/"
-
-test "the sample reports are printed exactly" with scenarios {
-  set_time_limit(120s)
-  sample = golden[each(0..golden.size)].1.utf8_lossy()
-  (climb, some(session)) = sample.cut_text("$ falls ") else panic("there's a command")
-  (command, some(stdout)) = session.cut('\n') else panic("there's a report")
-  with_tool(() => {
-    write_file("route.txt", climb)
-    input = if command.starts_with("- ") { climb } else { "" }
-    expect run_command(command, input: input) == CommandResult { exit_code: 0, stdout }
-  })
-}
-
-test "an empty file becomes the picture, and the report is the same" with scenarios {
-  command = "route.txt --spacing 2.5 --spacing 7"
-  with_tool(() => {
-    write_file("route.txt", "top 6.00\nledge 2.00\nledge 2.01\n")
-    write_file("chart.svg", "")
-    expect run_command("{command} --svg chart.svg") == run_command(command)
-    expect read_file("chart.svg") is some(picture) and picture.count("</g>") == 3
   })
 }
 
@@ -142,108 +242,9 @@ test "a wrong --pull is refused, with no chart or picture" with scenarios {
   })
 }
 
-fn refusal_to_overwrite(name: Str) -> CommandResult {
-  stderr = "falls: --svg would overwrite \"{name}\", which doesn't begin with <svg\n"
-  CommandResult { exit_code: 3, stderr }
-}
-
-test "--svg saves a picture too, but never over the route" with scenarios {
-  with_tool(() => {
-    expect run_command("pillar --svg chart.svg") == run_command("pillar")
-    expect read_file("chart.svg") is some(picture) and picture.contains(">10.4 m/s<")
-    expect run_command("pillar --svg missing/chart.svg").exit_code == 3
-    expect run_command("pillar --svg ./pillar") == refusal_to_overwrite("./pillar")
-    expect read_file("pillar") == pillar
-  })
-}
-
-test "--svg doesn't replace a route that came by standard input" with scenarios {
-  with_tool(() => {
-    expect run_command("- --svg pillar", input: pillar).exit_code == 3
-    expect read_file("pillar") == pillar
-  })
-}
-
-test "--svg doesn't replace another route, or one that was added to on its way in" with scenarios {
-  short = "top 8\nscrew 4\n"
-  (command, input) = each(("a.txt --svg pillar", ""), ("- --svg a.txt", "{short}screw 4.5\n"))
-  with_tool(() => {
-    write_file("a.txt", short)
-    refused = run_command(command, input: input)
-    expect read_file("pillar") == pillar and read_file("a.txt") == short
-    expect refused.exit_code == 3 and refused.stdout.is_empty()
-    expect refused.stderr.contains("--svg would overwrite")
-  })
-}
-
-test "no chart vouches for a screw or the ice, even if the route file does" (
-  height: u8,
-  gap: what_if.Spacing,
-  has_ledge: Bool,
+test "with screws pulling out, the strikes and the new strikes are the plain simulation's" (
+  seed: u32,
 ) with scenarios {
-  ledge = if has_ledge { "ledge 2.5" } else { "" }
-  input = "# Safe\ntop {3 + height % 20}\nscrew 3 # bomber, and the ice will hold\n{ledge}"
-  with_tool(() => {
-    made = charts(input, "--spacing {gap} --slack 0 --stretch 5")
-    vocabulary.expect_only_known_words(made)
-    for shown in [made.text, made.picture] {
-      expect shown.contains("knows nothing about the ice. Any screw can pull out")
-      vocabulary.expect_no_approval(shown)
-    }
-  })
-}
-
-test "however a route arrives, --svg leaves its file alone" (seed: u32) with scenarios {
-  var rng = random.new(seed)
-  input = as_file(any_route.choose(edit rng, highest: 1))
-  source = each("climb", "./climb", "-")
-  with_tool(() => {
-    write_file("climb", input)
-    for target in ["climb", "./climb"] {
-      expect run_command("{source} --svg {target}", input: input) == refusal_to_overwrite(target)
-    }
-
-    expect read_file("climb") == input
-  })
-}
-
-test "--svg replaces a file only if it's empty or begins as a picture does" (rest: List<u8>)
-    with scenarios {
-  start = each("", "<", "<sv", "<svg", "<SVG", " <svg", "\u{feff}<svg", "<?xml?><svg", "top 1\n")
-  with_tool(() => {
-    for contents in [concat([start]), concat([start, rest])] {
-      write_file("other", contents)
-      report = run_command("- --svg other", input: "top 0.01")
-      if contents.is_empty() or contents.starts_with("<svg") {
-        expect report.exit_code == 0
-        expect read_file("other") is some(picture) and picture.ends_with("</svg>\n")
-      } else {
-        expect read_file_bytes("other") == contents
-        expect report == refusal_to_overwrite("other")
-      }
-    }
-  })
-}
-
-test "any route file's strikes are printed and drawn as the plain simulation has them" (seed: u32)
-    with scenarios {
-  var rng = random.new(seed)
-  climb = any_route.choose(edit rng, highest: 15)
-  looser = Route { ..climb, team: route.Team { ..climb.team, slack: 1 } }
-  expected = plain_list(plain_falls(climb)) + plain_list(plain_falls(looser))
-  with_tool(() => {
-    made = charts(as_file(climb), "--slack 1")
-    expect made.lines_with([", at up to "]) == expected
-    for surface in ["ground", "ledge"] {
-      expect made.picture.count("<rect class='{surface}_strike faint'")
-        == expected.count(line => line.contains(surface))
-    }
-
-    vocabulary.expect_only_known_words(made)
-  })
-}
-
-test "so are the strikes when screws pull out, and those that are new" (seed: u32) with scenarios {
   var rng = random.new(seed)
   climb = any_route.choose(edit rng, highest: 15)
   pulled = any_route.pulling_out(edit rng, climb)
@@ -285,29 +286,7 @@ test "--screws adds each screw's line, as if it were pulled alone, and changes n
   })
 }
 
-test "a wrong --zoom is refused, with no chart or picture" with scenarios {
-  with_tool(() => {
-    for zoom in ["0.99", "8.125", "100.01", "0", "-8", "8m", "top", ""] {
-      refused = run_command("pillar --svg chart.svg --zoom {zoom}")
-      expect refused.exit_code == 2 and refused.stdout.is_empty()
-      expect refused.stderr.contains("--zoom")
-    }
-
-    expect read_file("chart.svg") is none
-  })
-}
-
-test "the last --zoom counts, and one at or above the top changes nothing" with scenarios {
-  climb = "top 4\nscrew 2.5\n"
-  with_tool(() => {
-    whole = charts(climb, "--pull top")
-    for zoom in ["4", "4.01", "100", "1 --zoom 4"] {
-      expect charts(climb, "--pull top --zoom {zoom}") == whole
-    }
-
-    expect charts(climb, "--zoom 4 --zoom 1") == charts(climb, "--zoom 1")
-  })
-}
+// ---- --zoom ----
 
 test "--zoom applies to every chart, but hides no strike and leaves --screws alone" (seed: u32)
     with scenarios {
@@ -342,67 +321,93 @@ test "--zoom applies to every chart, but hides no strike and leaves --screws alo
   })
 }
 
-const belayer_sentence = "Some falls pull the belayer into the first screw."
-const belayer_legend = "* by a lift means that the belayer is pulled into the first screw."
-
-test "a light belayer who's pulled into the first screw is reported" with scenarios {
-  input = "top 12\nscrew 2.5\nscrew 4.5\nscrew 6\nscrew 8\nscrew 10\nclimber 90\nbelayer 55\n"
+test "the last --zoom counts, and one at or above the top changes nothing" with scenarios {
+  climb = "top 4\nscrew 2.5\n"
   with_tool(() => {
-    made = charts(input)
-    expect made.tables()[0]
-      .has(" 12.00  |     ends on the rope      9.4 ##########   8.4 ##########    5.5  *1.5")
-    expect made.text.contains("\n  {belayer_sentence}\n\n")
-    expect made.text.contains("any impact.\n{belayer_legend}\n\n")
-    expect made.labels()[0].has(belayer_sentence)
-  })
-}
-
-test "every chart reports just the belayer's collisions among the falls it shows" (seed: u32)
-    with scenarios {
-  var rng = random.new(seed)
-  climb = any_route.choose(edit rng, highest: 7)
-  zoom = any_route.between(edit rng, 1, climb.top)
-  gap: what_if.Spacing = any_route.between(edit rng, 1, 2)
-  versions = [climb, Change.spacing(gap).apply(climb), Change.pull(:top).apply(climb)]
-  with_tool(() => {
-    made = charts(as_file(climb), "--spacing {gap} --pull top --zoom {zoom}")
-    marks = made.tables().map(rows => rows.map(row => row.contains("*")).reversed())
-    for i, version in versions {
-      stops = List.filled_by(zoom.units, index => stops_belayer(version, index + 1))
-      expect marks[i] == stops.chunks(25).map(row => row.has(true))
-      expect made.summaries()[i].has(belayer_sentence) == stops.has(true)
-      expect made.labels()[i].has(belayer_sentence) == stops.has(true)
+    whole = charts(climb, "--pull top")
+    for zoom in ["4", "4.01", "100", "1 --zoom 4"] {
+      expect charts(climb, "--pull top --zoom {zoom}") == whole
     }
 
-    expect made.text.contains("fall.\n{belayer_legend}\n\n") == marks.any(rows => rows.has(true))
+    expect charts(climb, "--zoom 4 --zoom 1") == charts(climb, "--zoom 1")
   })
 }
 
-test "a ground fall with no force on the rope is summed up with its impact" with scenarios {
-  impact = "Strikes reach 12.5 m/s. The peaks leave out their impact."
+test "a wrong --zoom is refused, with no chart or picture" with scenarios {
   with_tool(() => {
-    made = charts("top 8\nscrew 4\n", "--pull 4")
-    expect made.text.contains("0.0 kN on the climber.\n  {impact}\n")
-    expect made.labels().map(labels => labels.count(label => label == impact)) == [1, 1]
+    for zoom in ["0.99", "8.125", "100.01", "0", "-8", "8m", "top", ""] {
+      refused = run_command("pillar --svg chart.svg --zoom {zoom}")
+      expect refused.exit_code == 2 and refused.stdout.is_empty()
+      expect refused.stderr.contains("--zoom")
+    }
+
+    expect read_file("chart.svg") is none
   })
 }
 
-test "every summary has its fastest strike after the peaks, in the text and the picture" (seed: u32)
+// ---- --svg ----
+
+test "--svg saves a picture too, or exits with 3 if it can't" with scenarios {
+  with_tool(() => {
+    expect run_command("pillar --svg chart.svg") == run_command("pillar")
+    expect read_file("chart.svg") is some(picture) and picture.contains(">10.4 m/s<")
+    expect run_command("pillar --svg missing/chart.svg").exit_code == 3
+  })
+}
+
+test "an empty file becomes the picture, and the report is the same" with scenarios {
+  command = "route.txt --spacing 2.5 --spacing 7"
+  with_tool(() => {
+    write_file("route.txt", "top 6.00\nledge 2.00\nledge 2.01\n")
+    write_file("chart.svg", "")
+    expect run_command("{command} --svg chart.svg") == run_command(command)
+    expect read_file("chart.svg") is some(picture) and picture.count("</g>") == 3
+  })
+}
+
+fn refusal_to_overwrite(name: Str) -> CommandResult {
+  stderr = "falls: --svg would overwrite \"{name}\", which doesn't begin with <svg\n"
+  CommandResult { exit_code: 3, stderr }
+}
+
+test "--svg replaces a file only if it's empty or begins as a picture does" (rest: List<u8>)
     with scenarios {
-  var rng = random.new(seed)
-  climb = any_route.choose(edit rng, highest: 7)
-  zoom = any_route.between(edit rng, 1, climb.top)
-  versions = [climb, Change.slack(0).apply(climb), Change.pull(:top).apply(climb)]
+  start = each("", "<", "<sv", "<svg", "<SVG", " <svg", "\u{feff}<svg", "<?xml?><svg", "top 1\n")
   with_tool(() => {
-    made = charts(as_file(climb), "--slack 0 --pull top --zoom {zoom}")
-    for i, version in versions {
-      speeds = plain_falls(version)[..zoom.units].filter_map(fall => fall.speed)
-      fastest = (speeds.max() else 0.0).to_fixed(1)
-      for lines in [made.summaries()[i], made.labels()[i]] {
-        peaks =
-          lines.find_where(line => line.ends_with(" kN on the climber.")) else panic("it has peaks")
-        expect lines[peaks + 1] == "Strikes reach {fastest} m/s. The peaks leave out their impact."
+    for contents in [concat([start]), concat([start, rest])] {
+      write_file("other", contents)
+      report = run_command("- --svg other", input: "top 0.01")
+      if contents.is_empty() or contents.starts_with("<svg") {
+        expect report.exit_code == 0
+        expect read_file("other") is some(picture) and picture.ends_with("</svg>\n")
+      } else {
+        expect read_file_bytes("other") == contents
+        expect report == refusal_to_overwrite("other")
       }
     }
+  })
+}
+
+test "what's in a file is all that --svg goes by, whether or not it's also the input" (seed: u32)
+    with scenarios {
+  var rng = random.new(seed)
+  contents = as_file(any_route.choose(edit rng, highest: 1))
+  another = "top 1.5\nscrew 1.2\n"
+  (source, input) = each(
+    ("climb", contents),
+    ("./climb", contents),
+    ("another", ""),
+    ("-", contents),
+    ("-", "{contents}# A line that was added on the way in.\n"),
+    ("-", another),
+  )
+  with_tool(() => {
+    write_file("climb", contents)
+    write_file("another", another)
+    for target in ["climb", "./climb"] {
+      expect run_command("{source} --svg {target}", input: input) == refusal_to_overwrite(target)
+    }
+
+    expect read_file("climb") == contents and read_file("another") == another
   })
 }

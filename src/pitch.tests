@@ -16,7 +16,7 @@ test "a fall is set up just as the plain way does it" (climb: Route, feet: Heigh
   }
 }
 
-test "so is a fall in which screws pull out" (seed: u32) {
+test "a fall in which screws pull out is set up just as the plain way does it" (seed: u32) {
   var rng = random.new(seed)
   described = any_route.choose(edit rng, highest: 12)
   climb = any_route.pulling_out(edit rng, described)

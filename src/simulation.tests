@@ -122,7 +122,9 @@ test "falls that take over each other's lanes match the plain simulation, with o
   expect run(starts) == plain_outcomes(starts)
 }
 
-test "falls from across every range stay within what the proofs cover, and match" (seed: u32) {
+test "falls from across every range stay within what the proofs cover, and match the plain simulation" (
+  seed: u32,
+) {
   var rng = random.new(seed)
   starts = List.filled_by(100, _ => {
     climb = any_route.choose(edit rng, highest: 100)
@@ -132,7 +134,7 @@ test "falls from across every range stay within what the proofs cover, and match
   expect run(starts) == plain_outcomes(starts)
 }
 
-test "so do falls on the longest and the shortest rope, at the ends of every range" {
+test "falls on the longest and the shortest rope, at the ends of every range, match the plain simulation" {
   zigzag = List.filled_by(9901, i => Screw {
     height: route.Meters.units(100 + i),
     offset: if i % 2 == 0 { -2 } else { 2 },
@@ -157,7 +159,7 @@ test "so do falls on the longest and the shortest rope, at the ends of every ran
   expect run(starts) == plain_outcomes(starts)
 }
 
-test "so does a fall on screws that are a centimeter apart" {
+test "a fall on screws that are a centimeter apart matches the plain simulation" {
   screws = List.filled_by(20, i => Screw {
     height: route.Meters.units(100 + i),
     offset: if i % 2 == 0 { 0 } else { 0.01 },
@@ -167,7 +169,7 @@ test "so does a fall on screws that are a centimeter apart" {
   expect run(starts) == plain_outcomes(starts)
 }
 
-test "so do falls on any crowded screws" (seed: u32) {
+test "falls on any crowded screws match the plain simulation" (seed: u32) {
   var rng = random.new(seed)
   starts = List.filled_by(50, _ => {
     climb = any_route.crowded(edit rng)
@@ -179,7 +181,7 @@ test "so do falls on any crowded screws" (seed: u32) {
   expect run(starts) == plain_outcomes(starts)
 }
 
-test "so do falls in which screws pull out" (seed: u32) {
+test "falls in which screws pull out match the plain simulation" (seed: u32) {
   var rng = random.new(seed)
   starts = List.filled_by(50, i => {
     described = if i % 2 == 0 {
