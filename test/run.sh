@@ -89,13 +89,17 @@ awk 'BEGIN {
   print "top 100"
   for (cm = 100; cm <= 10000; cm++) print "screw", cm / 100, (cm % 2 ? "left" : "right"), 2
 }' > largest
+began=$(date +%s%N)
 expect_exit 0 "$PROGRAM" largest
+survey_ms=$((($(date +%s%N) - began) / 1000000))
 expect_text out 'ends on the rope'
 expect_exit 0 "$PROGRAM" largest --spacing 1
 expect_text out '100 m with 100 screws'
 
-# This takes well under a second, where a survey for each screw would take minutes.
-expect_exit 0 timeout 3 "$PROGRAM" largest --screws
+# --screws takes two surveys, where one for each screw would be 9,902. It gets 3 s, or the time of
+# ten if that's more, as it is in a build that isn't optimized.
+limit=$((survey_ms > 300 ? survey_ms * 10 / 1000 : 3))
+expect_exit 0 timeout $limit "$PROGRAM" largest --screws
 [ "$(grep -c 'new strikes on' out)" = 9901 ]
 expect_exit 0 "$PROGRAM" largest --pull top --pull 99.97,99.98,99.99,100 --svg largest.svg
 expect_text largest.svg 'With the screws at 99.97, 99.98, 99.99 and 100 m pulling out'
