@@ -62,9 +62,7 @@ pub fn Chart.worst(self) -> Worst { Worst.among(@rows, row => row.worst) }
 pub fn Chart.strike_length(self) -> Meters { strikes.total_length(@strikes.in_view) }
 
 // The speed of the fastest strike among the falls shown, or 0 if there's none.
-pub fn Chart.top_strike_speed(self) -> F32 {
-  endings.greatest(@strikes.in_view, zone => zone.top_speed)
-}
+pub fn Chart.top_strike_speed(self) -> F32 { strikes.top_speed(@strikes.in_view) }
 
 // Whether any fall that's shown pulls the belayer into the first screw.
 pub fn Chart.has_belayer_collision(self) -> Bool {

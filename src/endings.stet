@@ -6,6 +6,7 @@ import ./route { Height, Surface }
 const near_miss_meters: F32 = 1.0
 
 // How a fall ends, in the only words that the charts have for it. None of them is an approval.
+// They go from the worst to the mildest.
 pub table Ending | description: Str {
   ground_strike  | "strikes the ground"
   ledge_strike   | "strikes a ledge"
@@ -40,30 +41,39 @@ pub data Worst {
   belayer_lift: F32,
 }
 
-pub fn greatest<T>(items: [T], measure: fn(T) -> F32) -> F32 {
-  claim every item in items { not measure(item) > result }
-  claim result == 0.0 or any item in items { measure(item) == result }
-
-  var most = F32(0)
-  for item in items { most = flight.larger(measure(item), most) }
-  most
-}
-
-fn worst_ending<T>(items: [T], ending: fn(T) -> Ending) -> Ending {
-  if items.any(item => ending(item) == :ground_strike) { return :ground_strike }
-  if items.any(item => ending(item) == :ledge_strike) { return :ledge_strike }
-  if items.any(item => ending(item) == :near_miss) { :near_miss } else { :on_rope }
+// No item's measure is greater, and one is this great unless that's zero.
+pub spec fn is_greatest<T>(most: F32, items: [T], measure: fn(T) -> F32) -> Bool {
+  (every item in items { not measure(item) > most })
+    and (most == 0.0 or any item in items { measure(item) == most })
 }
 
 // Sums up falls, rows or whole charts, given the worst of each.
-pub fn Worst.among<T>(items: [T], worst_of: fn(T) -> Worst) -> Worst {
-  Worst {
-    ending: worst_ending(items, item => worst_of(item).ending),
-    length: greatest(items, item => worst_of(item).length),
-    climber_force: greatest(items, item => worst_of(item).climber_force),
-    screw_force: greatest(items, item => worst_of(item).screw_force),
-    belayer_lift: greatest(items, item => worst_of(item).belayer_lift),
+pub inline fn Worst.among<T>(items: [T], worst_of: fn(T) -> Worst) -> Worst {
+  claim is_greatest(result.length, items, item => worst_of(item).length)
+  claim is_greatest(result.climber_force, items, item => worst_of(item).climber_force)
+  claim is_greatest(result.screw_force, items, item => worst_of(item).screw_force)
+  claim is_greatest(result.belayer_lift, items, item => worst_of(item).belayer_lift)
+
+  var most = Worst {
+    ending: :on_rope,
+    length: 0.0,
+    climber_force: 0.0,
+    screw_force: 0.0,
+    belayer_lift: 0.0,
   }
+
+  for item in items {
+    next = worst_of(item)
+    most = Worst {
+      ending: if Int(next.ending) < Int(most.ending) { next.ending } else { most.ending },
+      length: flight.larger(next.length, most.length),
+      climber_force: flight.larger(next.climber_force, most.climber_force),
+      screw_force: flight.larger(next.screw_force, most.screw_force),
+      belayer_lift: flight.larger(next.belayer_lift, most.belayer_lift),
+    }
+  }
+
+  most
 }
 
 pub spec fn is_longest_of(length: F32, falls: [Fall]) -> Bool {

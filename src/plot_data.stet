@@ -14,7 +14,8 @@ inline fn extend_runs<T: Equal + Plain>(edit runs: List<Run<T>>, index: Size, va
   }
 }
 
-// The first three lists have a number for each fall that's shown, from the lowest up.
+// The first three lists have a number for each fall that's shown, from the lowest up. Lengths
+// are in meters, and forces in kilonewtons.
 pub data PlotData {
   lengths: List<F32>,
   screw_forces: List<F32>,
@@ -36,8 +37,8 @@ pub simd fn PlotData.new(shown: Chart) -> PlotData {
   for index in 0..count {
     fall = shown.survey.fall(index)
     plotted.lengths[index] = fall.outcome.length
-    plotted.screw_forces[index] = fall.outcome.screw_force
-    plotted.climber_forces[index] = fall.outcome.climber_force
+    plotted.screw_forces[index] = fall.outcome.screw_force / 1000.0
+    plotted.climber_forces[index] = fall.outcome.climber_force / 1000.0
     extend_runs(edit plotted.ending_runs, index, fall.ending())
     extend_runs(edit plotted.surface_runs, index, fall.below)
   }

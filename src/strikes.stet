@@ -1,5 +1,6 @@
 // The stretches of a climb from which a fall strikes a ledge or the ground.
 import ./endings { Fall }
+import ./flight
 import ./route { Height, Meters, Surface }
 import ./survey { Survey }
 
@@ -59,4 +60,13 @@ pub inline fn add(edit zones: List<StrikeZone>, fall: Fall) {
 
 pub fn total_length(zones: [StrikeZone]) -> Meters {
   Meters.units(zones.sum(zone => zone.to.units - zone.from.units + 1))
+}
+
+// The speed of the fastest strike, or 0 if there's none.
+pub fn top_speed(zones: [StrikeZone]) -> F32 {
+  claim endings.is_greatest(result, zones, zone => zone.top_speed)
+
+  var fastest = F32(0)
+  for zone in zones { fastest = flight.larger(zone.top_speed, fastest) }
+  fastest
 }

@@ -153,9 +153,8 @@ fn draw_new_strike_zones(edit out: Canvas, zones: [StrikeZone], up: Axis) {
 }
 
 // Returns each value's place on the axis, in tenths of a pixel.
-simd fn Axis.places(self, take values: List<F32>) -> List<u16> {
-  for edit value in values { value = @at(value) }
-  canvas.to_tenths(values)
+simd fn Axis.places(self, values: [F32]) -> List<u16> {
+  canvas.to_tenths(List.filled_by(values.size, i => @at(values[i])))
 }
 
 // Returns 0.01, 0.02 and so on. Those are the heights of the falls, and their drops above a
@@ -204,15 +203,10 @@ fn draw_length_plot(edit out: Canvas, plotted: PlotData, scales: Scales) {
   draw_grid(edit out, scales.lengths, scales.up, "Fall length (m)")
 }
 
-simd fn draw_force_curve(edit out: Canvas, class: Str, take newtons: List<F32>, scales: Scales) {
-  for edit force in newtons { force /= 1000.0 }
-  out.curve(class, scales.forces.places(newtons), scales.heights)
-}
-
 fn draw_force_plot(edit out: Canvas, plotted: PlotData, scales: Scales) {
   draw_grid(edit out, scales.forces, scales.up, "Peak force from the rope (kN)")
-  draw_force_curve(edit out, "screw_force", plotted.screw_forces, scales)
-  draw_force_curve(edit out, "climber_force", plotted.climber_forces, scales)
+  out.curve("screw_force", scales.forces.places(plotted.screw_forces), scales.heights)
+  out.curve("climber_force", scales.forces.places(plotted.climber_forces), scales.heights)
 }
 
 type Swatch = fill(class: Text) | line(class: Text) | chosen_screw | new_zone | old_zone
