@@ -301,9 +301,21 @@ fn caution_y(section_count: Size, index: Size) -> F32 {
   F32(section_count * section_height) + line_height * F32(index + 1)
 }
 
-// That line as it's drawn, for the claim on `render`.
+// That line as it's drawn, for the claims below.
 fn caution_line(section_count: Size, index: Size) -> Text {
   canvas.label_source("heading", margin, caution_y(section_count, index), wording.caution[index])
+}
+
+fn end_with_caution(edit out: Canvas, section_count: Size) {
+  claim out.bytes.ends_with(
+    caution_line(section_count, 0) + caution_line(section_count, 1) + "</svg>\n"
+  )
+
+  for index, line in wording.caution {
+    out.label("heading", margin, caution_y(section_count, index), line)
+  }
+
+  out.end_page()
 }
 
 // Every part of the picture goes through here, so that a claim can name the last.
@@ -336,10 +348,6 @@ pub fn render<E>(report: Report, write: fn([u8]) fails E) {
     out.clear()
   }
 
-  for index, line in wording.caution {
-    out.label("heading", margin, caution_y(report.charts.size, index), line)
-  }
-
-  out.end_page()
+  end_with_caution(edit out, report.charts.size)
   send(out.bytes, write)
 }

@@ -133,7 +133,12 @@ pub fn render(report: Report) -> List<Text> {
   }
 
   scale = report.worst()
-  report.charts.flat_map(shown => section(shown, scale))
+  sections = report.charts.flat_map(shown => section(shown, scale))
+  prove every shown in report.charts {
+    every zone in shown.strikes.listed { sections.has(strike_line(zone)) }
+  }
+
+  sections
     + (report.screw_effects.map(effects => screw_section(effects)) else [])
     + summary(report.charts)
     + legend(report)
