@@ -13,32 +13,30 @@
 8. Saving a picture never destroys a file that has something else in it.
 
 ## Other rules that a user would notice
-- A climber whose feet are level with a ledge falls off it, and not onto it.
-- Reaching a ledge or the ground is a strike at any speed, and ends the fall. So a strike shows 0 kN
-  if the rope never came taut.
-- With no strike to show, a summary says `Strikes reach 0.0 m/s.`
-- Only the climber's strikes are listed. The belayer is stopped by the first screw, and by no ledge.
-- A lift's `*` goes by the exact lift, so `1.5` can be just short of `*1.5`, and a first screw at
-  1.01 m can give `*0.0`. A belayer who would get there only after the climber's strike isn't marked.
-- A fall is over once three seconds pass with the climber no lower and the belayer no higher, by
-  1 mm between them, or by 0.05% of the stretch on the belayer's side if that's more. That can miss a
-  late strike. After a wide swing with almost no friction, the climber can get 0.6 m lower, and the
-  force can be several times higher. A very long, soft rope's next bounce can lift the belayer meters
-  further.
-- The rope sticks only at the clip that catches the fall. That's right for the first catch, but on a
-  sharp zigzag a rebound has been 0.68 m longer than we show, so a strike can be missed there too.
 - Lines may come in any order. A setting that's given twice is refused, and so are two screws or two
   ledges at one height, and any above the top.
 - A line, and its comment, end at any of Unicode's line breaks, such as a lone carriage return.
+- A climber whose feet are level with a ledge falls off it, and not onto it.
+- Reaching a ledge or the ground is a strike at any speed, and ends the fall. Only the climber
+  strikes: no ledge stops the belayer.
+- A fall's three quiet seconds start again when the two people get 1 mm further between them, or
+  0.05% of the stretch on the belayer's side if that's more.
+- With no strike to show, a summary says `Strikes reach 0.0 m/s.` A screw with no falls of its own
+  shows zeros in `--screws`.
+- A lift's `*` goes by the exact lift, so `1.5` can be just short of `*1.5`. A first screw at 1 m gives
+  no mark, and one at 1.01 m can give `*0.0`. A belayer who would get there only after the climber's
+  strike isn't marked.
 - No text from the route file appears in a chart, and nothing in the picture is green.
+- The text fits in 80 columns, except that a screw's line can take 82 if its fall is a full 100 m.
+- `--spacing` rounds a screw to the nearest centimeter aside, with halves away from the climber. At or
+  beyond the lowest or highest described screw, it takes that screw's side and distance. If none is
+  described, they're in the climber's line.
+- `--pull` compares heights as numbers, so `9,9.00` gives one twice.
+- A row that has several screws shows `x` if any of them is chosen.
+- `--zoom` takes up to two decimals. If it's given twice, only the last is checked and used.
+- A zoomed chart's rows are spaced as for a climb M high. A stretch of strikes that crosses M is
+  listed whole, but its shading ends at M and has the top speed of the falls shown.
 - `--svg` looks at a file just before it draws the picture, so it misses what another program puts
   there after that. A file that it can't read is left alone, unless it's empty.
 - `--svg /dev/stdout` adds to that stream, even if it goes to a file with something in it. So do
   /dev/stderr, /dev/fd/1 and /dev/fd/2. Any other name for that file is refused.
-- `--pull` compares heights as numbers, so `9,9.00` gives one twice.
-- A row that has several screws shows `x` if any of them is chosen.
-- If `--zoom` is given twice, only the last is checked.
-- A stretch of strikes that crosses `--zoom`'s M is listed whole. Its band in the picture ends at M,
-  and has the top speed of the falls shown.
-- A zoomed picture's rope follows its usual line as far as M, even if every screw is above that.
-- The text fits in 80 columns, except that a screw's line can take 82 if its fall is a full 100 m.
