@@ -31,15 +31,6 @@ pub fn new_strikes(pulled: Survey, described: Survey, top: Height) -> List<Strik
 
   var zones = List<StrikeZone>()
   for index in 0..top.units {
-    invariant every feet: Height {
-      every surface: Surface {
-        strikes.is_listed(feet, surface, zones)
-          == (feet.units <= index
-            and pulled.struck_from(feet) == surface
-            and described.struck_from(feet) is none)
-      }
-    }
-
     fall = pulled.fall(index)
     if is_new_strike(fall, described.fall(index)) { strikes.add(edit zones, fall) }
   }

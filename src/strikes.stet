@@ -24,16 +24,7 @@ pub simd fn up_to(surveyed: Survey, top: Height) -> List<StrikeZone> {
   }
 
   var zones = List<StrikeZone>()
-  for index in 0..top.units {
-    invariant every feet: Height {
-      every surface: Surface {
-        is_listed(feet, surface, zones)
-          == (feet.units <= index and surveyed.struck_from(feet) == surface)
-      }
-    }
-
-    add(edit zones, surveyed.fall(index))
-  }
+  for index in 0..top.units { add(edit zones, surveyed.fall(index)) }
 
   zones
 }

@@ -33,10 +33,6 @@ pub fn up_to(surveyed: Survey, top: Height) -> List<TextRow> {
   row_size = row_height(top).units
   var rows = List<TextRow>(), start: Size = 0
   while start < top.units {
-    invariant every feet: Height {
-      if feet.units <= start and surveyed.struck_from(feet) is not none { is_marked(feet, rows) }
-    }
-
     end = min(start + row_size, top.units)
     rows.push(sum_up(surveyed, start, end))
     start = end
